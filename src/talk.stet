@@ -1,0 +1,70 @@
+// Handles one connection. A write gets its reply only once it's on disk.
+import error
+import net
+import server/listener
+import server/rules
+import ./commands
+import ./protocol
+import ./reply { Refusal }
+import ./reports
+import ./state { database, State }
+
+const max_line_size = 8_192
+
+// A person is typing, and may stop to think.
+pub const options: listener.Options = listener.Options { idle_timeout: 30m }
+
+pub fn handle_connection(edit connection: listener.Connection) {
+  loop {
+    connection.mark_idle()  // A shutdown doesn't wait for a connection that is between requests.
+    line = connection.read_line(max_line_size)
+    if line.trim().is_empty() { continue }
+
+    answer = respond(line)
+    connection.send("{answer.text}\n")
+    if answer.is_last { return }
+  }
+}
+
+pub fn send_goodbye(socket: net.Conn, reason: listener.EndReason) {
+  match reason {
+    :full => _ = Net.write(socket, "ERR busy: try again later\n")
+    :too_long => _ = Net.write(socket, "ERR bad: a line is {max_line_size} bytes at most\n")
+    :draining | :idle | :stopped(_) | :closed | :aborted => {}
+  }
+}
+
+type Answer { text: Text, is_last: Bool = false }
+
+fn respond(line: [u8]) -> Answer {
+  carry_out(protocol.parse(line)) catch e {
+    match e {
+      // After an unknown word, the client may be speaking another protocol, so its later lines
+      // mustn't run as commands.
+      Refusal(refusal) => Answer { text: refusal.reply(), is_last: refusal.reason is :unknown }
+      error.Error(failure) => {
+        Log.line("can't save a change: {failure}")
+        outcome = if failure.had_no_effect() { "wasn't" } else { "may not have been" }
+        Answer { text: "ERR down: the change {outcome} saved" }
+      }
+    }
+  }
+}
+
+fn carry_out(request: protocol.Request) -> Answer {
+  match request {
+    :query(query) => Answer { text: reports.run(database.state(), query) }
+    :command(command) => Answer { text: change(state => commands.run(edit state, command)) }
+    :quit => Answer { text: "OK goodbye", is_last: true }
+  }
+}
+
+// Runs `apply` on a draft of the State, and returns its reply once its edits are on disk.
+fn change(apply: pure fn(edit State) -> Text fails Refusal uses nothing) -> Text {
+  database.change(rules.no_caller(), (state, tx) => {
+    apply(edit state) catch refusal {
+      tx.rollback()
+      refusal.reply()
+    }
+  })
+}
