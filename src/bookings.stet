@@ -1,0 +1,15 @@
+// Where an object is on a range of days, and how it's lit there.
+import ./days { Span }
+import ./units { Lux, Minutes, Name, Opening }
+
+pub type Purpose = display(place: Name) | loan(borrower: Name) | exhibition(name: Name, case: Name)
+
+pub data Booking {
+  span: Span,
+  purpose: Purpose,
+  opening: Opening?,  // If it isn't known which one is shown, they're all charged.
+  lux: Lux,
+  minutes: List<Minutes>,  // One for each day.
+} where minutes.size == span.last - span.first + 1
+
+pub fn Booking.lights(self, opening: Opening) -> Bool { @opening is none or @opening == opening }

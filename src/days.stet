@@ -1,0 +1,38 @@
+// Days, ranges of days, and rolling periods. A day is a number, counted from 1970-01-01.
+import time
+
+pub const earliest = -62_091  // 1800-01-01
+pub const latest = 120_529    // 2299-12-31
+pub const max_years = 100
+
+pub type Day = Int where earliest <= it <= latest
+
+// The length of a rolling period.
+pub type Years = Int where 1 <= it <= max_years
+
+// Both days are included.
+pub data Span { first: Day, last: Day } where first <= last
+
+pub Span is Shown {
+  fn text(self) -> Text { "{date(@first)} to {date(@last)}" }
+}
+
+pub fn Span.size(self) -> Size { @last - @first + 1 }
+
+pub fn Span.has(self, day: Int) -> Bool { @first <= day <= @last }
+
+pub fn Span.overlaps(self, other: Span) -> Bool { @first <= other.last and other.first <= @last }
+
+pub fn parse(text: Str) -> Day? { Day.of((try time.Date.parse(text)).day_number()) }
+
+pub fn date(day: time.DayNumber) -> time.Date { time.Date.from_day_number(day) }
+
+// Returns the day after the last one of the rolling period that begins on `first`. That's the same
+// date some years later, or 1 March if there's no 29 February in that year.
+pub fn period_end(first: Day, years: Years) -> Int {
+  claim first + 365 * years <= result <= first + 366 * years
+
+  start = date(first)
+  month_later = time.Date { year: start.year + years, month: start.month, day: 1 }
+  month_later.day_number() + start.day - 1
+}
