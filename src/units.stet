@@ -1,9 +1,12 @@
 // Names and measures. Each one's range is part of its type, so it's checked where it's read.
 
 pub const max_lux = 100_000  // Direct sunlight.
+pub const max_allowance = 1_000_000_000
 pub const max_openings = 1_000
 
 pub type Lux = Int where 0 <= it <= max_lux
+
+pub type LuxHours = Int where 0 <= it <= max_allowance
 
 // How long the lamps are on in one day.
 pub type Minutes = u16 where it <= 24 * 60

@@ -1,0 +1,160 @@
+// One object's bookings. No other module can build or edit a Ledger, so its claims hold for every
+// object that the desk has.
+import ./bookings { Booking }
+import ./days { Day, Span, Years, period_end }
+import ./exposure { Period, light_in }
+import ./units { Lux, LuxHours, Opening }
+
+// What the conservator allows, for each opening.
+pub data Terms { allowance: LuxHours, years: Years, dimmest: Lux, brightest: Lux }
+
+pub fn Terms.lux_minutes(self) -> Int { @allowance * 60 }
+
+pub type Ledger {
+  pub readonly terms: Terms,
+  pub readonly openings: Opening,
+  pub readonly bookings: List<Booking>,
+  pub readonly safe_from: Day,  // The first day that was still to come at the latest check.
+}
+  // The bookings are in order, and no two share a day.
+  claim are_apart(@bookings)
+  // No light that's still to come falls in a period that's over the allowance.
+  claim is_safe(@terms, @openings, @bookings, @safe_from)
+
+pub spec fn are_apart(bookings: [Booking]) -> Bool {
+  every later in 0..bookings.size {
+    every earlier in 0..later { bookings[earlier].span.last < bookings[later].span.first }
+  }
+}
+
+pub spec fn is_safe(terms: Terms, openings: Opening, bookings: [Booking], from: Day) -> Bool {
+  every opening: Opening {
+    opening > openings or is_opening_safe(terms, opening, bookings, from)
+  }
+}
+
+// History may be over the allowance, so this leaves out the periods with no light from `from` on.
+pub spec fn is_opening_safe(
+  terms: Terms,
+  opening: Opening,
+  bookings: [Booking],
+  from: Day,
+) -> Bool {
+  every first: Day {
+    light_in(bookings, opening, max(first, from), period_end(first, terms.years)) == 0
+      or light_in(bookings, opening, first, period_end(first, terms.years)) <= terms.allowance * 60
+  }
+}
+
+pub type Fault =
+  | clash(Booking, Booking)
+  | too_bright(Booking)
+  | overexposed(opening: Opening, period: Period)
+
+// ## Changes
+
+pub fn Ledger.new(terms: Terms, openings: Opening) -> Ledger {
+  Ledger { terms, openings, bookings: [], safe_from: days.earliest }
+}
+
+// Adds all of the bookings or none of them.
+pub fn Ledger.book(edit self, added: [Booking], tomorrow: Day) fails Fault {
+  claim if succeeds {
+    is_permutation(@bookings, old @bookings + added) and @safe_from == tomorrow
+  }
+
+  claim @terms == old @terms and @openings == old @openings
+  claim if fails { identical(self, old self) }
+
+  bookings = (@bookings + added).sorted_by(booking => booking.span.first)
+  self = checked(@terms, @openings, bookings, tomorrow)
+}
+
+// ## Checks
+
+fn checked(terms: Terms, openings: Opening, take bookings: List<Booking>, from: Day) -> Ledger
+    fails Fault {
+  // Nothing that's allowed is refused.
+  claim succeeds
+    == (are_apart(bookings)
+      and is_safe(terms, openings, bookings, from)
+      and not bookings.any(booking => booking.span.last >= from and booking.lux > terms.brightest))
+  claim if succeeds { result.terms == terms and result.openings == openings }
+  claim if succeeds {
+    identical(result.bookings, bookings) and result.safe_from == from
+  }
+
+  for i in 1..bookings.size {
+    invariant are_apart(bookings[..min(i, bookings.size)])
+
+    if bookings[i].span.first <= bookings[i - 1].span.last {
+      fail Fault.clash(bookings[i - 1], bookings[i])
+    }
+  }
+
+  for booking in bookings {
+    if booking.span.last >= from and booking.lux > terms.brightest {
+      fail Fault.too_bright(booking)
+    }
+  }
+
+  for opening in 1..openings + 1 {
+    if worst_excess(terms, opening, bookings, from) is some(period) {
+      fail Fault.overexposed(opening, period)
+    }
+  }
+
+  Ledger { terms, openings, bookings, safe_from: from }
+}
+
+// Returns the period that's furthest over the allowance, among those with light from `from` on.
+fn worst_excess(terms: Terms, opening: Opening, bookings: [Booking], from: Day) -> Period? {
+  claim (result is none) == is_opening_safe(terms, opening, bookings, from)
+
+  last = last_day_shown(bookings, opening)
+  prove every first: Day {
+    if max(first, from) > last {
+      light_in(bookings, opening, max(first, from), period_end(first, terms.years)) == 0
+    }
+  }
+
+  if last < from { return none }
+  exposure.periods(bookings, opening, terms.years, Span { first: from, last })
+    .filter(period => period.ahead != 0 and period.light > terms.lux_minutes())
+    .max_by(period => period.light)
+}
+
+// Returns a number below every day if the opening is never shown.
+fn last_day_shown(bookings: [Booking], opening: Opening) -> Int {
+  claim result <= days.latest
+  claim every booking in bookings { booking.span.last <= result or not booking.lights(opening) }
+
+  var last = days.earliest - 1
+  for booking in bookings {
+    if booking.lights(opening) { last = max(last, booking.span.last) }
+  }
+
+  last
+}
+
+// ## Saving
+
+data SavedLedger { terms: Terms, openings: Opening, bookings: List<Booking>, safe_from: Day }
+
+// A ledger that's read from the disk is checked as a changed one is.
+pub Ledger is StandIn {
+  fn stand_in(self) -> SavedLedger {
+    SavedLedger { terms: @terms, openings: @openings, bookings: @bookings, safe_from: @safe_from }
+  }
+
+  fn from_stand_in(take saved: SavedLedger) -> Ledger? {
+    checked(saved.terms, saved.openings, saved.bookings, saved.safe_from) catch _ { none }
+  }
+}
+
+// ## What follows
+
+// An object is never in two places on one day.
+pub proof fn one_place_a_day(ledger: Ledger, day: Day) {
+  claim ledger.bookings.count(booking => booking.span.first <= day <= booking.span.last) <= 1
+}
