@@ -1,8 +1,21 @@
 // Where an object is on a range of days, and how it's lit there.
+import bytes { Bytes }
 import ./days { Span }
 import ./units { Lux, Minutes, Name, Opening }
 
 pub type Purpose = display(place: Name) | loan(borrower: Name) | exhibition(name: Name, case: Name)
+
+pub Purpose is Bytes
+
+pub Purpose is Shown {
+  fn text(self) -> Text {
+    match self {
+      :display(place) => "display in {place}"
+      :loan(borrower) => "loan to {borrower}"
+      :exhibition(name, case) => "exhibition {name}, case {case}"
+    }
+  }
+}
 
 pub data Booking {
   span: Span,
@@ -13,3 +26,8 @@ pub data Booking {
 } where minutes.size == span.last - span.first + 1
 
 pub fn Booking.lights(self, opening: Opening) -> Bool { @opening is none or @opening == opening }
+
+pub fn Booking.total_minutes(self) -> Int { @minutes.sum(minutes => Int(minutes)) }
+
+// In lux-minutes.
+pub fn Booking.light(self) -> Int { @lux * @total_minutes() }

@@ -1,13 +1,38 @@
 // The commands that write. Each edits a draft of the State, which is discarded if it's refused.
+import ./bookings { Booking }
+import ./days { Day }
 import ./protocol { Command }
+import ./reply { refuse }
 import ./state { State }
+import ./units { Item, Name }
 
 // Returns the reply.
-pub fn run(edit state: State, command: Command) -> Text {
+pub fn run(edit state: State, command: Command, tomorrow: Day) -> Text {
   match command {
     :set_case(name, lamps) => {
       state.set_case(name, lamps)
       "OK"
     }
+    :add_object(name, terms, openings) => {
+      state.add_object(name, terms, openings)
+      "OK"
+    }
+    :record_display(object, booking) => {
+      if booking.span.last >= tomorrow { refuse(:date, "a past display ends today at the latest") }
+      add_booking(edit state, object, booking, tomorrow)
+    }
+    :promise_loan(object, booking) => {
+      if booking.span.first < tomorrow {
+        refuse(:date, "a loan starts tomorrow at the earliest, so record its past days with SHOWN")
+      }
+
+      add_booking(edit state, object, booking, tomorrow)
+    }
   }
+}
+
+fn add_booking(edit state: State, object: Name, booking: Booking, tomorrow: Day) -> Text {
+  _ = state.ledger_for(Item { object, opening: booking.opening })
+  state.book(object, [booking], tomorrow)
+  "OK {units.lux_hours(booking.light())} lux-hours"
 }

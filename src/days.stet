@@ -1,5 +1,7 @@
 // Days, ranges of days, and rolling periods. A day is a number, counted from 1970-01-01.
+import bytes { Bytes }
 import time
+import ./units { Minutes, Week }
 
 pub const earliest = -62_091  // 1800-01-01
 pub const latest = 120_529    // 2299-12-31
@@ -13,6 +15,8 @@ pub type Years = Int where 1 <= it <= max_years
 // Both days are included.
 pub data Span { first: Day, last: Day } where first <= last
 
+pub Span is Bytes
+
 pub Span is Shown {
   fn text(self) -> Text { "{date(@first)} to {date(@last)}" }
 }
@@ -22,6 +26,12 @@ pub fn Span.size(self) -> Size { @last - @first + 1 }
 pub fn Span.has(self, day: Int) -> Bool { @first <= day <= @last }
 
 pub fn Span.overlaps(self, other: Span) -> Bool { @first <= other.last and other.first <= @last }
+
+pub fn Span.minutes_each_day(self, week: Week) -> List<Minutes> {
+  claim result.size == @last - @first + 1
+
+  List.filled_by(@size(), i => week[date(@first + i).weekday() - 1])
+}
 
 pub fn parse(text: Str) -> Day? { Day.of((try time.Date.parse(text)).day_number()) }
 

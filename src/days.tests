@@ -1,4 +1,4 @@
-fn on(text: Str) -> Day { parse(text) else panic("not a date") }
+import ./helpers { on }
 
 expect on("1800-01-01") == earliest and on("2299-12-31") == latest
 expect parse("1799-12-31") is none and parse("2300-01-01") is none and parse("2027-02-29") is none

@@ -1,4 +1,4 @@
-fn on(text: Str) -> Day { days.parse(text) else panic("not a date") }
+import ./helpers { on }
 
 // Ten minutes a day.
 fn lit(first: Str, last: Str, opening: Opening?, lux: units.Lux) -> Booking {

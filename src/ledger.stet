@@ -48,8 +48,10 @@ pub spec fn is_opening_safe(
 
 pub type Fault =
   | clash(Booking, Booking)
-  | too_bright(Booking)
-  | overexposed(opening: Opening, period: Period)
+  | too_bright(booking: Booking, brightest: Lux)
+  | overexposed(opening: Opening, period: Period, allowance: LuxHours)
+
+pub fn Ledger.is_book(self) -> Bool { @openings > 1 }
 
 // ## Changes
 
@@ -94,13 +96,13 @@ fn checked(terms: Terms, openings: Opening, take bookings: List<Booking>, from: 
 
   for booking in bookings {
     if booking.span.last >= from and booking.lux > terms.brightest {
-      fail Fault.too_bright(booking)
+      fail Fault.too_bright(booking, terms.brightest)
     }
   }
 
   for opening in 1..openings + 1 {
     if worst_excess(terms, opening, bookings, from) is some(period) {
-      fail Fault.overexposed(opening, period)
+      fail Fault.overexposed(opening, period, terms.allowance)
     }
   }
 
@@ -139,7 +141,7 @@ fn last_day_shown(bookings: [Booking], opening: Opening) -> Int {
 
 // ## Saving
 
-data SavedLedger { terms: Terms, openings: Opening, bookings: List<Booking>, safe_from: Day }
+pub data SavedLedger { terms: Terms, openings: Opening, bookings: List<Booking>, safe_from: Day }
 
 // A ledger that's read from the disk is checked as a changed one is.
 pub Ledger is StandIn {

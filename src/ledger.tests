@@ -1,4 +1,4 @@
-fn on(text: Str) -> Day { days.parse(text) else panic("not a date") }
+import ./helpers { on }
 
 const tomorrow = 20_819  // 2027-01-01
 
@@ -18,27 +18,27 @@ fn book_with(booked: List<Booking>) -> Ledger {
 
 test "the whole allowance can be used, and no more" {
   var ledger = book_with([lit("2027-03-01", "2027-03-10")])
-  expect ledger.book([lit("2027-06-01", "2027-06-01")], tomorrow) fails :overexposed(1, _)
-  expect ledger.book([lit("2028-02-29", "2028-02-29")], tomorrow) fails :overexposed(1, _)
+  expect ledger.book([lit("2027-06-01", "2027-06-01")], tomorrow) fails :overexposed(1, _, _)
+  expect ledger.book([lit("2028-02-29", "2028-02-29")], tomorrow) fails :overexposed(1, _, _)
   ledger.book([lit("2028-03-01", "2028-03-10")], tomorrow)
 }
 
 test "a later promise limits what comes before it" {
   var ledger = book_with([lit("2028-01-01", "2028-01-10")])
-  expect ledger.book([lit("2027-01-11", "2027-01-11")], tomorrow) fails :overexposed(1, _)
+  expect ledger.book([lit("2027-01-11", "2027-01-11")], tomorrow) fails :overexposed(1, _, _)
   ledger.book([lit("2027-01-01", "2027-01-10")], tomorrow)
 }
 
 test "openings don't share an allowance, but do share the book's days" {
   var ledger = book_with([lit("2027-03-01", "2027-03-10")])
   expect ledger.book([lit("2027-03-10", "2027-03-11", 2)], tomorrow) fails :clash(_, _)
-  expect ledger.book([lit("2027-03-11", "2027-03-11", none)], tomorrow) fails :overexposed(1, _)
+  expect ledger.book([lit("2027-03-11", "2027-03-11", none)], tomorrow) fails :overexposed(1, _, _)
   ledger.book([lit("2027-03-11", "2027-03-20", 2)], tomorrow)
 }
 
 test "history may be over the allowance, and then nothing more is shown until it has rolled out" {
   var ledger = book_with([lit("2026-06-01", "2026-06-30")])
-  expect ledger.book([lit("2027-06-20", "2027-06-20")], tomorrow) fails :overexposed(1, _)
+  expect ledger.book([lit("2027-06-20", "2027-06-20")], tomorrow) fails :overexposed(1, _, _)
   ledger.book([Booking { ..lit("2027-02-01", "2027-02-28"), lux: 0 }], tomorrow)
   ledger.book([lit("2027-06-21", "2027-06-21")], tomorrow)
 }
@@ -48,5 +48,5 @@ test "only the days to come are held to the brightest level" {
   expect ledger.book(
     [Booking { ..lit("2027-01-01", "2027-01-01"), lux: 11 }],
     tomorrow,
-  ) fails :too_bright(_)
+  ) fails :too_bright(_, _)
 }

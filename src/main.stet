@@ -6,6 +6,7 @@ import cli
 import net
 import system
 import tasks
+import zone { Zone }
 import server/listener
 import server/saved_state
 import ./state { database }
@@ -20,18 +21,19 @@ fn main() {
   system.private_file_modes()
   options = cli.read<Options>("light-desk")
   folder: Path = options.data?.path() else "data"
+  local = zone.local(system.time_zone())
   with saved_state.Store = database.open_in(folder) {
-    database.upkeep().run(() => listen(options.port))
+    database.upkeep().run(() => listen(options.port, local))
   }
 }
 
-fn listen(port: net.Port) {
+fn listen(port: net.Port, local: Zone) {
   has_listened = listener.serve(
     "127.0.0.1",
     port,
     talk.options,
     number => Console.line("listening on 127.0.0.1:{number}"),
-    connection => talk.handle_connection(edit connection),
+    connection => talk.handle_connection(edit connection, local),
     talk.send_goodbye,
   )
   if not has_listened { tasks.quit(1) }

@@ -1,9 +1,19 @@
 // These tests run the real main on a simulated network, disk and clock.
-import server/scenarios { checkpoint, power_loss, send_sigterm, set_disk_fault, start, write_bytes }
+import server/scenarios {
+  checkpoint, move_clock, power_loss, send_sigterm, set_disk_fault, start, write_bytes,
+}
+import ./days
+import ./helpers { on }
 
 with scenarios
 
-fn with_server(scenario: fn()) { scenarios.run(main, settings: ["--port", "8090"], scenario) }
+// The clock starts at noon UTC on 2027-01-08.
+fn with_server(scenario: fn()) {
+  scenarios.run(main, settings: ["--port", "8090"], () => {
+    move_clock(days.date(on("2027-01-08")).start_of_day() + 12h - Moment.from_ms(checkpoint().at))
+    scenario()
+  })
+}
 
 // Sends a line on the named connection, which stays open. Returns the reply, if there is one.
 fn send(connection: Str, line: Str) -> Text {
@@ -60,5 +70,17 @@ test "a shutdown doesn't wait for an idle client" {
     send_sigterm()
     expect since.exit_codes() == [0]
     expect checkpoint().at - since.at < 1000
+  })
+}
+
+test "today is the date in the museum's time zone" {
+  with_server(() => {
+    line = "SHOWN iris 2027-01-09 2027-01-09 50 2 hall"
+    expect send("ann", "OBJECT iris 1000 1 50") == "OK"
+    expect send("ann", line) == "ERR date: a past display ends today at the latest"
+
+    send_sigterm()
+    start(["TZ=NZDT-13"])
+    expect send("bo", line) == "OK 100 lux-hours"
   })
 }

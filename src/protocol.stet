@@ -1,20 +1,33 @@
 // Parses a line into a request.
+import ./bookings { Booking, Purpose }
+import ./days { Day, Span }
+import ./ledger { Terms }
 import ./reply { refuse }
-import ./units { Lux, Name }
+import ./units { Item, Lux, Minutes, Name, Opening, Week }
 
 const max_lamp_levels = 100
 
 pub type Request = query(Query) | command(Command) | quit
 
-pub type Query = help | cases
+pub type Query = help | cases | objects | diary(object: Name)
 
-pub type Command = | set_case(name: Name, lamps: List<Lux>)
+pub type Command =
+  | set_case(name: Name, lamps: List<Lux>)
+  | add_object(name: Name, terms: Terms, openings: Opening)
+  | record_display(object: Name, booking: Booking)
+  | promise_loan(object: Name, booking: Booking)
 
-pub table Verb | arguments: Str     | purpose: Str {
-  case         | "name lux,lux,..." | "add a case, or change its lamp levels"
-  cases        | ""                 | "list the cases"
-  help         | ""                 | "show this list"
-  quit         | ""                 | "close the connection"
+pub table Verb | arguments: Str                          | purpose: Str {
+  case         | "name lux,lux,..."                      | "add a case, or change its lamp levels"
+  cases        | ""                                      | "list the cases"
+  object       | "name lux-hours years lux-lux"          | "add an object, with its allowance"
+  book         | "name lux-hours years lux-lux openings" | "add a book, with each opening's allowance"
+  objects      | ""                                      | "list the objects"
+  shown        | "item first last lux hours place"       | "record a past display"
+  loan         | "item first last lux hours borrower"    | "promise a loan"
+  diary        | "object"                                | "list an object's bookings"
+  help         | ""                                      | "show this list"
+  quit         | ""                                      | "close the connection"
 }
 
 pub fn Verb.usage(self) -> Text { "{@name.upper_ascii()} {@arguments}".trim_end() }
@@ -27,6 +40,24 @@ pub fn parse(line: [u8]) -> Request {
   match (verb, words[1..]) {
     (:case, [name, lamps]) => :command(:set_case(parse_name(name), parse_lamps(lamps)))
     (:cases, []) => :query(:cases)
+    (:object, [name, allowance, years, lux]) =>
+      :command(:add_object(parse_name(name), parse_terms(allowance, years, lux), 1))
+    (:book, [name, allowance, years, lux, count]) => {
+      openings = parse_number(count, "the number of openings", 2, units.max_openings)
+      :command(:add_object(parse_name(name), parse_terms(allowance, years, lux), openings))
+    }
+    (:objects, []) => :query(:objects)
+    (:shown, [item, first, last, lux, hours, place]) => {
+      (object, booking) =
+        parse_booking(item, parse_span(first, last), lux, hours, :display(parse_name(place)))
+      :command(:record_display(object, booking))
+    }
+    (:loan, [item, first, last, lux, hours, borrower]) => {
+      (object, booking) =
+        parse_booking(item, parse_span(first, last), lux, hours, :loan(parse_name(borrower)))
+      :command(:promise_loan(object, booking))
+    }
+    (:diary, [object]) => :query(:diary(parse_name(object)))
     (:help, []) => :query(:help)
     (:quit, []) => :quit
     else => refuse(:usage, verb.usage())
@@ -51,4 +82,76 @@ fn parse_lamps(word: Str) -> List<Lux> {
   }
 
   levels.map(level => Lux(parse_number(level, "a lamp level", 1, units.max_lux)))
+}
+
+// Reads "30-50", or "50" for 50-50.
+fn parse_range(word: Str, what: Str, most: Int) -> (Int, Int) {
+  (start, end) = word.cut('-')
+  low = parse_number(start, what, 1, most)
+  (low, parse_number(end else start, what, low, most))
+}
+
+fn parse_terms(allowance: Str, years: Str, lux: Str) -> Terms {
+  (dimmest, brightest) = parse_range(lux, "a light level", units.max_lux)
+  Terms {
+    allowance: parse_number(allowance, "an allowance", 0, units.max_allowance),
+    years: parse_number(years, "the number of years", 1, days.max_years),
+    dimmest,
+    brightest,
+  }
+}
+
+fn parse_item(word: Str) -> Item {
+  (object, opening) = word.cut('/')
+  number = opening else return Item { object: parse_name(object), opening: none }
+  Item {
+    object: parse_name(object),
+    opening: Opening(parse_number(number, "an opening", 1, units.max_openings)),
+  }
+}
+
+fn parse_day(word: Str) -> Day {
+  days.parse(word) else refuse(:bad, "a day is written as 2027-03-01, in the years 1800 to 2299")
+}
+
+fn parse_span(first_word: Str, last_word: Str) -> Span {
+  (first, last) = (parse_day(first_word), parse_day(last_word))
+  if last < first { refuse(:bad, "the last day is before the first") }
+  Span { first, last }
+}
+
+// Reads "7" or "7h30".
+fn parse_minutes(word: Str) -> Minutes? {
+  (hours_word, rest) = word.cut('h')
+  minutes_word = rest else "00"
+  (hours, minutes) = (try hours_word.parse_digits(10), try minutes_word.parse_digits(10))
+  if hours > 24 or minutes > 59 or minutes_word.size != 2 { return none }
+  Minutes.of(u16(hours * 60 + minutes))
+}
+
+fn parse_week(word: Str) -> Week {
+  read = word.split(',').map(
+    part => parse_minutes(part)
+      else refuse(:bad, "a day's hours are written as 7 or 7h30, from 0 to 24")
+  )
+  match read[..] {
+    [every_day] => [every_day; 7]
+    [mon, tue, wed, thu, fri, sat, sun] => [mon, tue, wed, thu, fri, sat, sun]
+    else => refuse(:bad, "give one figure for every day's hours, or seven from Monday to Sunday")
+  }
+}
+
+fn parse_booking(item: Str, span: Span, lux: Str, hours: Str, purpose: Purpose) -> (Name, Booking) {
+  Item { object, opening } = parse_item(item)
+  level = parse_number(lux, "a light level", 0, units.max_lux)
+  (
+    object,
+    Booking {
+      span,
+      purpose,
+      opening,
+      lux: level,
+      minutes: span.minutes_each_day(parse_week(hours)),
+    },
+  )
 }

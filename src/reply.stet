@@ -6,6 +6,11 @@ pub type Reason =
   | unknown  // There's no such command.
   | usage    // The command has the wrong number of words.
   | bad      // A word is malformed or out of range.
+  | missing  // There's nothing by that name.
+  | exists   // The name is taken.
+  | date     // The days have to be past, or have to be still to come.
+  | clash    // An object or a case would be booked twice on one day.
+  | light    // An object would get too much light.
   | full     // One of the desk's quotas is used up.
 
 // A request that was turned down, and changed nothing.

@@ -1,15 +1,22 @@
 // The saved records.
 import server/saved_state
 import server/store
+import ./bookings { Booking }
+import ./days { Day }
+import ./ledger { Fault, Ledger, Terms }
 import ./reply { refuse }
-import ./units { Lux, Name }
+import ./units { Item, Lux, Name, Opening }
 
 const max_cases = 10_000
+const max_objects = 100_000
 
 // A display case, with the levels that its lamps can be set to, dimmest first.
 pub data Case { lamps: List<Lux> }
 
-pub type State { pub readonly cases: store.Table<Name, Case> = store.Table(max_rows: max_cases) }
+pub type State {
+  pub readonly cases: store.Table<Name, Case> = store.Table(max_rows: max_cases),
+  pub readonly objects: store.Table<Name, Ledger> = store.Table(max_rows: max_objects),
+}
 
 pub State is store.Tables
 
@@ -31,4 +38,61 @@ pub fn State.set_case(edit self, name: Name, lamps: [Lux]) {
   var levels = lamps.sorted()
   levels.dedup()
   @cases.put(name, Case { lamps: levels })
+}
+
+// ## Objects
+
+pub fn State.add_object(edit self, name: Name, terms: Terms, openings: Opening) {
+  if @objects.has(name) { refuse(:exists, "there's already an object called {name}") }
+  if @objects.size() >= max_objects {
+    refuse(:full, "the desk holds {max_objects} objects at most")
+  }
+
+  @objects.insert(name, Ledger(terms, openings))
+}
+
+pub fn State.ledger(self, name: Name) -> Ledger {
+  @objects.get(name) else refuse(:missing, "there's no object called {name}")
+}
+
+// Like `ledger`, but also checks that the object has the item's opening.
+pub fn State.ledger_for(self, item: Item) -> Ledger {
+  found = @ledger(item.object)
+  if item.opening is some(opening) {
+    if not found.is_book() { refuse(:missing, "{item.object} isn't a book") }
+    if opening > found.openings {
+      refuse(:missing, "{item.object} has {found.openings} openings")
+    }
+  }
+
+  found
+}
+
+pub fn State.book(edit self, name: Name, added: [Booking], tomorrow: Day) {
+  @edit_ledger(name, found => found.book(added, tomorrow))
+}
+
+fn State.edit_ledger(edit self, name: Name, make_edit: fn(edit Ledger) fails Fault) {
+  var found = @ledger(name)
+  make_edit(edit found) catch fault { explain(fault, name, found) }
+  @objects.put(name, found)
+}
+
+fn explain(fault: Fault, name: Name, found: Ledger) -> never {
+  match fault {
+    :clash(earlier, later) => refuse(
+      :clash,
+      "{name} would be in two places on {days.date(later.span.first)}: {earlier.purpose} and {later.purpose}",
+    )
+    :too_bright(booking, brightest) =>
+      refuse(:light, "{name} can take {brightest} lux, and {booking.purpose} has {booking.lux}")
+    :overexposed(opening, period, allowance) => {
+      item = Item { object: name, opening: if found.is_book() { opening } else { none } }
+      total = units.lux_hours(period.light)
+      refuse(
+        :light,
+        "{item} would get {total} lux-hours from {period.dates()}, and is allowed {allowance}",
+      )
+    }
+  }
 }

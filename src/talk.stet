@@ -1,9 +1,11 @@
 // Handles one connection. A write gets its reply only once it's on disk.
 import error
 import net
+import zone { Zone }
 import server/listener
 import server/rules
 import ./commands
+import ./days { Day }
 import ./protocol
 import ./reply { Refusal }
 import ./reports
@@ -14,13 +16,13 @@ const max_line_size = 8_192
 // A person is typing, and may stop to think.
 pub const options: listener.Options = listener.Options { idle_timeout: 30m }
 
-pub fn handle_connection(edit connection: listener.Connection) {
+pub fn handle_connection(edit connection: listener.Connection, local: Zone) {
   loop {
     connection.mark_idle()  // A shutdown doesn't wait for a connection that is between requests.
     line = connection.read_line(max_line_size)
     if line.trim().is_empty() { continue }
 
-    answer = respond(line)
+    answer = respond(line, local)
     connection.send("{answer.text}\n")
     if answer.is_last { return }
   }
@@ -36,8 +38,8 @@ pub fn send_goodbye(socket: net.Conn, reason: listener.EndReason) {
 
 type Answer { text: Text, is_last: Bool = false }
 
-fn respond(line: [u8]) -> Answer {
-  carry_out(protocol.parse(line)) catch e {
+fn respond(line: [u8], local: Zone) -> Answer {
+  carry_out(protocol.parse(line), local) catch e {
     match e {
       // After an unknown word, the client may be speaking another protocol, so its later lines
       // mustn't run as commands.
@@ -51,20 +53,27 @@ fn respond(line: [u8]) -> Answer {
   }
 }
 
-fn carry_out(request: protocol.Request) -> Answer {
+fn carry_out(request: protocol.Request, local: Zone) -> Answer {
   match request {
     :query(query) => Answer { text: reports.run(database.state(), query) }
-    :command(command) => Answer { text: change(state => commands.run(edit state, command)) }
+    :command(command) => Answer {
+      text: change(local, (state, tomorrow) => commands.run(edit state, command, tomorrow)),
+    }
     :quit => Answer { text: "OK goodbye", is_last: true }
   }
 }
 
 // Runs `apply` on a draft of the State, and returns its reply once its edits are on disk.
-fn change(apply: pure fn(edit State) -> Text fails Refusal uses nothing) -> Text {
+fn change(local: Zone, apply: pure fn(edit State, Day) -> Text fails Refusal uses nothing) -> Text {
   database.change(rules.no_caller(), (state, tx) => {
-    apply(edit state) catch refusal {
+    apply(edit state, day_after(tx.now, local)) catch refusal {
       tx.rollback()
       refusal.reply()
     }
   })
+}
+
+// The lamps may already have been on today, so the desk counts today as past.
+fn day_after(now: Moment, local: Zone) -> Day {
+  Day.of(local.to_local(now).date.day_number() + 1) else panic("the clock is outside the calendar")
 }

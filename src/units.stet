@@ -1,4 +1,5 @@
 // Names and measures. Each one's range is part of its type, so it's checked where it's read.
+import bytes { Bytes }
 
 pub const max_lux = 100_000  // Direct sunlight.
 pub const max_allowance = 1_000_000_000
@@ -18,4 +19,26 @@ pub type Name = Text where is_name(it)
 
 fn is_name(text: Str) -> Bool {
   1 <= text.size <= 64 and text.bytes.all(c => c is 'a'..='z' | '0'..='9' | '-' | '.' | '_')
+}
+
+// The lamps' time on each day of the week, from Monday.
+pub type Week = [Minutes; 7]
+
+// An object, or one opening of it.
+pub data Item { object: Name, opening: Opening? }
+
+pub Item is Bytes
+
+pub Item is Shown {
+  fn text(self) -> Text {
+    if @opening is some(number) { "{@object}/{number}" } else { @object }
+  }
+}
+
+// Rounds up, so that light is never understated.
+pub fn lux_hours(lux_minutes: Int) -> Int { lux_minutes.ceil_div(60) }
+
+// Writes 450 minutes as 7h30.
+pub fn hours_text(minutes: Int) -> Text {
+  if minutes % 60 == 0 { "{minutes / 60}" } else { "{minutes / 60}h{(minutes % 60).zero_pad(2)}" }
 }

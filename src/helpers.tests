@@ -1,0 +1,44 @@
+// A desk with no network, disk or clock.
+import ./commands
+import ./days { Day }
+import ./protocol
+import ./reports
+import ./state { State }
+
+pub fn on(text: Str) -> Day { days.parse(text) else panic("not a date") }
+
+pub data Desk { state: State, today: Day }
+
+// Today is Friday 2027-01-08, and each of the lines has to be accepted.
+pub fn desk_after(lines: [Str]) -> Desk {
+  var desk = Desk { state: State.new(), today: on("2027-01-08") }
+  desk.accept(lines)
+  desk
+}
+
+pub fn Desk.accept(edit self, lines: [Str]) {
+  for line in lines {
+    reply = @send(line)
+    if not is_ok(reply) { panic("{line} gave {reply}") }
+  }
+}
+
+pub fn last_line(reply: Str) -> Text { reply.lines().last() else panic("the reply is empty") }
+
+pub fn is_ok(reply: Str) -> Bool { last_line(reply).starts_with("OK") }
+
+// A refused request's draft is discarded, as the store does.
+pub fn Desk.send(edit self, line: Str) -> Text {
+  var draft = copy @state
+  reply = respond(edit draft, line, @today + 1) catch refusal { return refusal.reply() }
+  @state = draft
+  reply
+}
+
+fn respond(edit state: State, line: Str, tomorrow: Day) -> Text {
+  match protocol.parse(line) {
+    :query(query) => reports.run(state, query)
+    :command(command) => commands.run(edit state, command, tomorrow)
+    :quit => "OK"
+  }
+}
