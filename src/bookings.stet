@@ -1,6 +1,6 @@
 // Where an object is on a range of days, and how it's lit there.
 import bytes { Bytes }
-import ./days { Span }
+import ./days { Day, Span }
 import ./units { Lux, Minutes, Name, Opening }
 
 pub type Purpose = display(place: Name) | loan(borrower: Name) | exhibition(name: Name, case: Name)
@@ -31,3 +31,11 @@ pub fn Booking.total_minutes(self) -> Int { @minutes.sum(minutes => Int(minutes)
 
 // In lux-minutes.
 pub fn Booking.light(self) -> Int { @lux * @total_minutes() }
+
+// Returns the part of the booking that comes before a day, if there's any.
+pub fn Booking.before(self, day: Day) -> Booking? {
+  if day <= @span.first { return none }
+
+  span = Span { first: @span.first, last: min(@span.last, day - 1) }
+  Booking { ..self, span, minutes: @minutes[..span.size()] }
+}

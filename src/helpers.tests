@@ -37,7 +37,7 @@ pub fn Desk.send(edit self, line: Str) -> Text {
 
 fn respond(edit state: State, line: Str, tomorrow: Day) -> Text {
   match protocol.parse(line) {
-    :query(query) => reports.run(state, query)
+    :query(query) => reports.run(state, query, tomorrow)
     :command(command) => commands.run(edit state, command, tomorrow)
     :quit => "OK"
   }

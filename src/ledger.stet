@@ -3,7 +3,7 @@
 import ./bookings { Booking }
 import ./days { Day, Span, Years, period_end }
 import ./exposure { Period, light_in }
-import ./units { Lux, LuxHours, Opening }
+import ./units { Item, Lux, LuxHours, Name, Opening }
 
 // What the conservator allows, for each opening.
 pub data Terms { allowance: LuxHours, years: Years, dimmest: Lux, brightest: Lux }
@@ -52,6 +52,19 @@ pub type Fault =
   | overexposed(opening: Opening, period: Period, allowance: LuxHours)
 
 pub fn Ledger.is_book(self) -> Bool { @openings > 1 }
+
+// Names an opening as a registrar would.
+pub fn Ledger.item(self, object: Name, opening: Opening) -> Item {
+  Item { object, opening: if @is_book() { opening } else { none } }
+}
+
+// Of the periods that have a day still to come, returns the earliest with the most light.
+pub fn Ledger.fullest_period(self, opening: Opening, tomorrow: Day) -> Period {
+  last = max(last_day_shown(@bookings, opening), tomorrow)
+  exposure.periods(@bookings, opening, @terms.years, Span { first: tomorrow, last })
+      .min_by(period => -period.light)
+    else panic("a period begins tomorrow")
+}
 
 // ## Changes
 

@@ -9,7 +9,7 @@ const max_lamp_levels = 100
 
 pub type Request = query(Query) | command(Command) | quit
 
-pub type Query = help | cases | objects | diary(object: Name)
+pub type Query = help | cases | objects | diary(object: Name) | light(Item)
 
 pub type Command =
   | set_case(name: Name, lamps: List<Lux>)
@@ -26,6 +26,7 @@ pub table Verb | arguments: Str                          | purpose: Str {
   shown        | "item first last lux hours place"       | "record a past display"
   loan         | "item first last lux hours borrower"    | "promise a loan"
   diary        | "object"                                | "list an object's bookings"
+  light        | "item"                                  | "total an object's light, for each opening"
   help         | ""                                      | "show this list"
   quit         | ""                                      | "close the connection"
 }
@@ -58,6 +59,7 @@ pub fn parse(line: [u8]) -> Request {
       :command(:promise_loan(object, booking))
     }
     (:diary, [object]) => :query(:diary(parse_name(object)))
+    (:light, [item]) => :query(:light(parse_item(item)))
     (:help, []) => :query(:help)
     (:quit, []) => :quit
     else => refuse(:usage, verb.usage())

@@ -11,6 +11,7 @@ pub type Reason =
   | date     // The days have to be past, or have to be still to come.
   | clash    // An object or a case would be booked twice on one day.
   | light    // An object would get too much light.
+  | busy     // The server has too much to do.
   | full     // One of the desk's quotas is used up.
 
 // A request that was turned down, and changed nothing.

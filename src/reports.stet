@@ -1,17 +1,19 @@
 // The commands that only read.
-import ./days { date }
+import ./bookings { Booking }
+import ./days { Day, date }
 import ./protocol { Query, Verb }
 import ./reply { listing }
 import ./state { State }
-import ./units { Item, Name, hours_text, lux_hours }
+import ./units { Item, Name, Opening, hours_text, lux_hours }
 
 // Returns the reply.
-pub fn run(state: State, query: Query) -> Text {
+pub fn run(state: State, query: Query, tomorrow: Day) -> Text {
   match query {
     :help => help()
     :cases => cases(state)
     :objects => objects(state)
     :diary(object) => diary(state, object)
+    :light(item) => light(state, item, tomorrow)
   }
 }
 
@@ -58,4 +60,33 @@ fn diary(state: State, object: Name) -> Text {
   ])
   headings: List<Text> = ["first", "last", "item", "lux", "hours", "lux-hours", "for"]
   listing(headings, rows, "OK {rows.size.with_noun("booking", "bookings")}")
+}
+
+fn light(state: State, item: Item, tomorrow: Day) -> Text {
+  ledger = state.ledger_for(item)
+  past = ledger.bookings.filter_map(booking => booking.before(tomorrow))
+  var rows = List<List<Text>>()
+  for opening in (item.opening else 1)..=(item.opening else ledger.openings) {
+    received = total_light(past, opening)
+    fullest = ledger.fullest_period(opening, tomorrow)
+    rows.push([
+      "{ledger.item(item.object, opening)}",
+      "{lux_hours(received)}",
+      "{lux_hours(total_light(ledger.bookings, opening) - received)}",
+      if fullest.light > 0 { fullest.dates() } else { "-" },
+      "{lux_hours(fullest.light)}",
+      "{ledger.terms.allowance - lux_hours(fullest.light)}",
+    ])
+  }
+
+  span = ledger.terms.years.with_noun("year", "years")
+  listing(
+    ["item", "received", "reserved", "fullest period", "used", "spare"],
+    rows,
+    "OK allowed {ledger.terms.allowance} lux-hours in any {span}",
+  )
+}
+
+fn total_light(bookings: [Booking], opening: Opening) -> Int {
+  bookings.sum(booking => if booking.lights(opening) { booking.light() } else { 0 })
 }

@@ -87,7 +87,7 @@ fn explain(fault: Fault, name: Name, found: Ledger) -> never {
     :too_bright(booking, brightest) =>
       refuse(:light, "{name} can take {brightest} lux, and {booking.purpose} has {booking.lux}")
     :overexposed(opening, period, allowance) => {
-      item = Item { object: name, opening: if found.is_book() { opening } else { none } }
+      item = found.item(name, opening)
       total = units.lux_hours(period.light)
       refuse(
         :light,

@@ -1,4 +1,5 @@
 // Handles one connection. A write gets its reply only once it's on disk.
+import cores
 import error
 import net
 import zone { Zone }
@@ -7,7 +8,7 @@ import server/rules
 import ./commands
 import ./days { Day }
 import ./protocol
-import ./reply { Refusal }
+import ./reply { Refusal, refuse }
 import ./reports
 import ./state { database, State }
 
@@ -55,12 +56,18 @@ fn respond(line: [u8], local: Zone) -> Answer {
 
 fn carry_out(request: protocol.Request, local: Zone) -> Answer {
   match request {
-    :query(query) => Answer { text: reports.run(database.state(), query) }
+    :query(query) => Answer { text: report(query, day_after(Clock.now(), local)) }
     :command(command) => Answer {
       text: change(local, (state, tomorrow) => commands.run(edit state, command, tomorrow)),
     }
     :quit => Answer { text: "OK goodbye", is_last: true }
   }
+}
+
+// A long report doesn't hold up the other connections.
+fn report(query: protocol.Query, tomorrow: Day) -> Text {
+  state = database.state()
+  cores.compute(() => reports.run(state, query, tomorrow)) else refuse(:busy, "try again later")
 }
 
 // Runs `apply` on a draft of the State, and returns its reply once its edits are on disk.
