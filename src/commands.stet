@@ -9,26 +9,25 @@ import ./units { Item, Name }
 // Returns the reply.
 pub fn run(edit state: State, command: Command, tomorrow: Day) -> Text {
   match command {
-    :set_case(name, lamps) => {
-      state.set_case(name, lamps)
-      "OK"
-    }
-    :add_object(name, terms, openings) => {
-      state.add_object(name, terms, openings)
-      "OK"
-    }
+    :set_case(name, lamps) => state.set_case(name, lamps)
+    :add_object(name, terms, openings) => state.add_object(name, terms, openings)
+    :revise(name, terms) => state.revise(name, terms, tomorrow)
     :record_display(object, booking) => {
       if booking.span.last >= tomorrow { refuse(:date, "a past display ends today at the latest") }
-      add_booking(edit state, object, booking, tomorrow)
+      return add_booking(edit state, object, booking, tomorrow)
     }
+    :erase_display(object, first) => state.erase_display(object, first)
     :promise_loan(object, booking) => {
       if booking.span.first < tomorrow {
         refuse(:date, "a loan starts tomorrow at the earliest, so record its past days with SHOWN")
       }
 
-      add_booking(edit state, object, booking, tomorrow)
+      return add_booking(edit state, object, booking, tomorrow)
     }
+    :recall_loan(object, first) => state.recall_loan(object, first, tomorrow)
   }
+
+  "OK"
 }
 
 fn add_booking(edit state: State, object: Name, booking: Booking, tomorrow: Day) -> Text {

@@ -1,4 +1,4 @@
-import ./helpers { desk_after }
+import ./helpers { desk_after, on }
 
 test "displays and loans go in an object's diary, in order" {
   var desk = desk_after(["BOOK psalter 9000 3 30-50 12", "OBJECT iris 15000 5 50"])
@@ -29,6 +29,44 @@ test "a booking that would do harm is refused, with the reason" {
   expect desk.send("SHOWN psalter/2 2026-03-03 2026-03-03 1 0h01 hall")
     == "ERR light: psalter/2 would get 1001 lux-hours from 2026-03-03 to 2027-03-02, and is allowed 1000"
   desk.accept(["SHOWN psalter/2 2026-03-02 2026-03-02 50 10 hall"])
+}
+
+test "an allowance can't be revised to less than what's promised" {
+  var desk = desk_after([
+    "OBJECT iris 2000 1 30-50",
+    "SHOWN iris 2025-06-01 2025-06-01 50 10 hall",
+    "LOAN iris 2027-03-01 2027-03-02 50 10 tate",
+  ])
+  for terms in ["999 1 30-50", "1000 2 30-50", "1000 1 30-49"] {
+    expect desk.send("REVISE iris {terms}").starts_with("ERR light")
+  }
+
+  desk.accept(["REVISE iris 1000 1 30-50"])
+  expect desk.send("LOAN iris 2027-04-01 2027-04-01 1 1 met").starts_with("ERR light")
+
+  desk.today = on("2027-03-02")
+  desk.accept(["REVISE iris 0 100 1"])
+}
+
+test "recalling a loan keeps its days up to today, and only a display can be erased" {
+  var desk = desk_after([
+    "OBJECT iris 9000 1 30-50",
+    "SHOWN iris 2026-06-01 2026-06-01 50 10 hall",
+    "LOAN iris 2027-03-01 2027-03-09 50 10 tate",
+    "LOAN iris 2027-04-01 2027-04-02 50 10 met",
+    "LOAN iris 2027-05-01 2027-05-01 50 10 prado",
+  ])
+  desk.today = on("2027-03-02")
+  expect desk.send("RECALL iris 2026-06-01").starts_with("ERR missing")
+  expect desk.send("ERASE iris 2027-03-01").starts_with("ERR missing")
+  desk.accept(["ERASE iris 2026-06-01", "RECALL iris 2027-03-01", "RECALL iris 2027-04-01"])
+  expect desk.send("RECALL iris 2027-03-01") == "ERR date: that loan has no days left"
+  expect desk.send("DIARY iris") == """
+      first       last        item  lux  hours  lux-hours  for
+      2027-03-01  2027-03-02  iris  50   20     1000       loan to tate
+      2027-05-01  2027-05-01  iris  50   10     500        loan to prado
+    OK 2 bookings
+    """
 }
 
 test "a malformed or impossible request is refused" {

@@ -2,7 +2,7 @@
 // object that the desk has.
 import ./bookings { Booking }
 import ./days { Day, Span, Years, period_end }
-import ./exposure { Period, light_in }
+import ./exposure { Period, light_in, light_on }
 import ./units { Item, Lux, LuxHours, Name, Opening }
 
 // What the conservator allows, for each opening.
@@ -83,6 +83,55 @@ pub fn Ledger.book(edit self, added: [Booking], tomorrow: Day) fails Fault {
 
   bookings = (@bookings + added).sorted_by(booking => booking.span.first)
   self = checked(@terms, @openings, bookings, tomorrow)
+}
+
+pub fn Ledger.revise(edit self, terms: Terms, tomorrow: Day) fails Fault {
+  claim if succeeds { @terms == terms and @safe_from == tomorrow }
+  claim identical(@bookings, old @bookings)
+
+  self = checked(terms, @openings, copy @bookings, tomorrow)
+}
+
+// Gives up the days from tomorrow on in the bookings that `is_chosen` picks.
+pub fn Ledger.release(edit self, tomorrow: Day, is_chosen: pure fn(Booking) -> Bool) {
+  // Light that has been received stays on the record.
+  claim every opening: Opening {
+    every day in days.earliest..tomorrow {
+      light_on(@bookings, opening, day) == light_on(old @bookings, opening, day)
+    }
+  }
+
+  var kept = List<Booking>()
+  for done, booking in @bookings {
+    invariant every opening: Opening {
+      every day in days.earliest..tomorrow {
+        light_on(kept, opening, day) == light_on(@bookings[..done], opening, day)
+      }
+    }
+
+    if not is_chosen(booking) {
+      kept.push(booking)
+    } else if booking.before(tomorrow) is some(past) {
+      kept.push(past)
+    }
+  }
+
+  @lessen_to(kept)
+}
+
+// Removes a booking altogether, as if it had never been made.
+pub fn Ledger.erase(edit self, index: Size) {
+  var kept = copy @bookings
+  _ = kept.remove(index)
+  @lessen_to(kept)
+}
+
+fn Ledger.lessen_to(edit self, take kept: List<Booking>) {
+  claim identical(@bookings, kept)
+
+  self = checked(@terms, @openings, kept, @safe_from) catch _ {
+    panic("taking days away can't cause a fault")
+  }
 }
 
 // ## Checks

@@ -14,17 +14,23 @@ pub type Query = help | cases | objects | diary(object: Name) | light(Item)
 pub type Command =
   | set_case(name: Name, lamps: List<Lux>)
   | add_object(name: Name, terms: Terms, openings: Opening)
+  | revise(name: Name, terms: Terms)
   | record_display(object: Name, booking: Booking)
+  | erase_display(object: Name, first: Day)
   | promise_loan(object: Name, booking: Booking)
+  | recall_loan(object: Name, first: Day)
 
 pub table Verb | arguments: Str                          | purpose: Str {
   case         | "name lux,lux,..."                      | "add a case, or change its lamp levels"
   cases        | ""                                      | "list the cases"
   object       | "name lux-hours years lux-lux"          | "add an object, with its allowance"
   book         | "name lux-hours years lux-lux openings" | "add a book, with each opening's allowance"
+  revise       | "object lux-hours years lux-lux"        | "change an object's allowance"
   objects      | ""                                      | "list the objects"
   shown        | "item first last lux hours place"       | "record a past display"
   loan         | "item first last lux hours borrower"    | "promise a loan"
+  erase        | "object first"                          | "remove a mistaken past display"
+  recall       | "object first"                          | "give up a loan's days after today"
   diary        | "object"                                | "list an object's bookings"
   light        | "item"                                  | "total an object's light, for each opening"
   help         | ""                                      | "show this list"
@@ -47,6 +53,8 @@ pub fn parse(line: [u8]) -> Request {
       openings = parse_number(count, "the number of openings", 2, units.max_openings)
       :command(:add_object(parse_name(name), parse_terms(allowance, years, lux), openings))
     }
+    (:revise, [name, allowance, years, lux]) =>
+      :command(:revise(parse_name(name), parse_terms(allowance, years, lux)))
     (:objects, []) => :query(:objects)
     (:shown, [item, first, last, lux, hours, place]) => {
       (object, booking) =
@@ -58,6 +66,8 @@ pub fn parse(line: [u8]) -> Request {
         parse_booking(item, parse_span(first, last), lux, hours, :loan(parse_name(borrower)))
       :command(:promise_loan(object, booking))
     }
+    (:erase, [object, first]) => :command(:erase_display(parse_name(object), parse_day(first)))
+    (:recall, [object, first]) => :command(:recall_loan(parse_name(object), parse_day(first)))
     (:diary, [object]) => :query(:diary(parse_name(object)))
     (:light, [item]) => :query(:light(parse_item(item)))
     (:help, []) => :query(:help)

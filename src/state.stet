@@ -72,6 +72,26 @@ pub fn State.book(edit self, name: Name, added: [Booking], tomorrow: Day) {
   @edit_ledger(name, found => found.book(added, tomorrow))
 }
 
+pub fn State.revise(edit self, name: Name, terms: Terms, tomorrow: Day) {
+  @edit_ledger(name, found => found.revise(terms, tomorrow))
+}
+
+// Only a display that was recorded by hand can be erased, since it may have been mistyped.
+pub fn State.erase_display(edit self, name: Name, first: Day) {
+  index = @ledger(name).bookings
+      .find_where(booking => booking.purpose is :display(_) and booking.span.first == first)
+    else refuse(:missing, "no past display of {name} begins on {days.date(first)}")
+  @edit_ledger(name, found => found.erase(index))
+}
+
+pub fn State.recall_loan(edit self, name: Name, first: Day, tomorrow: Day) {
+  loan = @ledger(name).bookings
+      .first_where(booking => booking.purpose is :loan(_) and booking.span.first == first)
+    else refuse(:missing, "no loan of {name} begins on {days.date(first)}")
+  if loan.span.last < tomorrow { refuse(:date, "that loan has no days left") }
+  @edit_ledger(name, found => found.release(tomorrow, booking => booking.span.first == first))
+}
+
 fn State.edit_ledger(edit self, name: Name, make_edit: fn(edit Ledger) fails Fault) {
   var found = @ledger(name)
   make_edit(edit found) catch fault { explain(fault, name, found) }
