@@ -1,0 +1,86 @@
+// How much light one opening can take during an exhibition. This guides the planner, whose answers
+// the ledgers check for themselves. Days are counted from the exhibition's first.
+import ./days { Span }
+import ./exposure
+import ./ledger { Ledger }
+import ./units { Minutes, Opening }
+
+// The days from `first` up to, but not including, `end`.
+pub data Stretch { first: Int, end: Int }
+
+pub fn Stretch.size(self) -> Int { @end - @first }
+
+pub fn Stretch.within(self, other: Stretch) -> Stretch? {
+  (first, end) = (max(@first, other.first), min(@end, other.end))
+  if first < end { Stretch { first, end } } else { none }
+}
+
+// Item i is the minutes of light before day i.
+pub type Timetable { elapsed: List<Int> }
+
+pub fn Timetable.new(minutes_each_day: [Minutes]) -> Timetable {
+  var elapsed: List<Int> = [0]
+  for day, minutes in minutes_each_day { elapsed.push(elapsed[day] + minutes) }
+  Timetable { elapsed }
+}
+
+pub fn Timetable.minutes(self, stretch: Stretch) -> Int {
+  @elapsed[stretch.end] - @elapsed[stretch.first]
+}
+
+// The part of a rolling period that's in the exhibition, and the lux-minutes that it has left.
+type Limit { days: Stretch, spare: Int }
+
+pub type Budget { limits: List<Limit> }
+
+// Thousands of periods overlap an exhibition, but one that lies within another, and has no less to
+// spare, can be left out. That usually leaves a few.
+pub fn Budget.new(ledger: Ledger, opening: Opening, span: Span) -> Budget {
+  var limits = List<Limit>()
+  for period in exposure.periods(ledger.bookings, opening, ledger.terms.years, span) {
+    first = max(period.first - span.first, 0)
+    end = min(period.end - span.first, span.size())
+    spare = max(ledger.terms.lux_minutes() - period.light, 0)  // History may have overspent.
+    while limits.last() is some(earlier)
+        and earlier.days.first == first
+        and earlier.spare >= spare {
+      _ = limits.pop()
+    }
+
+    if limits.last() is some(earlier) and earlier.days.end == end and earlier.spare <= spare {
+      continue
+    }
+
+    limits.push(Limit { days: Stretch { first, end }, spare })
+  }
+
+  Budget { limits }
+}
+
+// How much work each of the other methods is.
+pub fn Budget.size(self) -> Size { @limits.size }
+
+// Returns the longest start of the stretch for which the opening can be lit at this level.
+pub fn Budget.affordable(self, timetable: Timetable, wanted: Stretch, lux: Int) -> Stretch {
+  var end = wanted.end
+  for limit in @limits {
+    lit = limit.days.within(Stretch { first: wanted.first, end }) else continue
+    if lux * timetable.minutes(lit) <= limit.spare { continue }
+
+    cutoff = timetable.elapsed[lit.first] + limit.spare / lux
+    end = timetable.elapsed.partition_point(minutes => minutes <= cutoff) - 1
+  }
+
+  Stretch { first: wanted.first, end }
+}
+
+pub fn Budget.can_afford(self, timetable: Timetable, wanted: Stretch, lux: Int) -> Bool {
+  @affordable(timetable, wanted, lux) == wanted
+}
+
+// A negative level gives the light back.
+pub fn Budget.spend(edit self, timetable: Timetable, stretch: Stretch, lux: Int) {
+  for edit limit in @limits {
+    if limit.days.within(stretch) is some(lit) { limit.spare -= lux * timetable.minutes(lit) }
+  }
+}

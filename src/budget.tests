@@ -1,0 +1,43 @@
+import random
+import ./bookings { Booking }
+import ./ledger { Terms }
+
+const tomorrow = 20_819
+const week: units.Week = [0, 60, 60, 60, 60, 90, 30]
+
+fn lit(first: Int, size: Int, lux: units.Lux) -> Booking {
+  span = Span { first, last: first + size - 1 }
+  Booking { span, purpose: :loan("tate"), opening: none, lux, minutes: span.minutes_each_day(week) }
+}
+
+fn accepts(ledger: Ledger, booking: Booking) -> Bool {
+  var trial = copy ledger
+  trial.book([booking], tomorrow) catch _ { return false }
+  true
+}
+
+test "a budget affords just the days that the ledger accepts" {
+  var rng = random.new(each(0..200))
+  var ledger = Ledger(Terms { allowance: rng.below(1_500), years: 1, dimmest: 1, brightest: 50 }, 1)
+  span = Span { first: tomorrow, last: tomorrow + rng.below(700) }
+  history = lit(tomorrow - 400 + rng.below(300), 1 + rng.below(100), 10)
+  loan = lit(span.last + 1 + rng.below(300), 1 + rng.below(100), 10)
+  for booking in [history, loan] {
+    if accepts(ledger, booking) { ledger.book([booking], tomorrow) }
+  }
+
+  timetable = Timetable(span.minutes_each_day(week))
+  var budget = Budget(ledger, 1, span), first = rng.below(20)
+  while first < span.size() {
+    lux = 1 + rng.below(50)
+    found = budget.affordable(timetable, Stretch { first, end: span.size() }, lux)
+    expect found.end == span.size()
+      or not accepts(ledger, lit(tomorrow + first, found.size() + 1, lux))
+    if found.size() > 0 {
+      ledger.book([lit(tomorrow + first, found.size(), lux)], tomorrow)
+      budget.spend(timetable, found, lux)
+    }
+
+    first = found.end + 1 + rng.below(200)
+  }
+}
