@@ -10,6 +10,9 @@ pub data Terms { allowance: LuxHours, years: Years, dimmest: Lux, brightest: Lux
 
 pub fn Terms.lux_minutes(self) -> Int { @allowance * 60 }
 
+// Whether an object can be seen at this level, and can bear it.
+pub fn Terms.suits(self, lux: Lux) -> Bool { @dimmest <= lux <= @brightest }
+
 pub type Ledger {
   pub readonly terms: Terms,
   pub readonly openings: Opening,
