@@ -6,6 +6,10 @@ import ./days { Span }
 import ./rotation { Brief, Rotation, Stint }
 import ./units { Item, Lux, Name, Opening }
 
+// The search stops trying again after this many attempts, or this much work.
+const max_attempts = 200
+const max_effort = 100_000_000
+
 // One opening, and its place in `Board.budgets`.
 type Page { item: Item, budget: Size }
 
@@ -14,7 +18,7 @@ type Candidate { object: Size, pages: List<Page>, lamps: List<Lux> }
 
 type Placement { days: Stretch, candidate: Size, page: Size }
 
-type CasePlan { candidates: List<Candidate>, placements: List<Placement> = [] }
+type CasePlan { candidates: List<Candidate>, effort_per_run: Int, placements: List<Placement> = [] }
 
 type Board {
   timetable: Timetable,
@@ -22,12 +26,13 @@ type Board {
   cases: List<CasePlan> = [],
   budgets: List<Budget> = [],
   is_taken: List<List<Bool>> = [],  // For each object, on each day.
+  effort: Int = 0,                  // Roughly, the steps taken in filling this board.
 }
 
 // Returns a rotation for each of the brief's cases. It has gaps where nothing was found to show.
 pub fn plan(brief: Brief) -> List<Rotation> {
-  var board = Board(brief)
-  for case in 0..board.cases.size { board.fill(case, board.whole) }
+  var board = search(Board(brief))
+  for case in 0..board.cases.size { board.tidy(case) }
 
   var rotations = List<Rotation>()
   for case, wanted in brief.cases {
@@ -72,10 +77,48 @@ fn Board.new(brief: Brief) -> Board {
       candidates.push(Candidate { object: objects[choice.object], pages, lamps })
     }
 
-    board.cases.push(CasePlan { candidates })
+    limits =
+      candidates.sum(candidate => candidate.pages.sum(page => board.budgets[page.budget].size()))
+    board.cases.push(CasePlan { candidates, effort_per_run: 1 + limits })
   }
 
   board
+}
+
+// ## Searching
+
+// A first attempt may spend an object early, and leave nothing for the days when the others are
+// away. So each later one starts afresh, and fills the latest gaps before anything else.
+fn search(empty: Board) -> Board {
+  var best = copy empty, urgent = List<(Size, Stretch)>(), effort = 0
+  for _ in 0..max_attempts {
+    var board = copy empty
+    for (case, stretch) in urgent { board.fill(case, stretch) }
+    for case in 0..board.cases.size { board.fill(case, board.whole) }
+
+    gaps = board.all_gaps()
+    effort += board.effort
+    if board.days_filled() > best.days_filled() { best = board }
+    if gaps.is_empty() or effort > max_effort { break }
+
+    seen = Set.of(gaps)
+    urgent = gaps + urgent.filter(gap => not seen.has(gap))
+  }
+
+  best
+}
+
+fn Board.all_gaps(self) -> List<(Size, Stretch)> {
+  var found = List<(Size, Stretch)>()
+  for case in 0..@cases.size {
+    for gap in @gaps(case) { found.push((case, gap)) }
+  }
+
+  found
+}
+
+fn Board.days_filled(self) -> Int {
+  @cases.sum(case => case.placements.sum(placement => placement.days.size()))
 }
 
 // ## Filling
@@ -83,10 +126,12 @@ fn Board.new(brief: Brief) -> Board {
 // Fills what it can of the case's empty days in the stretch. Each time, it takes the object that
 // can stay longest, or the first such in the list.
 fn Board.fill(edit self, case: Size, stretch: Stretch) {
+  @effort += @cases[case].placements.size
   for gap in @gaps(case) {
     var rest = gap.within(stretch) else continue
     while rest.size() > 0 {
       run = @longest_run(case, rest)
+      @effort += @cases[case].effort_per_run
       for placement in run {
         @reserve(case, placement)
         @cases[case].placements.push(placement)
@@ -150,6 +195,49 @@ fn Board.reserve(edit self, case: Size, placement: Placement) {
   Candidate { object, pages, lamps } = @cases[case].candidates[placement.candidate]
   @budgets[pages[placement.page].budget].spend(@timetable, placement.days, lamps[0])
   for day in placement.days.first..placement.days.end { @is_taken[object][day] = true }
+}
+
+fn Board.unreserve(edit self, case: Size, placement: Placement) {
+  Candidate { object, pages, lamps } = @cases[case].candidates[placement.candidate]
+  @budgets[pages[placement.page].budget].spend(@timetable, placement.days, -lamps[0])
+  for day in placement.days.first..placement.days.end { @is_taken[object][day] = false }
+}
+
+// ## Tidying
+
+// Filling gaps first leaves a rotation in pieces. This drops each changeover that isn't needed.
+fn Board.tidy(edit self, case: Size) {
+  var kept = List<Placement>()
+  for placement in copy @cases[case].placements {
+    var latest = placement
+    while kept.last() is some(earlier) and earlier.days.end == latest.days.first {
+      latest = @absorb(case, earlier, latest) else @absorb(case, latest, earlier) else break
+      _ = kept.pop()
+    }
+
+    kept.push(latest)
+  }
+
+  @cases[case].placements = kept
+}
+
+// Gives a neighbor's days to the keeper, if it's free and can afford them. Returns the two as one.
+fn Board.absorb(edit self, case: Size, keeper: Placement, neighbor: Placement) -> Placement? {
+  @unreserve(case, neighbor)
+  Candidate { object, pages, lamps } = @cases[case].candidates[keeper.candidate]
+  Stretch { first, end } = neighbor.days
+  is_possible = not @is_taken[object][first..end].has(true)
+    and @budgets[pages[keeper.page].budget].can_afford(@timetable, neighbor.days, lamps[0])
+  if not is_possible {
+    @reserve(case, neighbor)
+    return none
+  }
+
+  @reserve(case, Placement { ..keeper, days: neighbor.days })
+  Placement {
+    ..keeper,
+    days: Stretch { first: min(first, keeper.days.first), end: max(end, keeper.days.end) },
+  }
 }
 
 // ## Lamps

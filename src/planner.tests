@@ -1,3 +1,4 @@
+import random
 import ./bookings { Booking }
 import ./ledger { Ledger, Terms }
 import ./rotation { CaseBrief, Choice }
@@ -55,12 +56,13 @@ test "the lamps are dimmed as little as they need be, before anything is changed
   expect planned(brief) == [expected]
 }
 
-test "a book's pages are turned before it's replaced" {
+test "a book's pages are turned before it's replaced, unless that's a changeover too many" {
+  (lasts, ending) = each((39, "book/3@30 50..75, a@50 75..90"), (40, "a@30 50..90"))
   var brief = brief_for(90)
-  brief.add_object("a", 40)
+  brief.add_object("a", lasts)
   brief.add_object("book", 25, openings: 3)
   brief.add_case(["a", "book"])
-  expect planned(brief) == ["book/1@30 0..25, book/2@30 25..50, book/3@30 50..75, a@50 75..90"]
+  expect planned(brief) == ["book/1@30 0..25, book/2@30 25..50, {ending}"]
 }
 
 test "a loan after the exhibition keeps its share of the light" {
@@ -88,4 +90,67 @@ test "two cases don't show one book at once, and days that can't be filled are l
   expect planned(brief) == ["book/1@50 0..10, book/1@50 20..90", ""]
   expect plan(brief).map(rotation => rotation.gaps(brief.span).map(gap => gap.size()))
     == [[10], [90]]
+}
+
+test "a substitute is saved for the days when the other object is on loan" {
+  var brief = brief_for(100)
+  brief.add_object("a", 900)
+  brief.add_object("b", 60)
+  brief.lend("a", 50, 100)
+  brief.add_case(["a", "b"])
+  expect planned(brief) == ["a@50 0..50, b@30 50..100"]
+}
+
+test "a case gives up a shared object to one that has no other" {
+  var brief = brief_for(90)
+  for name in ["a", "b"] { brief.add_object(name, 900) }
+  brief.add_case(["a", "b"])
+  brief.add_case(["a"])
+  expect planned(brief) == ["b@50 0..90", "a@50 0..90"]
+}
+
+test "three objects fill two cases with no light to spare" {
+  var brief = brief_for(90)
+  for name in ["a", "b", "c"] { brief.add_object(name, 60) }
+  for _ in 0..2 { brief.add_case(["a", "b", "c"]) }
+  expect planned(brief) == ["b@30 0..60, c@30 60..90", "a@30 0..30, c@30 30..60, a@30 60..90"]
+}
+
+// Makes up a rotation, and gives each object just the light that it uses there, with `slack`
+// percent more. Some are on loan while they rest, and some are also listed for other cases.
+fn solvable_brief(seed: Int, slack: Int) -> Brief {
+  var rng = random.new(seed)
+  (weeks, case_count) = (4 + rng.below(20), 1 + rng.below(5))
+  names = List<Name>.filled_by(case_count + 1 + rng.below(2 * case_count), i => "object-{i}")
+  var showing = copy names, by_week = List<List<Name>>()
+  for _ in 0..weeks {
+    if rng.below(2) == 0 { showing.swap(rng.below(case_count), rng.below(names.size)) }
+    by_week.push(showing[..case_count])
+  }
+
+  var brief = brief_for(7 * weeks)
+  brief.minutes = brief.span.minutes_each_day([0, 60, 60, 60, 80, 100, 60])
+  for name in names {
+    brief.add_object(name, 7 * by_week.count(shown => shown.has(name)) * (100 + slack) / 100)
+    for week, shown in by_week {
+      if not shown.has(name) and rng.below(4) == 0 { brief.lend(name, 7 * week, 7 * week + 7) }
+    }
+  }
+
+  for case in 0..case_count {
+    var listed = List<Str>()
+    for name in names {
+      if by_week.any(shown => shown[case] == name) or rng.below(4) == 0 { listed.push(name) }
+    }
+
+    brief.add_case(listed)
+  }
+
+  brief
+}
+
+// The search isn't exhaustive, so this guards how good it is.
+test "a rotation is found where one is known to exist" {
+  brief = solvable_brief(each(0..300), each(0, 10))
+  expect plan(brief).all(rotation => rotation.gaps(brief.span).is_empty())
 }
