@@ -10,6 +10,7 @@ import ./units { Item, Name }
 pub fn run(edit state: State, command: Command, tomorrow: Day) -> Text {
   match command {
     :set_case(name, lamps) => state.set_case(name, lamps)
+    :set_hours(span, week) => state.set_hours(span, week, tomorrow)
     :add_object(name, terms, openings) => state.add_object(name, terms, openings)
     :revise(name, terms) => state.revise(name, terms, tomorrow)
     :record_display(object, booking) => {

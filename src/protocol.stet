@@ -9,10 +9,11 @@ const max_lamp_levels = 100
 
 pub type Request = query(Query) | command(Command) | quit
 
-pub type Query = help | cases | objects | diary(object: Name) | light(Item)
+pub type Query = help | cases | hours(Span) | objects | diary(object: Name) | light(Item)
 
 pub type Command =
   | set_case(name: Name, lamps: List<Lux>)
+  | set_hours(span: Span, week: Week)
   | add_object(name: Name, terms: Terms, openings: Opening)
   | revise(name: Name, terms: Terms)
   | record_display(object: Name, booking: Booking)
@@ -23,6 +24,7 @@ pub type Command =
 pub table Verb | arguments: Str                          | purpose: Str {
   case         | "name lux,lux,..."                      | "add a case, or change its lamp levels"
   cases        | ""                                      | "list the cases"
+  hours        | "first last [hours]"                    | "set or show the opening hours"
   object       | "name lux-hours years lux-lux"          | "add an object, with its allowance"
   book         | "name lux-hours years lux-lux openings" | "add a book, with each opening's allowance"
   revise       | "object lux-hours years lux-lux"        | "change an object's allowance"
@@ -47,6 +49,9 @@ pub fn parse(line: [u8]) -> Request {
   match (verb, words[1..]) {
     (:case, [name, lamps]) => :command(:set_case(parse_name(name), parse_lamps(lamps)))
     (:cases, []) => :query(:cases)
+    (:hours, [first, last, hours]) =>
+      :command(:set_hours(parse_span(first, last), parse_week(hours)))
+    (:hours, [first, last]) => :query(:hours(parse_span(first, last)))
     (:object, [name, allowance, years, lux]) =>
       :command(:add_object(parse_name(name), parse_terms(allowance, years, lux), 1))
     (:book, [name, allowance, years, lux, count]) => {

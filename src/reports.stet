@@ -1,6 +1,6 @@
 // The commands that only read.
 import ./bookings { Booking }
-import ./days { Day, date }
+import ./days { Day, Span, date }
 import ./protocol { Query, Verb }
 import ./reply { listing }
 import ./state { State }
@@ -11,6 +11,7 @@ pub fn run(state: State, query: Query, tomorrow: Day) -> Text {
   match query {
     :help => help()
     :cases => cases(state)
+    :hours(span) => hours(state, span)
     :objects => objects(state)
     :diary(object) => diary(state, object)
     :light(item) => light(state, item, tomorrow)
@@ -28,6 +29,27 @@ fn cases(state: State) -> Text {
   }
 
   listing(["case", "lux"], rows, "OK {rows.size.with_noun("case", "cases")}")
+}
+
+// A row for each week. A dot is a day outside the span, and a question mark one that isn't set.
+fn hours(state: State, span: Span) -> Text {
+  var rows = List<List<Text>>()
+  for monday in date(span.first).monday().day_number()..=span.last by 7 {
+    var row: List<Text> = ["{date(monday)}"]
+    for day in monday..monday + 7 {
+      row.push(
+        if not span.has(day) {
+          "."
+        } else {
+          state.hours.get(day).map(minutes => hours_text(minutes)) else "?"
+        }
+      )
+    }
+
+    rows.push(row)
+  }
+
+  listing(["week of", "mon", "tue", "wed", "thu", "fri", "sat", "sun"], rows, "OK")
 }
 
 fn objects(state: State) -> Text {

@@ -2,10 +2,10 @@
 import server/saved_state
 import server/store
 import ./bookings { Booking }
-import ./days { Day }
+import ./days { Day, Span }
 import ./ledger { Fault, Ledger, Terms }
 import ./reply { refuse }
-import ./units { Item, Lux, Name, Opening }
+import ./units { Item, Lux, Minutes, Name, Opening, Week }
 
 const max_cases = 10_000
 const max_objects = 100_000
@@ -16,6 +16,7 @@ pub data Case { lamps: List<Lux> }
 pub type State {
   pub readonly cases: store.Table<Name, Case> = store.Table(max_rows: max_cases),
   pub readonly objects: store.Table<Name, Ledger> = store.Table(max_rows: max_objects),
+  pub readonly hours: store.Table<Day, Minutes> = store.Table(),
 }
 
 pub State is store.Tables
@@ -38,6 +39,28 @@ pub fn State.set_case(edit self, name: Name, lamps: [Lux]) {
   var levels = lamps.sorted()
   levels.dedup()
   @cases.put(name, Case { lamps: levels })
+}
+
+// ## Opening hours
+
+pub fn State.set_hours(edit self, span: Span, week: Week, tomorrow: Day) {
+  if span.first < tomorrow {
+    refuse(:date, "hours can be set from tomorrow, {days.date(tomorrow)}")
+  }
+
+  for i, minutes in span.minutes_each_day(week) { @hours.put(span.first + i, minutes) }
+}
+
+// A day whose hours haven't been set isn't taken to be dark.
+pub fn State.minutes_each_day(self, span: Span) -> List<Minutes> {
+  var found = List<Minutes>()
+  for day in span.first..=span.last {
+    found.push(
+      @hours.get(day) else refuse(:missing, "there are no opening hours for {days.date(day)}")
+    )
+  }
+
+  found
 }
 
 // ## Objects
