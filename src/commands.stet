@@ -26,6 +26,11 @@ pub fn run(edit state: State, command: Command, tomorrow: Day) -> Text {
       return add_booking(edit state, object, booking, tomorrow)
     }
     :recall_loan(object, first) => state.recall_loan(object, first, tomorrow)
+    :propose(name, span) => state.propose(name, span, tomorrow)
+    :move(name, span) => state.move_proposal(name, span, tomorrow)
+    :list(name, case, picks) => state.list(name, case, picks)
+    :unlist(name, case) => state.unlist(name, case)
+    :drop(name) => state.drop_proposal(name)
   }
 
   "OK"

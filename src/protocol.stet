@@ -3,13 +3,21 @@ import ./bookings { Booking, Purpose }
 import ./days { Day, Span }
 import ./ledger { Terms }
 import ./reply { refuse }
-import ./units { Item, Lux, Minutes, Name, Opening, Week }
+import ./units { Item, Lux, Minutes, Name, Opening, Pick, Week }
 
 const max_lamp_levels = 100
 
 pub type Request = query(Query) | command(Command) | quit
 
-pub type Query = help | cases | hours(Span) | objects | diary(object: Name) | light(Item)
+pub type Query =
+  | help
+  | cases
+  | hours(Span)
+  | objects
+  | diary(object: Name)
+  | light(Item)
+  | exhibitions
+  | lists(exhibition: Name)
 
 pub type Command =
   | set_case(name: Name, lamps: List<Lux>)
@@ -20,6 +28,11 @@ pub type Command =
   | erase_display(object: Name, first: Day)
   | promise_loan(object: Name, booking: Booking)
   | recall_loan(object: Name, first: Day)
+  | propose(exhibition: Name, span: Span)
+  | move(exhibition: Name, span: Span)
+  | list(exhibition: Name, case: Name, picks: List<Pick>)
+  | unlist(exhibition: Name, case: Name)
+  | drop(exhibition: Name)
 
 pub table Verb | arguments: Str                          | purpose: Str {
   case         | "name lux,lux,..."                      | "add a case, or change its lamp levels"
@@ -35,6 +48,13 @@ pub table Verb | arguments: Str                          | purpose: Str {
   recall       | "object first"                          | "give up a loan's days after today"
   diary        | "object"                                | "list an object's bookings"
   light        | "item"                                  | "total an object's light, for each opening"
+  propose      | "exhibition first last"                 | "open a proposal"
+  move         | "exhibition first last"                 | "change a proposal's dates"
+  list         | "exhibition case item..."               | "choose a case, and what it may show"
+  unlist       | "exhibition case"                       | "take a case out of a proposal"
+  lists        | "exhibition"                            | "show what each case may show"
+  drop         | "exhibition"                            | "delete a proposal"
+  exhibitions  | ""                                      | "list the exhibitions"
   help         | ""                                      | "show this list"
   quit         | ""                                      | "close the connection"
 }
@@ -75,6 +95,14 @@ pub fn parse(line: [u8]) -> Request {
     (:recall, [object, first]) => :command(:recall_loan(parse_name(object), parse_day(first)))
     (:diary, [object]) => :query(:diary(parse_name(object)))
     (:light, [item]) => :query(:light(parse_item(item)))
+    (:propose, [name, first, last]) => :command(:propose(parse_name(name), parse_span(first, last)))
+    (:move, [name, first, last]) => :command(:move(parse_name(name), parse_span(first, last)))
+    (:list, [name, case, _, ..]) =>
+      :command(:list(parse_name(name), parse_name(case), words[3..].map(word => parse_pick(word))))
+    (:unlist, [name, case]) => :command(:unlist(parse_name(name), parse_name(case)))
+    (:lists, [name]) => :query(:lists(parse_name(name)))
+    (:drop, [name]) => :command(:drop(parse_name(name)))
+    (:exhibitions, []) => :query(:exhibitions)
     (:help, []) => :query(:help)
     (:quit, []) => :quit
     else => refuse(:usage, verb.usage())
@@ -125,6 +153,14 @@ fn parse_item(word: Str) -> Item {
     object: parse_name(object),
     opening: Opening(parse_number(number, "an opening", 1, units.max_openings)),
   }
+}
+
+fn parse_pick(word: Str) -> Pick {
+  (name, rest) = word.cut('/')
+  object = parse_name(name)
+  range = rest else return Pick { object, openings: none }
+  (first, last) = parse_range(range, "an opening", units.max_openings)
+  Pick { object, openings: (Opening(first), Opening(last)) }
 }
 
 fn parse_day(word: Str) -> Day {

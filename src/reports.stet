@@ -15,6 +15,8 @@ pub fn run(state: State, query: Query, tomorrow: Day) -> Text {
     :objects => objects(state)
     :diary(object) => diary(state, object)
     :light(item) => light(state, item, tomorrow)
+    :exhibitions => exhibitions(state)
+    :lists(name) => lists(state, name)
   }
 }
 
@@ -111,4 +113,35 @@ fn light(state: State, item: Item, tomorrow: Day) -> Text {
 
 fn total_light(bookings: [Booking], opening: Opening) -> Int {
   bookings.sum(booking => if booking.lights(opening) { booking.light() } else { 0 })
+}
+
+fn exhibitions(state: State) -> Text {
+  var rows = List<List<Text>>()
+  for row in state.exhibitions.all() {
+    exhibition = row.value()
+    rows.push([row.key(), "{date(exhibition.span.first)}", "{date(exhibition.span.last)}"])
+  }
+
+  listing(
+    ["exhibition", "first", "last"],
+    rows,
+    "OK {rows.size.with_noun("exhibition", "exhibitions")}",
+  )
+}
+
+fn lists(state: State, name: Name) -> Text {
+  exhibition = state.exhibition(name)
+  var rows = List<List<Text>>()
+  for list in exhibition.lists {
+    for choice in list.choices {
+      openings = choice.openings.map(opening => "{opening}").join(",")
+      rows.push([
+        list.case,
+        choice.object,
+        if state.ledger(choice.object).is_book() { openings } else { "-" },
+      ])
+    }
+  }
+
+  listing(["case", "object", "openings"], rows, "OK {exhibition.span}")
 }

@@ -1,14 +1,18 @@
 // The saved records.
+part proposals
+
 import server/saved_state
 import server/store
 import ./bookings { Booking }
 import ./days { Day, Span }
 import ./ledger { Fault, Ledger, Terms }
 import ./reply { refuse }
-import ./units { Item, Lux, Minutes, Name, Opening, Week }
+import ./rotation { Choice }
+import ./units { Item, Lux, Minutes, Name, Opening, Pick, Week }
 
 const max_cases = 10_000
 const max_objects = 100_000
+const max_exhibitions = 100_000
 
 // A display case, with the levels that its lamps can be set to, dimmest first.
 pub data Case { lamps: List<Lux> }
@@ -17,6 +21,7 @@ pub type State {
   pub readonly cases: store.Table<Name, Case> = store.Table(max_rows: max_cases),
   pub readonly objects: store.Table<Name, Ledger> = store.Table(max_rows: max_objects),
   pub readonly hours: store.Table<Day, Minutes> = store.Table(),
+  pub readonly exhibitions: store.Table<Name, Exhibition> = store.Table(max_rows: max_exhibitions),
 }
 
 pub State is store.Tables
@@ -39,6 +44,10 @@ pub fn State.set_case(edit self, name: Name, lamps: [Lux]) {
   var levels = lamps.sorted()
   levels.dedup()
   @cases.put(name, Case { lamps: levels })
+}
+
+fn State.case(self, name: Name) -> Case {
+  @cases.get(name) else refuse(:missing, "there's no case called {name}")
 }
 
 // ## Opening hours

@@ -35,6 +35,9 @@ pub Item is Shown {
   }
 }
 
+// An object, or the first and last of a range of its openings.
+pub data Pick { object: Name, openings: (Opening, Opening)? }
+
 // Rounds up, so that light is never understated.
 pub fn lux_hours(lux_minutes: Int) -> Int { lux_minutes.ceil_div(60) }
 
