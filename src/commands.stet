@@ -3,6 +3,7 @@ import ./bookings { Booking }
 import ./days { Day }
 import ./protocol { Command }
 import ./reply { refuse }
+import ./reports
 import ./state { State }
 import ./units { Item, Name }
 
@@ -31,6 +32,10 @@ pub fn run(edit state: State, command: Command, tomorrow: Day) -> Text {
     :list(name, case, picks) => state.list(name, case, picks)
     :unlist(name, case) => state.unlist(name, case)
     :drop(name) => state.drop_proposal(name)
+    :confirm(name, plan) => {
+      state.confirm(name, plan, tomorrow)
+      return reports.calendar(state, name)
+    }
   }
 
   "OK"

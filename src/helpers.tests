@@ -4,6 +4,7 @@ import ./days { Day }
 import ./protocol
 import ./reports
 import ./state { State }
+import ./suggestions
 
 pub fn on(text: Str) -> Day { days.parse(text) else panic("not a date") }
 
@@ -39,6 +40,23 @@ fn respond(edit state: State, line: Str, tomorrow: Day) -> Text {
   match protocol.parse(line) {
     :query(query) => reports.run(state, query, tomorrow)
     :command(command) => commands.run(edit state, command, tomorrow)
+    :plan(name) => {
+      found = suggestions.search(state, name, tomorrow)
+      found.shortfall() else found.offer(edit state, name)
+    }
     :quit => "OK"
   }
+}
+
+// At 30 lux, the iris lasts for 40 days, the rose for 100 and each opening for 20.
+pub fn gallery() -> Desk {
+  desk_after([
+    "HOURS 2027-01-09 2028-12-31 10",
+    "CASE north 30,40,50",
+    "CASE south 50,100",
+    "OBJECT iris 12000 3 30-50",
+    "OBJECT rose 30000 3 30-50",
+    "BOOK psalter 6000 3 30-40 9",
+    "PROPOSE spring 2027-03-01 2027-04-29",
+  ])
 }

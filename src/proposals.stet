@@ -8,10 +8,22 @@ const max_listed_openings = 10_000
 // The objects that are acceptable in one case.
 pub data CaseList { case: Name, choices: List<Choice> }
 
-pub data Exhibition { span: Span, lists: List<CaseList> = [] }
+// No two plans have the same number, so it says which one a registrar has seen.
+pub data Plan { number: Int, rotations: List<Rotation> }
+
+// Any edit of a proposal takes it back to the first stage.
+pub type Stage = proposed | planned(Plan) | confirmed(Plan)
+
+pub data Exhibition { span: Span, lists: List<CaseList> = [], stage: Stage = :proposed }
 
 pub fn State.exhibition(self, name: Name) -> Exhibition {
   @exhibitions.get(name) else refuse(:missing, "there's no exhibition called {name}")
+}
+
+fn State.proposal(self, name: Name) -> Exhibition {
+  found = @exhibition(name)
+  if found.stage is :confirmed(_) { refuse(:confirmed, "{name} is already confirmed") }
+  found
 }
 
 pub fn State.propose(edit self, name: Name, span: Span, tomorrow: Day) {
@@ -28,13 +40,13 @@ pub fn State.propose(edit self, name: Name, span: Span, tomorrow: Day) {
 }
 
 pub fn State.move_proposal(edit self, name: Name, span: Span, tomorrow: Day) {
-  lists = @exhibition(name).lists
+  lists = @proposal(name).lists
   check_dates(span, tomorrow)
   @exhibitions.put(name, Exhibition { span, lists })
 }
 
 pub fn State.drop_proposal(edit self, name: Name) {
-  _ = @exhibition(name)
+  _ = @proposal(name)
   @exhibitions.remove(name)
 }
 
@@ -50,7 +62,7 @@ fn check_dates(span: Span, tomorrow: Day) {
 
 // Chooses a case for the exhibition, or replaces its list.
 pub fn State.list(edit self, name: Name, case: Name, picks: [Pick]) {
-  Exhibition { span, lists, .. } = @exhibition(name)
+  Exhibition { span, lists, .. } = @proposal(name)
   list = CaseList { case, choices: @choices(case, picks) }
   var changed = lists
   if lists.find_where(other => other.case == case) is some(at) {
@@ -71,7 +83,7 @@ pub fn State.list(edit self, name: Name, case: Name, picks: [Pick]) {
 }
 
 pub fn State.unlist(edit self, name: Name, case: Name) {
-  Exhibition { span, lists, .. } = @exhibition(name)
+  Exhibition { span, lists, .. } = @proposal(name)
   if not lists.any(list => list.case == case) { refuse(:missing, "{name} doesn't use case {case}") }
   @exhibitions.put(name, Exhibition { span, lists: lists.filter(list => list.case != case) })
 }
@@ -93,4 +105,51 @@ fn State.choices(self, case: Name, picks: [Pick]) -> List<Choice> {
   }
 
   openings.map((object, listed) => Choice { object, openings: listed.keys() })
+}
+
+// ## Plans
+
+// Gathers what the planner needs to know.
+pub fn State.brief(self, name: Name, tomorrow: Day) -> Brief {
+  Exhibition { span, lists, .. } = @proposal(name)
+  check_dates(span, tomorrow)
+  if lists.is_empty() {
+    refuse(:missing, "{name} has no cases yet, so choose some with LIST")
+  }
+
+  var brief = Brief { span, minutes: @minutes_each_day(span), cases: [], ledgers: Map() }
+  for CaseList { case, choices } in lists {
+    @check_case_is_free(case, span)
+    brief.cases.push(CaseBrief { case, lamps: @case(case).lamps, choices })
+    for choice in choices {
+      if not brief.ledgers.has(choice.object) {
+        brief.ledgers[choice.object] = @ledger(choice.object)
+      }
+    }
+  }
+
+  brief
+}
+
+// Returns the plan's number. The span and the lists are those that it was made for.
+pub fn State.keep_plan(
+  edit self,
+  name: Name,
+  span: Span,
+  lists: List<CaseList>,
+  rotations: List<Rotation>,
+) -> Int {
+  current = @proposal(name)
+  if current.span != span or current.lists != lists {
+    refuse(:stale, "{name} was edited during the search, so PLAN it again")
+  }
+
+  @plans_made += 1
+  @exhibitions.put(name, Exhibition {
+    span,
+    lists,
+    stage: :planned(Plan { number: @plans_made, rotations }),
+  })
+
+  @plans_made
 }

@@ -7,7 +7,7 @@ import ./units { Item, Lux, Minutes, Name, Opening, Pick, Week }
 
 const max_lamp_levels = 100
 
-pub type Request = query(Query) | command(Command) | quit
+pub type Request = query(Query) | command(Command) | plan(exhibition: Name) | quit
 
 pub type Query =
   | help
@@ -18,6 +18,7 @@ pub type Query =
   | light(Item)
   | exhibitions
   | lists(exhibition: Name)
+  | calendar(exhibition: Name)
 
 pub type Command =
   | set_case(name: Name, lamps: List<Lux>)
@@ -33,6 +34,7 @@ pub type Command =
   | list(exhibition: Name, case: Name, picks: List<Pick>)
   | unlist(exhibition: Name, case: Name)
   | drop(exhibition: Name)
+  | confirm(exhibition: Name, plan: Int)
 
 pub table Verb | arguments: Str                          | purpose: Str {
   case         | "name lux,lux,..."                      | "add a case, or change its lamp levels"
@@ -53,6 +55,9 @@ pub table Verb | arguments: Str                          | purpose: Str {
   list         | "exhibition case item..."               | "choose a case, and what it may show"
   unlist       | "exhibition case"                       | "take a case out of a proposal"
   lists        | "exhibition"                            | "show what each case may show"
+  plan         | "exhibition"                            | "suggest how to keep the cases filled"
+  confirm      | "exhibition plan"                       | "reserve a plan, and print its calendar"
+  calendar     | "exhibition"                            | "print the changeover days again"
   drop         | "exhibition"                            | "delete a proposal"
   exhibitions  | ""                                      | "list the exhibitions"
   help         | ""                                      | "show this list"
@@ -101,6 +106,14 @@ pub fn parse(line: [u8]) -> Request {
       :command(:list(parse_name(name), parse_name(case), words[3..].map(word => parse_pick(word))))
     (:unlist, [name, case]) => :command(:unlist(parse_name(name), parse_name(case)))
     (:lists, [name]) => :query(:lists(parse_name(name)))
+    (:plan, [name]) => :plan(parse_name(name))
+    (:confirm, [name, plan]) => :command(
+      :confirm(
+        parse_name(name),
+        plan.parse_digits(10) else refuse(:bad, "give the number that PLAN printed"),
+      )
+    )
+    (:calendar, [name]) => :query(:calendar(parse_name(name)))
     (:drop, [name]) => :command(:drop(parse_name(name)))
     (:exhibitions, []) => :query(:exhibitions)
     (:help, []) => :query(:help)

@@ -3,16 +3,19 @@
 import unicode
 
 pub type Reason =
-  | unknown  // There's no such command.
-  | usage    // The command has the wrong number of words.
-  | bad      // A word is malformed or out of range.
-  | missing  // There's nothing by that name.
-  | exists   // The name is taken.
-  | date     // The days have to be past, or have to be still to come.
-  | clash    // An object or a case would be booked twice on one day.
-  | light    // An object would get too much light.
-  | busy     // The server has too much to do.
-  | full     // One of the desk's quotas is used up.
+  | unknown    // There's no such command.
+  | usage      // The command has the wrong number of words.
+  | bad        // A word is malformed or out of range.
+  | missing    // There's nothing by that name.
+  | exists     // The name is taken.
+  | date       // The days have to be past, or have to be still to come.
+  | clash      // An object or a case would be booked twice on one day.
+  | light      // An object would get too much light.
+  | confirmed  // The exhibition is confirmed, so it can't be edited.
+  | gaps       // No way was found to keep every case filled.
+  | stale      // Something has changed since the plan was made.
+  | busy       // The server has too much to do.
+  | full       // One of the desk's quotas is used up.
 
 // A request that was turned down, and changed nothing.
 pub data Refusal { reason: Reason, detail: Text }

@@ -1,8 +1,9 @@
 // The commands that only read.
 import ./bookings { Booking }
 import ./days { Day, Span, date }
+import ./printouts
 import ./protocol { Query, Verb }
-import ./reply { listing }
+import ./reply { listing, refuse }
 import ./state { State }
 import ./units { Item, Name, Opening, hours_text, lux_hours }
 
@@ -17,6 +18,7 @@ pub fn run(state: State, query: Query, tomorrow: Day) -> Text {
     :light(item) => light(state, item, tomorrow)
     :exhibitions => exhibitions(state)
     :lists(name) => lists(state, name)
+    :calendar(name) => calendar(state, name)
   }
 }
 
@@ -119,11 +121,17 @@ fn exhibitions(state: State) -> Text {
   var rows = List<List<Text>>()
   for row in state.exhibitions.all() {
     exhibition = row.value()
-    rows.push([row.key(), "{date(exhibition.span.first)}", "{date(exhibition.span.last)}"])
+    stage: Text = match exhibition.stage {
+      :proposed => "proposed"
+      :planned(_) => "planned"
+      :confirmed(_) => "confirmed"
+    }
+
+    rows.push([row.key(), "{date(exhibition.span.first)}", "{date(exhibition.span.last)}", stage])
   }
 
   listing(
-    ["exhibition", "first", "last"],
+    ["exhibition", "first", "last", "stage"],
     rows,
     "OK {rows.size.with_noun("exhibition", "exhibitions")}",
   )
@@ -144,4 +152,9 @@ fn lists(state: State, name: Name) -> Text {
   }
 
   listing(["case", "object", "openings"], rows, "OK {exhibition.span}")
+}
+
+pub fn calendar(state: State, name: Name) -> Text {
+  :confirmed(plan) = state.exhibition(name).stage else refuse(:missing, "{name} isn't confirmed")
+  printouts.calendar(name, plan.rotations)
 }

@@ -1,5 +1,5 @@
 // The saved records.
-part proposals
+part proposals, reservations
 
 import server/saved_state
 import server/store
@@ -7,7 +7,7 @@ import ./bookings { Booking }
 import ./days { Day, Span }
 import ./ledger { Fault, Ledger, Terms }
 import ./reply { refuse }
-import ./rotation { Choice }
+import ./rotation { Brief, CaseBrief, Choice, Rotation, Stint }
 import ./units { Item, Lux, Minutes, Name, Opening, Pick, Week }
 
 const max_cases = 10_000
@@ -21,7 +21,9 @@ pub type State {
   pub readonly cases: store.Table<Name, Case> = store.Table(max_rows: max_cases),
   pub readonly objects: store.Table<Name, Ledger> = store.Table(max_rows: max_objects),
   pub readonly hours: store.Table<Day, Minutes> = store.Table(),
-  pub readonly exhibitions: store.Table<Name, Exhibition> = store.Table(max_rows: max_exhibitions),
+  pub readonly exhibitions: store.Table<Name, Exhibition, store.InMemory, ExhibitionIndexes> =
+    store.Table(max_rows: max_exhibitions),
+  plans_made: Int = 0,
 }
 
 pub State is store.Tables
@@ -31,7 +33,14 @@ pub const database = saved_state.Database<State>.new()
 pub fn State.new() -> State { State {} }
 
 pub State is saved_state.Stored {
-  fn rules(_before: State, _after: State, edit _tx: saved_state.Tx) {}
+  // This runs after every change, and nothing is saved if the rule is broken.
+  fn rules(before: State, after: State, edit tx: saved_state.Tx) {
+    are_filled = after.exhibitions.all_changes(
+      before.exhibitions,
+      (_, _, exhibition) => exhibition?.is_filled_if_confirmed() else true,
+    )
+    tx.guard_rule("a confirmed exhibition fills each of its cases every day", are_filled)
+  }
 }
 
 // ## Cases

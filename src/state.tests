@@ -1,17 +1,4 @@
-import ./helpers { Desk, desk_after }
-
-// At 30 lux, the iris lasts for 40 days, the rose for 100 and each opening for 20.
-fn gallery() -> Desk {
-  desk_after([
-    "HOURS 2027-01-09 2028-12-31 10",
-    "CASE north 30,40,50",
-    "CASE south 50,100",
-    "OBJECT iris 12000 3 30-50",
-    "OBJECT rose 30000 3 30-50",
-    "BOOK psalter 6000 3 30-40 9",
-    "PROPOSE spring 2027-03-01 2027-04-29",
-  ])
-}
+import ./helpers { Desk, gallery, on }
 
 test "a proposal's dates and lists can be changed" {
   var desk = gallery()
@@ -54,4 +41,94 @@ test "a proposal that makes no sense is refused" {
   ] {
     expect desk.send(line).cut(':').0 == "ERR {reason}"
   }
+}
+
+const spring_calendar = """
+    date        day  case   before opening
+    2027-03-01  Mon  north  install psalter/4 at 30 lux
+    2027-03-01  Mon  south  install rose at 50 lux
+    2027-03-21  Sun  north  turn to psalter/5 at 30 lux
+    2027-04-10  Sat  north  replace psalter with iris at 30 lux
+    2027-04-30  Fri  north  remove iris
+    2027-04-30  Fri  south  remove rose
+  OK spring is confirmed, with 4 changeover days
+  """
+
+// Its plan is number 1, and prints `spring_calendar`.
+fn planned_spring() -> Desk {
+  var desk = gallery()
+  desk.accept([
+    "LOAN iris 2028-06-01 2028-06-20 30 10 tate",
+    "LIST spring north psalter/4-5 iris",
+    "LIST spring south rose",
+    "PLAN spring",
+  ])
+  desk
+}
+
+test "confirming prints the calendar, and reserves the light once however often it's sent" {
+  var desk = planned_spring()
+  expect desk.send("CALENDAR spring") == "ERR missing: spring isn't confirmed"
+  for line in ["CONFIRM spring 1", "CONFIRM spring 1", "CALENDAR spring"] {
+    expect desk.send(line) == spring_calendar
+  }
+
+  expect desk.send("DIARY psalter") == """
+      first       last        item       lux  hours  lux-hours  for
+      2027-03-01  2027-03-20  psalter/4  30   200    6000       exhibition spring, case north
+      2027-03-21  2027-04-09  psalter/5  30   200    6000       exhibition spring, case north
+    OK 2 bookings
+    """
+  expect desk.send("LOAN rose 2029-01-01 2029-01-01 1 1 met").starts_with("ERR light")
+}
+
+test "a plan that no longer holds isn't confirmed, even in part" {
+  (meanwhile, reason) = each(
+    ("LOAN rose 2027-04-29 2027-05-01 0 0 met", "clash"),
+    ("LOAN rose 2029-01-01 2029-01-01 1 1 met", "light"),
+    ("SHOWN rose 2026-01-01 2026-01-01 1 1 hall", "light"),
+    ("HOURS 2027-04-29 2027-04-29 10h01", "light"),
+    ("REVISE rose 29999 3 30-50", "light"),
+    ("REVISE iris 12000 3 40-50", "stale"),
+    ("CASE south 40", "stale"),
+    ("UNLIST spring south", "stale"),
+    ("MOVE spring 2027-03-02 2027-04-29", "stale"),
+    ("PLAN spring", "stale"),
+  )
+  var desk = planned_spring()
+  desk.accept([meanwhile])
+  expect desk.send("CONFIRM spring 1").cut(':').0 == "ERR {reason}"
+  expect desk.send("DIARY psalter") == "OK 0 bookings"
+}
+
+test "a plan can't be confirmed once its opening day has come" {
+  var desk = planned_spring()
+  desk.today = on("2027-03-01")
+  expect desk.send("CONFIRM spring 1").starts_with("ERR date")
+}
+
+test "a confirmed exhibition can't be edited, and has its cases to itself" {
+  var desk = planned_spring()
+  desk.accept([
+    "PROPOSE summer 2027-04-29 2027-05-05",
+    "LIST summer north psalter/1",
+    "PLAN summer",
+    "CONFIRM spring 1",
+  ])
+  for line in [
+    "DROP spring",
+    "PLAN spring",
+    "LIST spring north rose",
+    "UNLIST spring north",
+    "MOVE spring 2027-03-02 2027-04-29",
+    "CONFIRM spring 2",
+  ] {
+    expect desk.send(line).starts_with("ERR confirmed")
+  }
+
+  for line in ["CONFIRM summer 2", "PLAN summer"] {
+    expect desk.send(line) == "ERR clash: spring has case north from 2027-03-01 to 2027-04-29"
+  }
+
+  desk.accept(["MOVE summer 2027-04-30 2027-05-05", "PLAN summer", "CONFIRM summer 3"])
 }

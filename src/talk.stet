@@ -2,6 +2,7 @@
 import cores
 import error
 import net
+import tasks
 import zone { Zone }
 import server/listener
 import server/rules
@@ -11,8 +12,11 @@ import ./protocol
 import ./reply { Refusal, refuse }
 import ./reports
 import ./state { database, State }
+import ./suggestions
+import ./units { Name }
 
 const max_line_size = 8_192
+const max_thinking_time = 60s
 
 // A person is typing, and may stop to think.
 pub const options: listener.Options = listener.Options { idle_timeout: 30m }
@@ -55,19 +59,41 @@ fn respond(line: [u8], local: Zone) -> Answer {
 }
 
 fn carry_out(request: protocol.Request, local: Zone) -> Answer {
-  match request {
-    :query(query) => Answer { text: report(query, day_after(Clock.now(), local)) }
-    :command(command) => Answer {
-      text: change(local, (state, tomorrow) => commands.run(edit state, command, tomorrow)),
-    }
-    :quit => Answer { text: "OK goodbye", is_last: true }
+  text = match request {
+    :query(query) => read(local, (state, tomorrow) => reports.run(state, query, tomorrow))
+    :command(command) =>
+      change(local, (state, tomorrow) => commands.run(edit state, command, tomorrow))
+    :plan(name) => plan(name, local)
+    :quit => "OK goodbye"
   }
+
+  Answer { text, is_last: request is :quit }
 }
 
-// A long report doesn't hold up the other connections.
-fn report(query: protocol.Query, tomorrow: Day) -> Text {
-  state = database.state()
-  cores.compute(() => reports.run(state, query, tomorrow)) else refuse(:busy, "try again later")
+fn plan(name: Name, local: Zone) -> Text {
+  found = read(local, (state, tomorrow) => suggestions.search(state, name, tomorrow))
+  found.shortfall() else change(local, (state, _) => found.offer(edit state, name))
+}
+
+// Runs `work` on what's saved, without holding up the other connections.
+fn read<T: Copy + Owned>(
+  local: Zone,
+  work: pure fn(State, Day) -> T fails Refusal uses nothing,
+) -> T {
+  (state, tomorrow) = (database.state(), day_after(Clock.now(), local))
+  limits = tasks.Limits { cpu: :total(max_thinking_time) }
+  answer = tasks.isolated(
+    limits: limits,
+    () => cores.compute(() => work(state, tomorrow)),
+  ) catch tasks.StopReport(report) {
+    match report.reason {
+      :cpu | :memory => refuse(:full, "that's too much to work out at once")
+      :canceled | :shutdown => refuse(:busy, "try again later")
+      :panic => panic("a report or a search panicked")
+    }
+  }
+
+  answer else refuse(:busy, "try again later")
 }
 
 // Runs `apply` on a draft of the State, and returns its reply once its edits are on disk.

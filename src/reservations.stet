@@ -1,0 +1,77 @@
+// Confirmed exhibitions, whose stints are booked in their objects' ledgers.
+part of state
+
+// Only confirmed exhibitions are in these indexes.
+data ExhibitionIndexes { case_and_last_day: store.Index<(Name, Day)> }
+
+ExhibitionIndexes is store.Indexes<Name, Exhibition> {
+  fn add_keys(edit self, _name: Name, exhibition: Exhibition) {
+    :confirmed(plan) = exhibition.stage else return
+    for rotation in plan.rotations {
+      @case_and_last_day.add((rotation.case, exhibition.span.last))
+    }
+  }
+}
+
+// Reserves the plan with this number. Much may have changed since it was made, so it's all checked
+// again. Confirming it a second time does nothing, so a client that lost the reply can ask again.
+pub fn State.confirm(edit self, name: Name, number: Int, tomorrow: Day) {
+  exhibition = @exhibition(name)
+  plan = match exhibition.stage {
+    :planned(latest) if latest.number == number => latest
+    :confirmed(reserved) if reserved.number == number => return
+    :confirmed(_) => refuse(:confirmed, "{name} is already confirmed, with another plan")
+    :proposed | :planned(_) => refuse(:stale, "that isn't the current plan, so PLAN {name} again")
+  }
+
+  check_dates(exhibition.span, tomorrow)
+  for rotation in plan.rotations {
+    @check_case_is_free(rotation.case, exhibition.span)
+    @check_lamps(rotation)
+  }
+
+  for object, added in @bookings_for(name, plan) { @book(object, added, tomorrow) }
+  @exhibitions.put(name, Exhibition { ..exhibition, stage: :confirmed(plan) })
+}
+
+// A case's exhibitions don't overlap, so only the first that hasn't closed by then can clash.
+fn State.check_case_is_free(self, case: Name, span: Span) {
+  var later = @exhibitions.all_by(it => it.case_and_last_day).under(case).from((case, span.first))
+  row = later.next() else return
+  taken = row.value().span
+  if taken.overlaps(span) { refuse(:clash, "{row.key()} has case {case} from {taken}") }
+}
+
+fn State.check_lamps(self, rotation: Rotation) {
+  lamps = @case(rotation.case).lamps
+  for Stint { item, lux, .. } in rotation.stints {
+    terms = @objects.read(item.object, found => found.terms) else panic("no object is ever removed")
+    if not lamps.has(lux) or not terms.suits(lux) {
+      refuse(:stale, "{item} can no longer be shown at {lux} lux in {rotation.case}")
+    }
+  }
+}
+
+// Returns each object's bookings, at the current opening hours.
+fn State.bookings_for(self, name: Name, plan: Plan) -> Map<Name, List<Booking>> {
+  var by_object = Map<Name, List<Booking>>()
+  for rotation in plan.rotations {
+    for Stint { span, item, lux } in rotation.stints {
+      by_object.get_or_insert(item.object, []).push(Booking {
+        span,
+        purpose: :exhibition(name, rotation.case),
+        opening: item.opening,
+        lux,
+        minutes: @minutes_each_day(span),
+      })
+    }
+  }
+
+  by_object
+}
+
+fn Exhibition.is_filled_if_confirmed(self) -> Bool {
+  :confirmed(plan) = @stage else return true
+  plan.rotations.map(rotation => rotation.case) == @lists.map(list => list.case)
+    and plan.rotations.all(rotation => rotation.gaps(@span).is_empty())
+}

@@ -1,0 +1,31 @@
+// The PLAN command. Its search runs on a snapshot, outside any change, so that it holds nobody up.
+import ./days { Day }
+import ./planner
+import ./printouts
+import ./reply { Refusal }
+import ./rotation { Brief, Rotation }
+import ./state { CaseList, State }
+import ./units { Name }
+
+pub data Suggestion { lists: List<CaseList>, brief: Brief, rotations: List<Rotation> }
+
+pub fn search(state: State, name: Name, tomorrow: Day) -> Suggestion {
+  brief = state.brief(name, tomorrow)
+  rotations = planner.plan(brief)
+  Suggestion { lists: state.exhibition(name).lists, brief, rotations }
+}
+
+// Returns the reply for a suggestion that leaves a case empty, which can't be confirmed.
+pub fn Suggestion.shortfall(self) -> Text? {
+  empty_days = @rotations.sum(rotation => rotation.gaps(@brief.span).sum(gap => gap.size()))
+  if empty_days == 0 { return none }
+
+  detail = "found nothing for {empty_days.with_noun("day", "days")}, so list more objects or change the dates"
+  printouts.suggestion(@brief, @rotations, Refusal { reason: :gaps, detail }.reply())
+}
+
+// Keeps the suggestion as the plan that can be confirmed, and returns the reply.
+pub fn Suggestion.offer(self, edit state: State, name: Name) -> Text {
+  number = state.keep_plan(name, @brief.span, @lists, @rotations)
+  printouts.suggestion(@brief, @rotations, "OK to reserve this, send CONFIRM {name} {number}")
+}
