@@ -1,7 +1,7 @@
 // Where an object is on a range of days, and how it's lit there.
 import bytes { Bytes }
 import ./days { Day, Span }
-import ./units { Lux, Minutes, Name, Opening }
+import ./units { Lux, Minutes, Name, Opening, Week }
 
 pub type Purpose = display(place: Name) | loan(borrower: Name) | exhibition(name: Name, case: Name)
 
@@ -38,4 +38,10 @@ pub fn Booking.before(self, day: Day) -> Booking? {
 
   span = Span { first: @span.first, last: min(@span.last, day - 1) }
   Booking { ..self, span, minutes: @minutes[..span.size()] }
+}
+
+pub fn Booking.set_hours(edit self, span: Span, week: Week) {
+  for day in max(span.first, @span.first)..=min(span.last, @span.last) {
+    @minutes[day - @span.first] = days.minutes_on(day, week)
+  }
 }

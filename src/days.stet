@@ -30,8 +30,10 @@ pub fn Span.overlaps(self, other: Span) -> Bool { @first <= other.last and other
 pub fn Span.minutes_each_day(self, week: Week) -> List<Minutes> {
   claim result.size == @last - @first + 1
 
-  List.filled_by(@size(), i => week[date(@first + i).weekday() - 1])
+  List.filled_by(@size(), i => minutes_on(@first + i, week))
 }
+
+pub fn minutes_on(day: Day, week: Week) -> Minutes { week[date(day).weekday() - 1] }
 
 pub fn parse(text: Str) -> Day? { Day.of((try time.Date.parse(text)).day_number()) }
 

@@ -3,7 +3,7 @@
 import ./bookings { Booking }
 import ./days { Day, Span, Years, period_end }
 import ./exposure { Period, light_in, light_on }
-import ./units { Item, Lux, LuxHours, Name, Opening }
+import ./units { Item, Lux, LuxHours, Name, Opening, Week }
 
 // What the conservator allows, for each opening.
 pub data Terms { allowance: LuxHours, years: Years, dimmest: Lux, brightest: Lux }
@@ -93,6 +93,18 @@ pub fn Ledger.revise(edit self, terms: Terms, tomorrow: Day) fails Fault {
   claim identical(@bookings, old @bookings)
 
   self = checked(terms, @openings, copy @bookings, tomorrow)
+}
+
+// Gives the exhibitions' days in the span new opening hours. A loan keeps the borrower's.
+pub fn Ledger.retime(edit self, span: Span, week: Week, tomorrow: Day) fails Fault {
+  claim if succeeds { @safe_from == tomorrow }
+
+  var bookings = copy @bookings
+  for edit booking in bookings {
+    if booking.purpose is :exhibition(_, _) { booking.set_hours(span, week) }
+  }
+
+  self = checked(@terms, @openings, bookings, tomorrow)
 }
 
 // Gives up the days from tomorrow on in the bookings that `is_chosen` picks.

@@ -2,11 +2,12 @@
 part of state
 
 // Only confirmed exhibitions are in these indexes.
-data ExhibitionIndexes { case_and_last_day: store.Index<(Name, Day)> }
+data ExhibitionIndexes { case_and_last_day: store.Index<(Name, Day)>, last_day: store.Index<Day> }
 
 ExhibitionIndexes is store.Indexes<Name, Exhibition> {
   fn add_keys(edit self, _name: Name, exhibition: Exhibition) {
     :confirmed(plan) = exhibition.stage else return
+    @last_day.add(exhibition.span.last)
     for rotation in plan.rotations {
       @case_and_last_day.add((rotation.case, exhibition.span.last))
     }
@@ -68,6 +69,28 @@ fn State.bookings_for(self, name: Name, plan: Plan) -> Map<Name, List<Booking>> 
   }
 
   by_object
+}
+
+// Returns the objects that a confirmed exhibition shows on any day of the span.
+fn State.objects_on_show(self, span: Span) -> Set<Name> {
+  var objects = Set<Name>()
+  for row in @exhibitions.all_by(it => it.last_day).from(span.first) {
+    :confirmed(plan) = row.value().stage else panic("only confirmed exhibitions are indexed")
+    objects.add_all(plan.objects_during(span))
+  }
+
+  objects
+}
+
+fn Plan.objects_during(self, span: Span) -> Set<Name> {
+  var objects = Set<Name>()
+  for rotation in @rotations {
+    for stint in rotation.stints {
+      if stint.span.overlaps(span) { objects.add(stint.item.object) }
+    }
+  }
+
+  objects
 }
 
 fn Exhibition.is_filled_if_confirmed(self) -> Bool {

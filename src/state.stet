@@ -61,12 +61,17 @@ fn State.case(self, name: Name) -> Case {
 
 // ## Opening hours
 
+// Confirmed exhibitions follow the new hours, so those are refused if an object can't bear them.
 pub fn State.set_hours(edit self, span: Span, week: Week, tomorrow: Day) {
   if span.first < tomorrow {
     refuse(:date, "hours can be set from tomorrow, {days.date(tomorrow)}")
   }
 
   for i, minutes in span.minutes_each_day(week) { @hours.put(span.first + i, minutes) }
+
+  for object in @objects_on_show(span) {
+    @edit_ledger(object, found => found.retime(span, week, tomorrow))
+  }
 }
 
 // A day whose hours haven't been set isn't taken to be dark.

@@ -132,3 +132,18 @@ test "a confirmed exhibition can't be edited, and has its cases to itself" {
 
   desk.accept(["MOVE summer 2027-04-30 2027-05-05", "PLAN summer", "CONFIRM summer 3"])
 }
+
+test "new opening hours change what's reserved, and are refused if that would be too much" {
+  var desk = planned_spring()
+  desk.accept(["CONFIRM spring 1"])
+  expect desk.send("HOURS 2027-04-29 2027-05-09 11")
+    == "ERR light: iris would get 12030 lux-hours from 2025-06-21 to 2028-06-20, and is allowed 12000"
+
+  desk.accept(["HOURS 2027-04-28 2027-04-28 0", "HOURS 2027-04-29 2028-12-31 11"])
+  expect desk.send("DIARY iris") == """
+      first       last        item  lux  hours  lux-hours  for
+      2027-04-10  2027-04-29  iris  30   191    5730       exhibition spring, case north
+      2028-06-01  2028-06-20  iris  30   200    6000       loan to tate
+    OK 2 bookings
+    """
+}
