@@ -34,9 +34,7 @@ pub fn Booking.light(self) -> Int { @lux * @total_minutes() }
 
 // Returns the part of the booking that comes before a day, if there's any.
 pub fn Booking.before(self, day: Day) -> Booking? {
-  if day <= @span.first { return none }
-
-  span = Span { first: @span.first, last: min(@span.last, day - 1) }
+  span = try @span.before(day)
   Booking { ..self, span, minutes: @minutes[..span.size()] }
 }
 

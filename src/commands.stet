@@ -36,6 +36,11 @@ pub fn run(edit state: State, command: Command, tomorrow: Day) -> Text {
       state.confirm(name, plan, tomorrow)
       return reports.calendar(state, name)
     }
+    :cancel(name) => {
+      state.cancel(name, tomorrow)
+      if state.exhibition(name).stage is :confirmed(_) { return "OK {name} closes today" }
+      return "OK {name} is a proposal again"
+    }
   }
 
   "OK"

@@ -27,6 +27,11 @@ pub fn Span.has(self, day: Int) -> Bool { @first <= day <= @last }
 
 pub fn Span.overlaps(self, other: Span) -> Bool { @first <= other.last and other.first <= @last }
 
+// Returns the part that comes before a day, if there's any.
+pub fn Span.before(self, day: Day) -> Span? {
+  if @first < day { Span { first: @first, last: min(@last, day - 1) } } else { none }
+}
+
 pub fn Span.minutes_each_day(self, week: Week) -> List<Minutes> {
   claim result.size == @last - @first + 1
 

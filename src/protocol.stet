@@ -35,6 +35,7 @@ pub type Command =
   | unlist(exhibition: Name, case: Name)
   | drop(exhibition: Name)
   | confirm(exhibition: Name, plan: Int)
+  | cancel(exhibition: Name)
 
 pub table Verb | arguments: Str                          | purpose: Str {
   case         | "name lux,lux,..."                      | "add a case, or change its lamp levels"
@@ -58,6 +59,7 @@ pub table Verb | arguments: Str                          | purpose: Str {
   plan         | "exhibition"                            | "suggest how to keep the cases filled"
   confirm      | "exhibition plan"                       | "reserve a plan, and print its calendar"
   calendar     | "exhibition"                            | "print the changeover days again"
+  cancel       | "exhibition"                            | "give up a confirmed exhibition's days after today"
   drop         | "exhibition"                            | "delete a proposal"
   exhibitions  | ""                                      | "list the exhibitions"
   help         | ""                                      | "show this list"
@@ -114,6 +116,7 @@ pub fn parse(line: [u8]) -> Request {
       )
     )
     (:calendar, [name]) => :query(:calendar(parse_name(name)))
+    (:cancel, [name]) => :command(:cancel(parse_name(name)))
     (:drop, [name]) => :command(:drop(parse_name(name)))
     (:exhibitions, []) => :query(:exhibitions)
     (:help, []) => :query(:help)

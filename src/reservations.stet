@@ -35,6 +35,32 @@ pub fn State.confirm(edit self, name: Name, number: Int, tomorrow: Day) {
   @exhibitions.put(name, Exhibition { ..exhibition, stage: :confirmed(plan) })
 }
 
+// Gives up the exhibition's days from tomorrow on. One that has opened is kept, with today as its
+// last day, and any other becomes a proposal again.
+pub fn State.cancel(edit self, name: Name, tomorrow: Day) {
+  Exhibition { span, lists, stage } = @exhibition(name)
+  :confirmed(plan) = stage else refuse(:missing, "{name} isn't confirmed")
+  if span.last < tomorrow { refuse(:date, "{name} has no days left") }
+
+  for object in plan.objects_during(span) {
+    @edit_ledger(
+      object,
+      found => found.release(
+        tomorrow,
+        booking => booking.purpose is :exhibition(holder, _) and holder == name,
+      ),
+    )
+  }
+
+  shown = span.before(tomorrow) else return @exhibitions.put(name, Exhibition { span, lists })
+  rotations = plan.rotations.map(rotation => rotation.before(tomorrow))
+  @exhibitions.put(name, Exhibition {
+    span: shown,
+    lists,
+    stage: :confirmed(Plan { ..plan, rotations }),
+  })
+}
+
 // A case's exhibitions don't overlap, so only the first that hasn't closed by then can clash.
 fn State.check_case_is_free(self, case: Name, span: Span) {
   var later = @exhibitions.all_by(it => it.case_and_last_day).under(case).from((case, span.first))

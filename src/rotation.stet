@@ -1,5 +1,5 @@
 // What the planner is asked, and what it answers.
-import ./days { Span }
+import ./days { Day, Span }
 import ./ledger { Ledger }
 import ./units { Item, Lux, Minutes, Name, Opening }
 
@@ -20,6 +20,13 @@ pub data Stint { span: Span, item: Item, lux: Lux }
 
 // What one case shows, in order.
 pub data Rotation { case: Name, stints: List<Stint> }
+
+pub fn Rotation.before(self, day: Day) -> Rotation {
+  Rotation {
+    ..self,
+    stints: @stints.filter_map(stint => Stint { ..stint, span: try stint.span.before(day) }),
+  }
+}
 
 // Returns the days of the span on which the case is empty.
 pub fn Rotation.gaps(self, span: Span) -> List<Span> {

@@ -147,3 +147,45 @@ test "new opening hours change what's reserved, and are refused if that would be
     OK 2 bookings
     """
 }
+
+test "canceling before the opening frees the light and the cases, and leaves loans alone" {
+  var desk = planned_spring()
+  desk.accept(["CONFIRM spring 1"])
+  desk.today = on("2027-02-28")
+  expect desk.send("CANCEL spring") == "OK spring is a proposal again"
+  expect desk.send("CANCEL spring") == "ERR missing: spring isn't confirmed"
+  expect desk.send("CONFIRM spring 1").starts_with("ERR stale")
+  desk.accept(["PLAN spring"])
+  expect desk.send("CONFIRM spring 2") == spring_calendar
+}
+
+test "canceling after the opening keeps the light so far, and frees only that exhibition's days" {
+  var desk = planned_spring()
+  desk.accept([
+    "CONFIRM spring 1",
+    "PROPOSE autumn 2027-10-01 2027-10-02",
+    "LIST autumn north psalter/9",
+    "PLAN autumn",
+    "CONFIRM autumn 2",
+  ])
+  desk.today = on("2027-03-21")
+  expect desk.send("CANCEL spring") == "OK spring closes today"
+  expect desk.send("CANCEL spring") == "ERR date: spring has no days left"
+  expect desk.send("DIARY psalter") == """
+      first       last        item       lux  hours  lux-hours  for
+      2027-03-01  2027-03-20  psalter/4  30   200    6000       exhibition spring, case north
+      2027-03-21  2027-03-21  psalter/5  30   10     300        exhibition spring, case north
+      2027-10-01  2027-10-02  psalter/9  40   20     800        exhibition autumn, case north
+    OK 3 bookings
+    """
+  expect desk.send("CALENDAR spring").contains("2027-03-22  Mon  north  remove psalter\n")
+  expect desk.send("ERASE psalter 2027-03-01").starts_with("ERR missing")
+  expect desk.send("DROP spring").starts_with("ERR confirmed")
+
+  desk.accept([
+    "PROPOSE next 2027-03-22 2027-04-10",
+    "LIST next north iris",
+    "PLAN next",
+    "CONFIRM next 3",
+  ])
+}
