@@ -15,12 +15,27 @@ pub spec fn dose(booking: Booking, opening: Opening, day: Int) -> Int {
 }
 
 pub spec fn light_on(bookings: [Booking], opening: Opening, day: Int) -> Int {
+  claim result >= 0
+
   bookings.sum(booking => dose(booking, opening, day))
 }
 
 // The light on the days from `first` up to, but not including, `end`.
 pub spec fn light_in(bookings: [Booking], opening: Opening, first: Int, end: Int) -> Int {
   range_list(first, end).sum(day => light_on(bookings, opening, day))
+}
+
+pub proof fn includes_each_day(
+  bookings: [Booking],
+  opening: Opening,
+  first: Int,
+  end: Int,
+  day: Int,
+) {
+  require first <= day < end
+  claim light_in(bookings, opening, first, end) >= light_on(bookings, opening, day)
+
+  prove range_list(first, end)[day - first] == day
 }
 
 // ## Working them out

@@ -84,6 +84,15 @@ pub fn Ledger.book(edit self, added: [Booking], tomorrow: Day) fails Fault {
   claim @terms == old @terms and @openings == old @openings
   claim if fails { identical(self, old self) }
 
+  // Showing one opening costs the others nothing.
+  claim every opening: Opening {
+    if added.all(booking => booking.opening is some(shown) and shown != opening) {
+      every day: Day {
+        light_on(@bookings, opening, day) == light_on(old @bookings, opening, day)
+      }
+    }
+  }
+
   bookings = (@bookings + added).sorted_by(booking => booking.span.first)
   self = checked(@terms, @openings, bookings, tomorrow)
 }
@@ -236,4 +245,25 @@ pub Ledger is StandIn {
 // An object is never in two places on one day.
 pub proof fn one_place_a_day(ledger: Ledger, day: Day) {
   claim ledger.bookings.count(booking => booking.span.first <= day <= booking.span.last) <= 1
+}
+
+// However the periods are drawn, an opening never gets more than its allowance in 365 days for each
+// year of its terms, if it's lit on one of those that's still to come.
+pub proof fn never_overexposed(ledger: Ledger, opening: Opening, span: Span, lit_day: Day) {
+  require opening <= ledger.openings, span.last - span.first < 365 * ledger.terms.years
+  require span.first <= lit_day <= span.last, lit_day >= ledger.safe_from
+  require light_on(ledger.bookings, opening, lit_day) > 0
+  claim light_in(ledger.bookings, opening, span.first, span.last + 1) <= ledger.terms.allowance * 60
+
+  end = period_end(span.first, ledger.terms.years)
+  exposure.includes_each_day(
+    ledger.bookings,
+    opening,
+    max(span.first, ledger.safe_from),
+    end,
+    lit_day,
+  )
+  prove light_in(ledger.bookings, opening, max(span.first, ledger.safe_from), end) > 0
+  prove light_in(ledger.bookings, opening, span.first, span.last + 1)
+    <= light_in(ledger.bookings, opening, span.first, end)
 }

@@ -38,6 +38,12 @@ pub fn Rotation.gaps(self, span: Span) -> List<Span> {
 
   var found = List<Span>(), next = Int(span.first)
   for stint in @stints {
+    invariant if found.is_empty() {
+      every day in span.first..next {
+        any shown in @stints { shown.span.first <= day <= shown.span.last }
+      }
+    }
+
     if next < stint.span.first { found.push(Span { first: next, last: stint.span.first - 1 }) }
     next = stint.span.last + 1
   }
