@@ -1,9 +1,10 @@
 // These tests run the real main on a simulated network, disk and clock.
+import tasks
 import server/scenarios {
   checkpoint, move_clock, power_loss, send_sigterm, set_disk_fault, start, write_bytes,
 }
 import ./days
-import ./helpers { on }
+import ./helpers { is_ok, last_line, on }
 
 with scenarios
 
@@ -82,5 +83,70 @@ test "today is the date in the museum's time zone" {
     send_sigterm()
     start(["TZ=NZDT-13"])
     expect send("bo", line) == "OK 100 lux-hours"
+  })
+}
+
+// Spring (plan 1) shows the iris and the rose. Autumn (plan 2) wants the last of the rose's light.
+fn plan_two_exhibitions() {
+  lines = """
+    HOURS 2027-03-01 2027-10-31 10
+    CASE north 50
+    CASE south 50
+    OBJECT iris 5000 1 50
+    OBJECT rose 5000 1 50
+    PROPOSE spring 2027-03-01 2027-03-10
+    LIST spring north iris
+    LIST spring south rose
+    PROPOSE autumn 2027-10-01 2027-10-10
+    LIST autumn south rose
+    """
+  expect send("setup", lines).lines() == List<Str>.filled(10, "OK")
+  for name in ["spring", "autumn"] { expect is_ok(send("setup", "PLAN {name}")) }
+}
+
+test "when three clients want the same light at once, just one gets it" {
+  with_server(() => {
+    plan_two_exhibitions()
+    lines = ["CONFIRM spring 1", "CONFIRM autumn 2", "LOAN rose 2027-06-01 2027-06-10 50 10 tate"]
+    replies = simulate(only: [], () => tasks.map(lines, line => send(line, line)))
+    expect replies.count(reply => is_ok(reply)) == 1
+    expect replies.count(reply => reply.starts_with("ERR light")) == 2
+    expect last_line(send("reader", "DIARY rose")) == "OK 1 booking"
+    expect (send("reader", "DIARY iris") != "OK 0 bookings") == is_ok(replies[0])
+  })
+}
+
+test "a plan can't be confirmed if its list was replaced while it was being made" {
+  with_server(() => {
+    plan_two_exhibitions()
+    lines = ["PLAN autumn", "LIST autumn south iris"]
+    _ = simulate(only: [], () => tasks.map(lines, line => send(line, line)))
+    _ = send("ann", "CONFIRM autumn 3")
+    expect send("ann", "DIARY rose") == "OK 0 bookings"
+  })
+}
+
+test "a confirmation that's refused for its second object doesn't reserve its first" {
+  with_server(() => {
+    plan_two_exhibitions()
+    expect is_ok(send("ann", "CONFIRM autumn 2"))
+    expect send("ann", "CONFIRM spring 1").starts_with("ERR light: rose")
+    expect send("ann", "DIARY iris") == "OK 0 bookings"
+  })
+}
+
+// Each run has a crash, a power loss, a full disk or a failed sync at some step.
+test "whatever fails, a plan is reserved whole or not at all, and a confirmed one is kept" {
+  with_server(() => {
+    plan_two_exhibitions()
+    reply = simulate(() => send("ann", "CONFIRM spring 1"))
+
+    was_saved = is_ok(send("bo", "CALENDAR spring"))
+    expect was_saved or not reply.contains("OK spring is confirmed")
+    expect not was_saved or not reply.contains("wasn't saved")
+    for object in ["iris", "rose"] {
+      count = last_line(send("bo", "DIARY {object}"))
+      expect count == if was_saved { "OK 1 booking" } else { "OK 0 bookings" }
+    }
   })
 }
