@@ -28,9 +28,17 @@ pub fn Timetable.minutes(self, stretch: Stretch) -> Int {
   @elapsed[stretch.end] - @elapsed[stretch.first]
 }
 
+// Returns the whole stretch if it has no open day.
+pub fn Timetable.through_first_open_day(self, stretch: Stretch) -> Stretch {
+  var start = Stretch { first: stretch.first, end: stretch.first + 1 }
+  while start.end < stretch.end and @minutes(start) == 0 { start.end += 1 }
+  start
+}
+
 // The part of a rolling period that's in the exhibition, and the lux-minutes that it has left.
 type Limit { days: Stretch, spare: Int }
 
+// The limits are in order of their first days, and of their ends too.
 pub type Budget { limits: List<Limit> }
 
 // Thousands of periods overlap an exhibition, but one that lies within another, and has no less to
@@ -57,14 +65,14 @@ pub fn Budget.new(ledger: Ledger, opening: Opening, span: Span) -> Budget {
   Budget { limits }
 }
 
-// How much work each of the other methods is.
+// The most work that one of the other methods can be.
 pub fn Budget.size(self) -> Size { @limits.size }
 
 // Returns the longest start of the stretch for which the opening can be lit at this level.
 pub fn Budget.affordable(self, timetable: Timetable, wanted: Stretch, lux: Int) -> Stretch {
   var end = wanted.end
-  for limit in @limits {
-    lit = limit.days.within(Stretch { first: wanted.first, end }) else continue
+  for limit in @limits[@first_limit_in(wanted)..] {
+    lit = limit.days.within(Stretch { first: wanted.first, end }) else break
     if lux * timetable.minutes(lit) <= limit.spare { continue }
 
     cutoff = timetable.elapsed[lit.first] + limit.spare / lux
@@ -80,7 +88,13 @@ pub fn Budget.can_afford(self, timetable: Timetable, wanted: Stretch, lux: Int) 
 
 // A negative level gives the light back.
 pub fn Budget.spend(edit self, timetable: Timetable, stretch: Stretch, lux: Int) {
-  for edit limit in @limits {
-    if limit.days.within(stretch) is some(lit) { limit.spare -= lux * timetable.minutes(lit) }
+  start = @first_limit_in(stretch)
+  for edit limit in @limits[start..] {
+    lit = limit.days.within(stretch) else break
+    limit.spare -= lux * timetable.minutes(lit)
   }
+}
+
+fn Budget.first_limit_in(self, stretch: Stretch) -> Size {
+  @limits.partition_point(limit => limit.days.end <= stretch.first)
 }

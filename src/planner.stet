@@ -161,11 +161,7 @@ fn Board.longest_run(self, case: Size, wanted: Stretch) -> List<Placement> {
     run = @run(case, candidate, wanted)
     end = run.last()?.days.end else continue
     if end == wanted.end { return run }
-
-    // A spent object could stand in while the museum is closed, but it isn't worth installing.
-    if end > best_end and @timetable.minutes(Stretch { first: wanted.first, end }) > 0 {
-      (best, best_end) = (run, end)
-    }
+    if end > best_end { (best, best_end) = (run, end) }
   }
 
   best
@@ -175,10 +171,15 @@ fn Board.longest_run(self, case: Size, wanted: Stretch) -> List<Placement> {
 // opening to opening, beginning with those that last longest.
 fn Board.run(self, case: Size, candidate: Size, wanted: Stretch) -> List<Placement> {
   Candidate { object, pages, lamps } = @cases[case].candidates[candidate]
+
+  // A spent object could stand in while the museum is closed, but it isn't worth installing.
+  least = @timetable.through_first_open_day(wanted)
+  can_start = not @is_taken[object][least.first..least.end].has(true)
+    and pages.any(page => @budgets[page.budget].can_afford(@timetable, least, lamps[0]))
+  if not can_start { return [] }
+
   free_days = @is_taken[object][wanted.first..wanted.end].find(true) else wanted.size()
   var rest = Stretch { first: wanted.first, end: wanted.first + free_days }
-  if rest.size() == 0 { return [] }
-
   ends = pages.map(page => @budgets[page.budget].affordable(@timetable, rest, lamps[0]).end)
   var run = List<Placement>()
   for page in List.filled_by(pages.size, i => i).sorted_by(i => -ends[i]) {
@@ -249,8 +250,12 @@ fn Board.brighten(edit self, case: Size, span: Span) -> List<Stint> {
     Candidate { pages, lamps, .. } = @cases[case].candidates[placement.candidate]
     page = pages[placement.page]
     edit budget = @budgets[page.budget]
-    lux = lamps.last_where(level => budget.can_afford(@timetable, placement.days, level - lamps[0]))
-      else panic("the dimmest level is already paid for")
+
+    // The dimmest level is already paid for.
+    affordable = lamps.partition_point(
+      level => budget.can_afford(@timetable, placement.days, level - lamps[0])
+    )
+    lux = lamps[affordable - 1]
     budget.spend(@timetable, placement.days, lux - lamps[0])
 
     shown = Span {
