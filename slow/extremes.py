@@ -1,0 +1,39 @@
+#!/usr/bin/env python3
+"""The slowest requests that the limits allow. Run it in an empty folder, with PROGRAM and PORT set."""
+import pathlib
+import sys
+
+sys.path.insert(0, str(pathlib.Path(__file__).resolve().parent.parent / "test"))
+from run import Desk, day
+
+
+def largest_hopeless_exhibition(desk):
+    """Ten years, in which 100 cases compete for 100 objects that are soon spent."""
+    names = [f"print-{n}" for n in range(100)]
+    for name in names:
+        desk.send(f"OBJECT {name} 15000 3 30-50")
+    desk.send(f"HOURS {day(0)} {day(3652)} 0,7,7,7,9,7,5")
+    desk.send(f"PROPOSE hopeless {day(0)} {day(3652)}")
+    for n in range(100):
+        desk.send(f"CASE case-{n} 30,40,50")
+        desk.send(f"LIST hopeless case-{n} " + " ".join(names))
+    desk.send("PLAN hopeless", "ERR gaps")
+
+
+def largest_book(desk):
+    """A thousand openings, all lit for the whole calendar, with the longest rolling period."""
+    desk.send("BOOK atlas 1000000000 100 1-100000 1000")
+    desk.send(f"SHOWN atlas 1800-01-01 {day(-40)} 100000 24 hall")
+    desk.send(f"LOAN atlas {day(0)} 2299-12-31 100000 24 tate", "ERR light")
+    desk.send("ERASE atlas 1800-01-01")
+    desk.send(f"SHOWN atlas 1800-01-01 {day(-40)} 50 24 hall")
+    desk.send(f"LOAN atlas {day(0)} 2299-12-31 50 24 tate")
+    assert len(desk.send("LIGHT atlas")) == 1002
+
+
+with Desk() as desk:
+    largest_hopeless_exhibition(desk)
+    largest_book(desk)
+
+with Desk() as desk:
+    desk.send("DIARY atlas", "OK 2 bookings")
