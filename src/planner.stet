@@ -3,6 +3,7 @@
 // spare. Nothing here is trusted: the ledgers check a plan when it's confirmed.
 import ./budget { Budget, Stretch, Timetable }
 import ./days { Span }
+import ./ledger { Ledger }
 import ./rotation { Brief, Rotation, Stint }
 import ./units { Item, Lux, Name, Opening }
 
@@ -26,12 +27,13 @@ type Board {
   cases: List<CasePlan> = [],
   budgets: List<Budget> = [],
   is_taken: List<List<Bool>> = [],  // For each object, on each day.
-  effort: Int = 0,                  // Roughly, the steps taken in filling this board.
+  effort: Int = 0,                  // Roughly, the steps that the search has taken.
 }
 
 // Returns a rotation for each of the brief's cases. It has gaps where nothing was found to show.
 pub fn plan(brief: Brief) -> List<Rotation> {
-  var board = search(Board(brief))
+  var board = Board(brief)
+  board.search()
   for case in 0..board.cases.size { board.tidy(case) }
 
   var rotations = List<Rotation>()
@@ -48,16 +50,7 @@ fn Board.new(brief: Brief) -> Board {
   var objects = Map<Name, Size>(), budgets = Map<(Name, Opening), Size>()
   for name, ledger in brief.ledgers {
     objects[name] = board.is_taken.size
-    var is_taken = List.filled(whole.size(), false)
-    for booking in ledger.bookings {
-      for day in max(booking.span.first, brief.span.first)..=min(
-        booking.span.last, brief.span.last,
-      ) {
-        is_taken[day - brief.span.first] = true
-      }
-    }
-
-    board.is_taken.push(is_taken)
+    board.is_taken.push(days_booked(ledger, brief.span))
   }
 
   for case in brief.cases {
@@ -85,27 +78,51 @@ fn Board.new(brief: Brief) -> Board {
   board
 }
 
+fn days_booked(ledger: Ledger, span: Span) -> List<Bool> {
+  var is_booked = List.filled(span.size(), false)
+  for booking in ledger.bookings {
+    (first, last) = (max(booking.span.first, span.first), min(booking.span.last, span.last))
+    for day in first..=last { is_booked[day - span.first] = true }
+  }
+
+  is_booked
+}
+
 // ## Searching
 
 // A first attempt may spend an object early, and leave nothing for the days when the others are
 // away. So each later one starts afresh, and fills the latest gaps before anything else.
-fn search(empty: Board) -> Board {
-  var best = copy empty, urgent = List<(Size, Stretch)>(), effort = 0
+fn Board.search(edit self) {
+  nothing = @cases.map(_ => List<Placement>())
+  var best = copy nothing, most_filled = 0, urgent = List<(Size, Stretch)>()
   for _ in 0..max_attempts {
-    var board = copy empty
-    for (case, stretch) in urgent { board.fill(case, stretch) }
-    for case in 0..board.cases.size { board.fill(case, board.whole) }
+    @replace_placements(nothing)
+    for (case, stretch) in urgent { @fill(case, stretch) }
+    for case in 0..@cases.size { @fill(case, @whole) }
 
-    gaps = board.all_gaps()
-    effort += board.effort
-    if board.days_filled() > best.days_filled() { best = board }
-    if gaps.is_empty() or effort > max_effort { break }
+    gaps = @all_gaps()
+    if gaps.is_empty() { return }
+    if @days_filled() > most_filled {
+      (best, most_filled) = (@cases.map(case => case.placements), @days_filled())
+    }
 
+    if @effort > max_effort { break }
     seen = Set.of(gaps)
     urgent = gaps + urgent.filter(gap => not seen.has(gap))
   }
 
-  best
+  @replace_placements(best)
+}
+
+// The budgets can be large, so the search takes its placements back and doesn't copy the board.
+fn Board.replace_placements(edit self, by_case: [List<Placement>]) {
+  for case, placements in by_case {
+    for earlier in replace(edit @cases[case].placements, placements) { @unreserve(case, earlier) }
+  }
+
+  for case, placements in by_case {
+    for placement in placements { @reserve(case, placement) }
+  }
 }
 
 fn Board.all_gaps(self) -> List<(Size, Stretch)> {

@@ -1,6 +1,6 @@
 import random
 import ./bookings { Booking }
-import ./ledger { Ledger, Terms }
+import ./ledger { Terms }
 import ./rotation { CaseBrief, Choice }
 
 const opening_day = 21_000
