@@ -1,4 +1,5 @@
-import ./helpers { desk_after, on }
+import random
+import ./helpers { desk_after, gallery, on }
 
 test "displays and loans go in an object's diary, in order" {
   var desk = desk_after(["BOOK psalter 9000 3 30-50 12", "OBJECT iris 15000 5 50"])
@@ -91,5 +92,27 @@ test "a malformed or impossible request is refused" {
     ("LOAN iris 2027-01-08 2027-01-09 50 8 tate", "date"),
   ] {
     expect desk.send(line).cut(':').0 == "ERR {reason}"
+  }
+}
+
+// Odd and extreme words, which are drawn for any position of any command.
+const odd_words = """
+  iris psalter psalter/9 psalter/0 psalter/1-9 / spring north é 0 1 2 -1 24 24h00 h 100 30-50 -
+  1-100000 30,50 , 1000000000 9223372036854775807
+  1800-01-01 2027-01-08 2027-01-09 2027-03-01 2028-02-29 2299-12-31
+  """
+
+test "any line gets a reply that ends with OK or ERR, and no other line of it looks like the end" {
+  var rng = random.new(each(0..20)), desk = gallery()
+  desk.accept(["LIST spring north iris psalter"])
+  words = odd_words.words().list()
+  for _ in 0..2_000 {
+    verb = protocol.Verb.all[rng.below(protocol.Verb.all.size)]
+    var line: Text = verb.name
+    for _ in verb.arguments.words() { line.add(" {words[rng.below(words.size)]}") }
+
+    lines = desk.send(line).lines()
+    expect lines[..lines.size - 1].all(row => row.starts_with("  "))
+    expect lines[lines.size - 1].words().first() is some("OK" | "ERR")
   }
 }
