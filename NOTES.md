@@ -12,3 +12,17 @@
 4. A confirmed exhibition has one object in each of its cases on every day, and no other exhibition has that case.
 5. What I confirm is the plan that I was shown. It's reserved whole or not at all, and survives a crash.
 6. Canceling never erases light that an object has already received.
+
+## Other rules
+- Today counts as past. SHOWN may include it, and loans, exhibitions and new opening hours start tomorrow at the earliest.
+- A period runs from any day to the day before its anniversary. One that starts on 29 February ends on 28 February.
+- Light is counted exactly, in lux-minutes, and is printed rounded up to whole lux-hours. An object may use the whole of its allowance.
+- The opening hours are the same for every case, and a case is dark outside them. A day with no hours set can't be planned.
+- Confirmed exhibitions follow a change of opening hours, and a loan keeps the hours that it was promised with.
+- HOURS, REVISE, SHOWN and LOAN are refused if they would put light that's still to come over an allowance. So is a REVISE or a LOAN that leaves a booking to come brighter than its object can bear.
+- A proposal or a plan reserves nothing. CONFIRM takes only the latest plan of a proposal that hasn't been edited since, and checks it again. Repeating it only prints the calendar.
+- Changing a case's lamp levels or an object's dimmest level doesn't affect confirmed exhibitions.
+- A changeover is done before opening, so an object may be in one place one day and in another the next.
+- A canceled exhibition becomes a proposal again if it hasn't opened, and otherwise closes today and stays on record.
+- Names are 1 to 64 letters, digits, dots, dashes or underscores. Names and commands may be typed in either case.
+- The connection is closed after a line that doesn't start with a command or is over 8,192 bytes, and after 30 minutes of silence.
