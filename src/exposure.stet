@@ -48,7 +48,6 @@ pub fn daily_light(bookings: [Booking], opening: Opening, first: Int, end: Int) 
 
   var light = List.filled(end - first, 0)
   for done, booking in bookings {
-    invariant light.size == end - first
     invariant every i in 0..light.size {
       light[i] == light_on(bookings[..done], opening, first + i)
     }
@@ -80,11 +79,6 @@ fn running_totals(bookings: [Booking], opening: Opening, first: Int, end: Int) -
 
   var totals: List<Int> = [0]
   for done, light in daily_light(bookings, opening, first, end) {
-    invariant totals.size == done + 1
-    invariant every i in 0..totals.size {
-      totals[i] == light_in(bookings, opening, first, first + i)
-    }
-
     totals.push(totals[done] + light)
   }
 

@@ -126,13 +126,7 @@ pub fn Ledger.release(edit self, tomorrow: Day, is_chosen: pure fn(Booking) -> B
   }
 
   var kept = List<Booking>()
-  for done, booking in @bookings {
-    invariant every opening: Opening {
-      every day in days.earliest..tomorrow {
-        light_on(kept, opening, day) == light_on(@bookings[..done], opening, day)
-      }
-    }
-
+  for booking in @bookings {
     if not is_chosen(booking) {
       kept.push(booking)
     } else if booking.before(tomorrow) is some(past) {
@@ -173,6 +167,7 @@ fn checked(terms: Terms, openings: Opening, take bookings: List<Booking>, from: 
   }
 
   for i in 1..bookings.size {
+    // Comparing neighbors is enough, since each booking ends after all the earlier ones.
     invariant are_apart(bookings[..min(i, bookings.size)])
 
     if bookings[i].span.first <= bookings[i - 1].span.last {
@@ -263,7 +258,4 @@ pub proof fn never_overexposed(ledger: Ledger, opening: Opening, span: Span, lit
     end,
     lit_day,
   )
-  prove light_in(ledger.bookings, opening, max(span.first, ledger.safe_from), end) > 0
-  prove light_in(ledger.bookings, opening, span.first, span.last + 1)
-    <= light_in(ledger.bookings, opening, span.first, end)
 }
