@@ -25,8 +25,19 @@ fn find_anniversaries(years: Int) -> List<Int> {
 
 pub data Terms { allowance: Int, years: Int, dimmest: Int = 30, brightest: Int = 50 }
 
-// An entry with no minutes of its own is lit for the museum's.
-pub data Entry { item: Text, day: Int, lux: Int, minutes: Int?, case: Text?, holder: Text }
+// A display and a loan have their own minutes, and an exhibition is lit for the museum's.
+pub type Use = display(minutes: Int) | loan(minutes: Int) | exhibition(name: Text, case: Text)
+
+// `start` is the first day of the booking that this day belongs to.
+pub data Entry { item: Text, day: Int, start: Int, lux: Int, use: Use }
+
+pub fn Entry.is_in(self, exhibition: Str) -> Bool {
+  @use is :exhibition(name, _) and name == exhibition
+}
+
+pub fn Entry.case(self) -> Text? {
+  if @use is :exhibition(_, case) { case } else { none }
+}
 
 pub data Model {
   terms: Map<Text, Terms>,
@@ -35,8 +46,15 @@ pub data Model {
   entries: List<Entry> = [],
 }
 
+fn Model.minutes_of(self, entry: Entry) -> Int {
+  match entry.use {
+    :display(minutes) | :loan(minutes) => minutes
+    :exhibition(_, _) => @minutes[entry.day]
+  }
+}
+
 // In lux-minutes.
-fn Model.light(self, entry: Entry) -> Int { entry.lux * (entry.minutes else @minutes[entry.day]) }
+fn Model.light(self, entry: Entry) -> Int { entry.lux * @minutes_of(entry) }
 
 // Item i is the light before day i.
 fn Model.running_light(self, item: Str) -> List<Int> {
@@ -52,7 +70,7 @@ fn Model.running_light(self, item: Str) -> List<Int> {
 
 pub fn Model.keeps_the_rules(self) -> Bool {
   places = @entries.map(entry => (object_of(entry.item), entry.day))
-  cases = @entries.filter_map(entry => (try entry.case, entry.day))
+  cases = @entries.filter_map(entry => (try entry.case(), entry.day))
   Set.of(places).size == places.size
     and Set.of(cases).size == cases.size
     and @entries.all(e => e.day <= @today or e.lux <= @terms[object_of(e.item)].brightest)
@@ -92,4 +110,47 @@ pub fn Model.light_row(self, item: Str) -> Text {
   last = anniversaries[terms.years][first] - 1
   period: Text = if used == 0 { "-" } else { "{date(first)} to {date(last)}" }
   "{item} {rounded_up(received)} {rounded_up(reserved)} {period} {used} {terms.allowance - used}"
+}
+
+// The rows that DIARY has to print.
+pub fn Model.diary(self, object: Str) -> List<Text> {
+  entries = @entries.filter(entry => object_of(entry.item) == object).sorted_by(entry => entry.day)
+  var rows = List<Text>()
+  for days in entries.chunks_by(entry => entry.start) {
+    Entry { item, day, lux, use, .. } = days[0]
+    minutes = days.sum(entry => @minutes_of(entry))
+    hours = "{minutes / 60}h{(minutes % 60).zero_pad(2)}".trim_suffix("h00")
+    purpose: Text = match use {
+      :display(_) => "display in hall"
+      :loan(_) => "loan to tate"
+      :exhibition(name, case) => "exhibition {name}, case {case}"
+    }
+
+    dates = "{date(day)} {date(days[days.size - 1].day)}"
+    rows.push("{dates} {item} {lux} {hours} {rounded_up(lux * minutes)} {purpose}")
+  }
+
+  rows
+}
+
+// The rows that CALENDAR has to print: a job for each day on which a case differs from the last.
+pub fn Model.calendar(self, exhibition: Str) -> List<Text> {
+  shown =
+    Map.of(@entries.filter(entry => entry.is_in(exhibition)), e => ((e.day, e.case() else ""), e))
+  var jobs = List<(Int, Text)>()
+  for (day, case), entry in shown {
+    object = object_of(entry.item)
+    if not shown.has((day + 1, case)) { jobs.push((day + 1, "{case} remove {object}")) }
+    if entry.start != day { continue }
+
+    verb: Text = match shown.get((day - 1, case)).map(earlier => object_of(earlier.item)) {
+      none => "install"
+      some(outgoing) => if outgoing == object { "turn to" } else { "replace {outgoing} with" }
+    }
+
+    jobs.push((day, "{case} {verb} {entry.item} at {entry.lux} lux"))
+  }
+
+  weekdays = ["Mon", "Tue", "Wed", "Thu", "Fri", "Sat", "Sun"]
+  jobs.sorted().map(((day, job)) => "{date(day)} {weekdays[day % 7]} {job}")
 }

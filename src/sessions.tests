@@ -1,16 +1,29 @@
 // Sends random commands to the desk and to the model, which knows only what was typed and printed.
 import random
 import ./helpers { Desk, desk_after, is_ok }
-import ./model { Entry, Model, Terms, anniversaries, date, day_count, day_of, items, object_of }
+import ./model {
+  Entry, Model, Terms, Use, anniversaries, date, day_count, day_of, items, object_of,
+}
 
-type Offer { name: Text, line: Text, first: Int, entries: List<Entry> }
+// What one PLAN printed.
+type Offer { name: Text, number: Text, entries: List<Entry> }
+
+// `plan` is the number of the only offer that can be confirmed, or of the one that was.
+type Show {
+  first: Int,
+  last: Int,
+  lists: Map<Text, List<Text>> = Map(),
+  plan: Text? = none,
+  is_confirmed: Bool = false,
+}
 
 type Session {
   rng: random.Rng,
   desk: Desk,
   model: Model,
   offers: List<Offer> = [],
-  confirmed: List<Text> = [],
+  shows: Map<Text, Show> = Map(),
+  lamps: Map<Text, List<Int>> = Map.of_pairs([("north", [30, 40, 50]), ("south", [30, 50])]),
   outcomes: List<Text> = [],  // Such as "LOAN OK" or "LOAN light".
 }
 
@@ -51,6 +64,13 @@ fn Session.any_item(edit self) -> Text {
   if @rng.below(8) == 0 { "book" } else { items[@rng.below(5)] }
 }
 
+fn Session.any_case(edit self) -> Text {
+  if @rng.below(2) == 0 { "north" } else { "south" }
+}
+
+// Later exhibitions are likelier, since they have more days left.
+fn Session.any_show(edit self) -> Text? { @rng.choice(@shows.keys().last_items(4)) }
+
 // Slips are likeliest at the edges, so it's often next to today, a booked day or its anniversary.
 fn Session.any_day(edit self, least: Int, most: Int) -> Int {
   booked = @rng.choice(@model.entries)?.day else @model.today
@@ -87,11 +107,44 @@ fn Session.show_or_lend(edit self) {
   (week, hours) = @any_week()
   var next = copy @model
   for day in first..=last {
-    next.entries.push(Entry { item, day, lux, minutes: week[day % 7], case: none, holder: "tate" })
+    use: Use = if is_loan { :loan(week[day % 7]) } else { :display(week[day % 7]) }
+    next.entries.push(Entry { item, day, start: first, lux, use })
   }
 
-  (verb, is_fair) = if is_loan { ("LOAN", first > today) } else { ("SHOWN", last <= today) }
-  _ = @attempt("{verb} {item} {date(first)} {date(last)} {lux} {hours} tate", next, is_fair)
+  words = "{item} {date(first)} {date(last)} {lux} {hours}"
+  _ = if is_loan {
+    @attempt("LOAN {words} tate", next, first > today)
+  } else {
+    @attempt("SHOWN {words} hall", next, last <= today)
+  }
+}
+
+// Either may be aimed at any booking, or at a day in the middle of one.
+fn Session.erase_or_recall(edit self) {
+  target = @rng.choice(@model.entries) else return
+  object = object_of(target.item)
+  first = if @rng.below(8) == 0 { target.day } else { target.start }
+  is_recall = @rng.below(2) == 0
+  var next = copy @model
+  next.entries.retain(entry => {
+    can_go = match entry.use {
+      :display(_) => not is_recall
+      :loan(_) => is_recall and entry.day > @model.today
+      :exhibition(_, _) => false
+    }
+
+    not (can_go and object_of(entry.item) == object and entry.start == first)
+  })
+
+  verb = if is_recall { "RECALL" } else { "ERASE" }
+  _ = @attempt("{verb} {object} {date(first)}", next, next.entries.size < @model.entries.size)
+}
+
+fn Session.set_lamps(edit self) {
+  case = @any_case()
+  lamps: List<Int> = [20 + 10 * @rng.below(3), 20 + 10 * @rng.below(5), 20 + 10 * @rng.below(5)]
+  _ = @attempt("CASE {case} {lamps.map(lux => "{lux}").join(",")}", copy @model)
+  @lamps[case] = lamps
 }
 
 fn Session.set_hours(edit self) {
@@ -121,47 +174,128 @@ fn Session.revise(edit self) {
   _ = @attempt("REVISE {object} {allowance} {years} {dimmest}-{brightest}", next)
 }
 
-fn Session.plan(edit self, name: Text) {
+// ## Exhibitions
+
+// A confirmed exhibition can't be edited, and any edit of a proposal withdraws its plan.
+fn Session.attempt_edit(edit self, name: Text, line: Str, edited: Show, is_fair: Bool) {
+  if @attempt(line, copy @model, is_fair and not edited.is_confirmed) {
+    @shows[name] = Show { ..edited, plan: none }
+  }
+}
+
+fn Session.propose(edit self, name: Text) {
   first = @any_day(@model.today + 1, @model.today + 300)
   last = first + @rng.below(60)
-  all_lists: [Str; 2] = ["north iris book rose", "south rose book/2-3 iris"]
-  lists = all_lists[@rng.below(2)..]
-  @desk.accept(["PROPOSE {name} {date(first)} {date(last)}"])
-  for list in lists {
-    if not is_ok(@desk.send("LIST {name} {list}")) { return }
+  @attempt_edit(name, "PROPOSE {name} {date(first)} {date(last)}", Show { first, last }, true)
+  for _ in 0..2 { @list(name) }
+  @plan(name)
+}
+
+fn Session.list(edit self, name: Text) {
+  case = @any_case()
+  (words, listed): (Str, [Str]) = match @rng.below(4) {
+    0 => ("iris book rose", items[..])
+    1 => ("book/1 iris", ["book/1", "iris"][..])
+    else => ("rose book/2-3 iris", ["rose", "book/2", "book/3", "iris"][..])
   }
 
+  var edited = copy @shows[name]
+  edited.lists[case] = listed.map(item => "{item}")
+  is_fair = listed.all(item => @lamps[case].any(lux => @suits(item, case, lux)))
+  @attempt_edit(name, "LIST {name} {case} {words}", edited, is_fair)
+}
+
+fn Session.suits(self, item: Str, case: Str, lux: Int) -> Bool {
+  terms = @model.terms[object_of(item)]
+  @lamps[case].has(lux) and terms.dimmest <= lux <= terms.brightest
+}
+
+fn Session.edit_proposal(edit self) {
+  name = @any_show() else return
+  var show = copy @shows[name]
+  match @rng.below(6) {
+    0 => {
+      first = @any_day(@model.today, @model.today + 300)
+      (show.first, show.last) = (first, first + @rng.below(60))
+      line = "MOVE {name} {date(first)} {date(show.last)}"
+      @attempt_edit(name, line, show, first > @model.today)
+    }
+    1 => @list(name)
+    2 => {
+      case = @any_case()
+      was_listed = show.lists.swap_remove(case) is not none
+      @attempt_edit(name, "UNLIST {name} {case}", show, was_listed)
+    }
+    3 => if @attempt("DROP {name}", copy @model, not show.is_confirmed) {
+      @shows.retain((other, _) => other != name)
+      if @rng.below(2) == 0 { @propose(name) }
+    }
+    else => @plan(name)
+  }
+}
+
+// An offer has to fill each case with what's listed for it, and keep the rules.
+fn Session.plan(edit self, name: Text) {
+  Show { first, last, lists, is_confirmed, .. } = @shows[name]
+  is_taken =
+    @model.entries.any(e => e.case() is some(case) and lists.has(case) and first <= e.day <= last)
+  can_search = not is_confirmed and not is_taken and first > @model.today and not lists.is_empty()
   reply = @desk.send("PLAN {name}")
-  line = reply.cut_text("send ").1 else return
+  expect (is_ok(reply) or reply.contains("ERR gaps")) == can_search
+
+  number = reply.cut_text("send CONFIRM {name} ").1 else return
   var entries = List<Entry>()
   for row in rows_of(reply) {
     [case, from, to, item, level, ..] = row[..] else panic("a short row")
-    lux = level.to_int() else panic("not a level")
-    for day in day_of(from)..=day_of(to) {
-      entries.push(Entry { item, day, lux, minutes: none, case, holder: name })
+    (start, lux) = (day_of(from), level.to_int() else panic("not a level"))
+    expect lists[case].has(item) and @suits(item, case, lux)
+    for day in start..=day_of(to) {
+      entries.push(Entry { item, day, start, lux, use: :exhibition(name, case) })
     }
   }
 
   expect entries.size == lists.size * (last - first + 1)
   expect entries.all(entry => first <= entry.day <= last)
   expect Model { ..@model, entries: @model.entries + entries }.keeps_the_rules()
-  @offers.push(Offer { name, line, first, entries })
+  expect @offers.all(offer => offer.number != number)
+  @offers.push(Offer { name, number, entries })
+  @shows[name].plan = number
 }
 
+// The offer may be out of date, or confirmed already.
 fn Session.confirm(edit self) {
-  offer = @offers.pop() else return
-  is_fair = offer.first > @model.today
-    and offer.entries.all(entry => entry.lux >= @model.terms[object_of(entry.item)].dimmest)
-  next = Model { ..@model, entries: @model.entries + offer.entries }
-  if @attempt(offer.line, next, is_fair) { @confirmed.push(offer.name) }
+  Offer { name, number, entries } = @rng.choice(@offers.last_items(3)) else return
+  line = "CONFIRM {name} {number}"
+  show = @shows.get(name) else Show { first: 0, last: 0 }
+  if show.plan != number or show.is_confirmed {
+    _ = @attempt(line, copy @model, show.plan == number)
+    return
+  }
+
+  is_fair = show.first > @model.today
+    and entries.all(entry => entry.case() is some(case) and @suits(entry.item, case, entry.lux))
+  if @attempt(line, Model { ..@model, entries: @model.entries + entries }, is_fair) {
+    @shows[name].is_confirmed = true
+    @outcomes.push("CONFIRM reserved")
+  }
 }
 
 fn Session.cancel(edit self) {
-  name = @rng.choice(@confirmed) else return
+  name = @rng.choice(@shows.keys()) else return
   var next = copy @model
-  next.entries.retain(entry => entry.holder != name or entry.day <= @model.today)
-  _ = @attempt("CANCEL {name}", next, next.entries.size < @model.entries.size)
+  next.entries.retain(entry => not entry.is_in(name) or entry.day <= @model.today)
+  if not @attempt("CANCEL {name}", next, next.entries.size < @model.entries.size) { return }
+
+  edit show = @shows[name]
+  if show.first <= @model.today {
+    show.last = @model.today
+    @outcomes.push("CANCEL closed")
+  } else {
+    (show.plan, show.is_confirmed) = (none, false)
+  }
 }
+
+// ## Sessions
 
 fn Session.wait(edit self) {
   days_passed = @any_day(@model.today, @model.today + 30) - @model.today
@@ -169,11 +303,16 @@ fn Session.wait(edit self) {
   @desk.today += days_passed
 }
 
-// ## Sessions
+fn Session.report(edit self, line: Str) -> List<Text> {
+  rows_of(@desk.send(line)).map(row => row.join(" "))
+}
 
 fn Session.compare_reports(edit self) {
+  for object, _ in copy @model.terms { expect @report("DIARY {object}") == @model.diary(object) }
+  if @any_show() is some(name) { expect @report("CALENDAR {name}") == @model.calendar(name) }
+
   asked = @any_item()
-  expect rows_of(@desk.send("LIGHT {asked}")).map(row => row.join(" "))
+  expect @report("LIGHT {asked}")
     == items
       .filter(item => item == asked or object_of(item) == asked)
       .map(item => @model.light_row(item))
@@ -181,14 +320,17 @@ fn Session.compare_reports(edit self) {
 
 fn outcomes_of_session(seed: Int) -> List<Text> {
   var session = Session(seed)
-  for step in 0..50 {
-    match session.rng.below(10) {
-      0 | 1 => session.show_or_lend()
-      2 => session.set_hours()
-      3 => session.revise()
-      4 | 5 => session.plan("show-{step}")
-      6 | 7 => session.confirm()
-      8 => session.cancel()
+  for step in 0..70 {
+    match session.rng.below(20) {
+      0..=2 => session.show_or_lend()
+      3 => session.erase_or_recall()
+      4 | 5 => session.set_hours()
+      6 | 7 => session.revise()
+      8 => session.set_lamps()
+      9..=11 => session.propose("show-{step}")
+      12 | 13 => session.edit_proposal()
+      14..=16 => session.confirm()
+      17 => session.cancel()
       else => session.wait()
     }
 
@@ -200,18 +342,26 @@ fn outcomes_of_session(seed: Int) -> List<Text> {
 
 // The sessions would show little if they stopped reaching any of these.
 const wanted_outcomes = """
-  CANCEL OK date missing
-  CONFIRM OK clash date light stale
+  CANCEL OK closed date missing
+  CASE OK
+  CONFIRM OK clash confirmed date light missing reserved stale
+  DROP OK confirmed
+  ERASE OK missing
   HOURS OK date light
+  LIST OK confirmed light
   LOAN OK clash date light
+  MOVE OK confirmed date
+  PROPOSE OK
+  RECALL OK date missing
   REVISE OK light
   SHOWN OK clash date light
+  UNLIST OK confirmed missing
   """
 
 test "the desk accepts just what the rules allow, and its reports match the model's" {
   set_time_limit(120s)
   outcomes = List.filled_by(200, seed => seed).flat_map(seed => outcomes_of_session(seed))
-  expect outcomes.count(outcome => outcome == "CONFIRM OK") >= 200
+  expect outcomes.count(outcome => outcome == "CONFIRM reserved") >= 200
   expect Set.of(outcomes).keys().sorted() == wanted_outcomes.lines().flat_map(line => {
     [verb, ..] = line.words().list() else panic("a blank line")
     line.words().list()[1..].map(outcome => "{verb} {outcome}")
