@@ -34,12 +34,38 @@ pub fn Booking.light(self) -> Int { @lux * @total_minutes() }
 
 // Returns the part of the booking that comes before a day, if there's any.
 pub fn Booking.before(self, day: Day) -> Booking? {
+  claim (result is none) == (day <= @span.first)
+  claim if result is some(past) { past.is_part_before(self, day) }
+
   span = try @span.before(day)
   Booking { ..self, span, minutes: @minutes[..span.size()] }
 }
 
+pub spec fn Booking.is_part_before(self, whole: Booking, day: Day) -> Bool {
+  @purpose == whole.purpose
+    and @opening == whole.opening
+    and @lux == whole.lux
+    and @span.first == whole.span.first
+    and @span.last == min(whole.span.last, day - 1)
+    and every i in 0..@minutes.size { @minutes[i] == whole.minutes[i] }
+}
+
 pub fn Booking.set_hours(edit self, span: Span, week: Week) {
+  claim @is_retimed(old self, span, week)
+
   for day in max(span.first, @span.first)..=min(span.last, @span.last) {
     @minutes[day - @span.first] = days.minutes_on(day, week)
   }
+}
+
+// Whether it differs from `was` only in having the week's hours on the days of the span.
+pub spec fn Booking.is_retimed(self, was: Booking, span: Span, week: Week) -> Bool {
+  @span == was.span
+    and @purpose == was.purpose
+    and @opening == was.opening
+    and @lux == was.lux
+    and every day in @span.first..@span.last + 1 {
+      @minutes[day - @span.first]
+        == if span.has(day) { days.minutes_on(day, week) } else { was.minutes[day - @span.first] }
+    }
 }

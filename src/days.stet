@@ -34,11 +34,16 @@ pub fn Span.before(self, day: Day) -> Span? {
 
 pub fn Span.minutes_each_day(self, week: Week) -> List<Minutes> {
   claim result.size == @last - @first + 1
+  claim every i in 0..result.size { result[i] == minutes_on(@first + i, week) }
 
   List.filled_by(@size(), i => minutes_on(@first + i, week))
 }
 
-pub fn minutes_on(day: Day, week: Week) -> Minutes { week[date(day).weekday() - 1] }
+pub fn minutes_on(day: Day, week: Week) -> Minutes {
+  claim result == week[(day + 3).floor_mod(7)]  // Day 0 was a Thursday.
+
+  week[date(day).weekday() - 1]
+}
 
 pub fn parse(text: Str) -> Day? { Day.of((try time.Date.parse(text)).day_number()) }
 

@@ -23,6 +23,10 @@ pub type Ledger {
   claim are_apart(@bookings)
   // No light that's still to come falls in a period that's over the allowance.
   claim is_safe(@terms, @openings, @bookings, @safe_from)
+  // No booking with a day still to come is brighter than the object can bear.
+  claim every booking in @bookings {
+    booking.span.last < @safe_from or booking.lux <= @terms.brightest
+  }
 
 pub spec fn are_apart(bookings: [Booking]) -> Bool {
   every later in 0..bookings.size {
@@ -71,6 +75,20 @@ pub fn Ledger.fullest_period(self, opening: Opening, tomorrow: Day) -> Period {
 
 // ## Changes
 
+// Light that has been received stays on the record.
+pub spec fn has_same_past(bookings: [Booking], earlier: [Booking], tomorrow: Day) -> Bool {
+  every opening: Opening {
+    every day in days.earliest..tomorrow {
+      light_on(bookings, opening, day) == light_on(earlier, opening, day)
+    }
+  }
+}
+
+// Whether the two differ only in their bookings.
+pub spec fn Ledger.has_terms_of(self, other: Ledger) -> Bool {
+  @terms == other.terms and @openings == other.openings and @safe_from == other.safe_from
+}
+
 pub fn Ledger.new(terms: Terms, openings: Opening) -> Ledger {
   Ledger { terms, openings, bookings: [], safe_from: days.earliest }
 }
@@ -99,14 +117,30 @@ pub fn Ledger.book(edit self, added: [Booking], tomorrow: Day) fails Fault {
 
 pub fn Ledger.revise(edit self, terms: Terms, tomorrow: Day) fails Fault {
   claim if succeeds { @terms == terms and @safe_from == tomorrow }
-  claim identical(@bookings, old @bookings)
+  claim identical(@bookings, old @bookings) and @openings == old @openings
+  claim if fails { identical(self, old self) }
 
   self = checked(terms, @openings, copy @bookings, tomorrow)
 }
 
 // Gives the exhibitions' days in the span new opening hours. A loan keeps the borrower's.
 pub fn Ledger.retime(edit self, span: Span, week: Week, tomorrow: Day) fails Fault {
+  require span.first >= tomorrow
+  claim @terms == old @terms and @openings == old @openings
+  claim if fails { identical(self, old self) }
   claim if succeeds { @safe_from == tomorrow }
+  claim @bookings.size == (old @bookings).size
+  claim if succeeds {
+    every i, was in old @bookings {
+      if was.purpose is :exhibition(_, _) {
+        @bookings[i].is_retimed(was, span, week)
+      } else {
+        @bookings[i] == was
+      }
+    }
+  }
+
+  claim has_same_past(@bookings, old @bookings, tomorrow)
 
   var bookings = copy @bookings
   for edit booking in bookings {
@@ -118,10 +152,22 @@ pub fn Ledger.retime(edit self, span: Span, week: Week, tomorrow: Day) fails Fau
 
 // Gives up the days from tomorrow on in the bookings that `is_chosen` picks.
 pub fn Ledger.release(edit self, tomorrow: Day, is_chosen: pure fn(Booking) -> Bool) {
-  // Light that has been received stays on the record.
-  claim every opening: Opening {
-    every day in days.earliest..tomorrow {
-      light_on(@bookings, opening, day) == light_on(old @bookings, opening, day)
+  claim @has_terms_of(old self)
+  claim has_same_past(@bookings, old @bookings, tomorrow)
+
+  // The other bookings are kept whole, and a chosen one keeps its days up to today.
+  claim every was in old @bookings {
+    if not is_chosen(was) {
+      @bookings.has(was)
+    } else if was.span.first < tomorrow {
+      any booking in @bookings { booking.is_part_before(was, tomorrow) }
+    }
+  }
+
+  // Nothing else is left, so the chosen days are free again.
+  claim every booking in @bookings {
+    any was in old @bookings {
+      if is_chosen(was) { booking.is_part_before(was, tomorrow) } else { booking == was }
     }
   }
 
@@ -139,13 +185,17 @@ pub fn Ledger.release(edit self, tomorrow: Day, is_chosen: pure fn(Booking) -> B
 
 // Removes a booking altogether, as if it had never been made.
 pub fn Ledger.erase(edit self, index: Size) {
+  require index < @bookings.size
+  claim @has_terms_of(old self)
+  claim @bookings == (old @bookings).without(index)
+
   var kept = copy @bookings
   _ = kept.remove(index)
   @lessen_to(kept)
 }
 
 fn Ledger.lessen_to(edit self, take kept: List<Booking>) {
-  claim identical(@bookings, kept)
+  claim identical(@bookings, kept) and @has_terms_of(old self)
 
   self = checked(@terms, @openings, kept, @safe_from) catch _ {
     panic("taking days away can't cause a fault")
