@@ -71,6 +71,41 @@ fn add_doses(edit light: List<Int>, first: Int, booking: Booking, opening: Openi
   }
 }
 
+// Returns the light from `first` up to `end`, in time that doesn't grow with the unbooked days.
+pub fn total_light(bookings: [Booking], opening: Opening, first: Int, end: Int) -> Int {
+  require first <= end
+  claim result == light_in(bookings, opening, first, end)
+
+  var total = 0
+  for done, booking in bookings {
+    invariant total == light_in(bookings[..done], opening, first, end)
+
+    prove light_in(bookings[..done + 1], opening, first, end)
+      == light_in(bookings[..done], opening, first, end)
+        + range_list(first, end).sum(day => dose(booking, opening, day))
+    total += total_dose(booking, opening, first, end)
+  }
+
+  total
+}
+
+fn total_dose(booking: Booking, opening: Opening, first: Int, end: Int) -> Int {
+  require first <= end
+  claim result == range_list(first, end).sum(day => dose(booking, opening, day))
+
+  if not booking.lights(opening) { return 0 }
+
+  var total = 0
+  (from, to) = (booking.span.first.clamp(first, end), (booking.span.last + 1).clamp(first, end))
+  for day in from..to {
+    invariant total == range_list(first, day).sum(earlier => dose(booking, opening, earlier))
+
+    total += booking.lux * booking.minutes[day - booking.span.first]
+  }
+
+  total
+}
+
 // Item i is the light in the i days that begin on `first`.
 fn running_totals(bookings: [Booking], opening: Opening, first: Int, end: Int) -> List<Int> {
   require first <= end

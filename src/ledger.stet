@@ -65,9 +65,55 @@ pub fn Ledger.item(self, object: Name, opening: Opening) -> Item {
   Item { object, opening: if @is_book() { opening } else { none } }
 }
 
-// Of the periods that have a day still to come, returns the earliest with the most light.
-pub fn Ledger.fullest_period(self, opening: Opening, tomorrow: Day) -> Period {
+// ## Totals
+
+// One opening's light, in lux-minutes unless its name says otherwise.
+pub data Totals { received: Int, reserved: Int, fullest: Period, spare_lux_hours: Int }
+
+pub fn Ledger.totals(self, opening: Opening, tomorrow: Day) -> Totals {
+  claim result.received == light_in(@bookings, opening, days.earliest, tomorrow)
+  claim result.reserved == light_in(@bookings, opening, tomorrow, days.latest + 1)
+  claim @is_fullest(result.fullest, opening, tomorrow)
+  claim 0 <= @terms.allowance * 60 - result.fullest.light - result.spare_lux_hours * 60 < 60
+
+  // A registrar who uses all that's said to be spare takes no period over the allowance.
+  claim every first: Day {
+    period_end(first, @terms.years) <= tomorrow
+      or light_in(@bookings, opening, first, period_end(first, @terms.years))
+          + result.spare_lux_hours * 60
+        <= @terms.allowance * 60
+  }
+
+  fullest = @fullest_period(opening, tomorrow)
+  Totals {
+    received: exposure.total_light(@bookings, opening, days.earliest, tomorrow),
+    reserved: exposure.total_light(@bookings, opening, tomorrow, days.latest + 1),
+    fullest,
+    spare_lux_hours: @terms.allowance - units.lux_hours(fullest.light),
+  }
+}
+
+// Whether the period has a day still to come, and no other that does has more light.
+pub spec fn Ledger.is_fullest(self, period: Period, opening: Opening, tomorrow: Day) -> Bool {
+  period.is_right(@bookings, opening, @terms.years, tomorrow)
+    and period.end > tomorrow
+    and every first: Day {
+      period_end(first, @terms.years) <= tomorrow
+        or light_in(@bookings, opening, first, period_end(first, @terms.years)) <= period.light
+    }
+}
+
+// If several are equally full, it returns the earliest.
+fn Ledger.fullest_period(self, opening: Opening, tomorrow: Day) -> Period {
+  claim @is_fullest(result, opening, tomorrow)
+
   last = max(last_day_shown(@bookings, opening), tomorrow)
+  prove every first: Day {
+    if first > last {
+      light_in(@bookings, opening, first, period_end(first, @terms.years)) == 0
+    }
+  }
+
   exposure.periods(@bookings, opening, @terms.years, Span { first: tomorrow, last })
       .min_by(period => -period.light)
     else panic("a period begins tomorrow")

@@ -1,11 +1,11 @@
 // The commands that only read.
-import ./bookings { Booking }
 import ./days { Day, Span, date }
+import ./ledger { Totals }
 import ./printouts
 import ./protocol { Query, Verb }
 import ./reply { listing, refuse }
 import ./state { State }
-import ./units { Item, Name, Opening, hours_text, lux_hours }
+import ./units { Item, Name, hours_text, lux_hours }
 
 // Returns the reply.
 pub fn run(state: State, query: Query, tomorrow: Day) -> Text {
@@ -90,18 +90,16 @@ fn diary(state: State, object: Name) -> Text {
 
 fn light(state: State, item: Item, tomorrow: Day) -> Text {
   ledger = state.ledger_for(item)
-  past = ledger.bookings.filter_map(booking => booking.before(tomorrow))
   var rows = List<List<Text>>()
   for opening in (item.opening else 1)..=(item.opening else ledger.openings) {
-    received = total_light(past, opening)
-    fullest = ledger.fullest_period(opening, tomorrow)
+    Totals { received, reserved, fullest, spare_lux_hours } = ledger.totals(opening, tomorrow)
     rows.push([
       "{ledger.item(item.object, opening)}",
       "{lux_hours(received)}",
-      "{lux_hours(total_light(ledger.bookings, opening) - received)}",
+      "{lux_hours(reserved)}",
       if fullest.light > 0 { fullest.dates() } else { "-" },
       "{lux_hours(fullest.light)}",
-      "{ledger.terms.allowance - lux_hours(fullest.light)}",
+      "{spare_lux_hours}",
     ])
   }
 
@@ -111,10 +109,6 @@ fn light(state: State, item: Item, tomorrow: Day) -> Text {
     rows,
     "OK allowed {ledger.terms.allowance} lux-hours in any {span}",
   )
-}
-
-fn total_light(bookings: [Booking], opening: Opening) -> Int {
-  bookings.sum(booking => if booking.lights(opening) { booking.light() } else { 0 })
 }
 
 fn exhibitions(state: State) -> Text {

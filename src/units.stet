@@ -39,7 +39,11 @@ pub Item is Shown {
 pub data Pick { object: Name, openings: (Opening, Opening)? }
 
 // Rounds up, so that light is never understated.
-pub fn lux_hours(lux_minutes: Int) -> Int { lux_minutes.ceil_div(60) }
+pub fn lux_hours(lux_minutes: Int) -> Int {
+  claim 0 <= result * 60 - lux_minutes < 60
+
+  lux_minutes.ceil_div(60)
+}
 
 // Writes 450 minutes as 7h30.
 pub fn hours_text(minutes: Int) -> Text {
