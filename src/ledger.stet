@@ -240,12 +240,32 @@ pub fn Ledger.erase(edit self, index: Size) {
   @lessen_to(kept)
 }
 
+// Taking days away can't cause a fault, so this needs no check and is never refused.
 fn Ledger.lessen_to(edit self, take kept: List<Booking>) {
+  proved require are_apart(kept)
+  proved require every booking in kept {
+    booking.span.last < @safe_from or booking.lux <= @terms.brightest
+  }
+
+  proved require every opening: Opening { has_no_more_light(kept, @bookings, opening) }
   claim identical(@bookings, kept) and @has_terms_of(old self)
 
-  self = checked(@terms, @openings, kept, @safe_from) catch _ {
-    panic("taking days away can't cause a fault")
+  prove every opening: Opening {
+    opening > @openings or is_opening_safe(@terms, opening, kept, @safe_from)
+  } by {
+    if opening <= @openings { less_is_safe(@terms, opening, kept, @bookings, @safe_from) }
   }
+
+  @bookings = kept
+}
+
+spec fn has_no_more_light(less: [Booking], more: [Booking], opening: Opening) -> Bool {
+  every day: Int { light_on(less, opening, day) <= light_on(more, opening, day) }
+}
+
+proof fn less_is_safe(terms: Terms, opening: Opening, less: [Booking], more: [Booking], from: Day) {
+  require has_no_more_light(less, more, opening), is_opening_safe(terms, opening, more, from)
+  claim is_opening_safe(terms, opening, less, from)
 }
 
 // ## Checks
