@@ -5,3 +5,4 @@ limits src/main.stet
   may listen on 127.0.0.1:$--port
   may edit $--data, data
   may read $BACKUP_SENT, /etc/localtime, /usr/share/zoneinfo
+  nobody may use saved_state.Tx.skip_proof

@@ -7,37 +7,41 @@ import ./reports
 import ./state { State }
 import ./units { Item, Name }
 
-// Returns the reply.
-pub fn run(edit state: State, command: Command, tomorrow: Day) -> Text {
+// Returns the reply. `by_clock` is tomorrow's date, going by the machine's clock.
+pub fn run(edit state: State, command: Command, by_clock: Day) -> Text {
+  state.catch_up(by_clock)
   match command {
     :set_case(name, lamps) => state.set_case(name, lamps)
-    :set_hours(span, week) => state.set_hours(span, week, tomorrow)
+    :set_hours(span, week) => state.set_hours(span, week)
     :add_object(name, terms, openings) => state.add_object(name, terms, openings)
-    :revise(name, terms) => state.revise(name, terms, tomorrow)
+    :revise(name, terms) => state.revise(name, terms)
     :record_display(object, booking) => {
-      if booking.span.last >= tomorrow { refuse(:date, "a past display ends today at the latest") }
-      return add_booking(edit state, object, booking, tomorrow)
+      if booking.span.last >= state.tomorrow {
+        refuse(:date, "a past display ends today at the latest")
+      }
+
+      return add_booking(edit state, object, booking)
     }
     :erase_display(object, first) => state.erase_display(object, first)
     :promise_loan(object, booking) => {
-      if booking.span.first < tomorrow {
+      if booking.span.first < state.tomorrow {
         refuse(:date, "a loan starts tomorrow at the earliest, so record its past days with SHOWN")
       }
 
-      return add_booking(edit state, object, booking, tomorrow)
+      return add_booking(edit state, object, booking)
     }
-    :recall_loan(object, first) => state.recall_loan(object, first, tomorrow)
-    :propose(name, span) => state.propose(name, span, tomorrow)
-    :move(name, span) => state.move_proposal(name, span, tomorrow)
+    :recall_loan(object, first) => state.recall_loan(object, first)
+    :propose(name, span) => state.propose(name, span)
+    :move(name, span) => state.move_proposal(name, span)
     :list(name, case, picks) => state.list(name, case, picks)
     :unlist(name, case) => state.unlist(name, case)
     :drop(name) => state.drop_proposal(name)
     :confirm(name, plan) => {
-      state.confirm(name, plan, tomorrow)
+      state.confirm(name, plan)
       return reports.calendar(state, name)
     }
     :cancel(name) => {
-      state.cancel(name, tomorrow)
+      state.cancel(name)
       if state.exhibition(name).stage is :confirmed(_) { return "OK {name} closes today" }
       return "OK {name} is a proposal again"
     }
@@ -46,8 +50,8 @@ pub fn run(edit state: State, command: Command, tomorrow: Day) -> Text {
   "OK"
 }
 
-fn add_booking(edit state: State, object: Name, booking: Booking, tomorrow: Day) -> Text {
+fn add_booking(edit state: State, object: Name, booking: Booking) -> Text {
   _ = state.ledger_for(Item { object, opening: booking.opening })
-  state.book(object, [booking], tomorrow)
+  state.book(object, [booking])
   "OK {units.lux_hours(booking.light())} lux-hours"
 }

@@ -1,4 +1,5 @@
 // A desk with no network, disk or clock.
+import server/saved_state
 import ./commands
 import ./days { Day }
 import ./protocol
@@ -28,10 +29,18 @@ pub fn last_line(reply: Str) -> Text { reply.lines().last() else panic("the repl
 
 pub fn is_ok(reply: Str) -> Bool { last_line(reply).starts_with("OK") }
 
-// A refused request's draft is discarded, as the store does.
+// Returns the name of a rule of `State.rules` that the change breaks.
+pub fn broken_rule(before: State, after: State) -> Text? {
+  var tx = saved_state.fake_tx("", Moment.epoch())
+  saved_state.run_rules(before, after, edit tx)
+  tx.broken_rule.map(rule => "{rule.text()}")
+}
+
+// A refused request's draft is discarded, and any other has to keep the rules, as in the store.
 pub fn Desk.send(edit self, line: Str) -> Text {
   var draft = copy @state
   reply = respond(edit draft, line, @today + 1) catch refusal { return refusal.reply() }
+  if broken_rule(@state, draft) is some(rule) { panic("{line} broke the rule that {rule}") }
   @state = draft
   reply
 }

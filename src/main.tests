@@ -86,6 +86,22 @@ test "today is the date in the museum's time zone" {
   })
 }
 
+test "a day that has passed stays past, even if the server restarts in an earlier time zone" {
+  with_server(() => {
+    expect send("ann", "OBJECT iris 1000 1 50") == "OK"
+    expect send("ann", "LOAN iris 2027-01-09 2027-01-09 50 2 tate") == "OK 100 lux-hours"
+    send_sigterm()
+    start(["TZ=NZDT-13"])
+    expect send("bo", "REVISE iris 0 1 50") == "OK"
+
+    // If the loan were still to come, it would be over the allowance, and could be recalled.
+    send_sigterm()
+    start(["TZ=UTC0"])
+    expect send("cy", "RECALL iris 2027-01-09") == "ERR date: that loan has no days left"
+    expect send("cy", "LIGHT iris").contains("iris  100       0 ")
+  })
+}
+
 // Spring (plan 1) shows the iris and the rose. Autumn (plan 2) wants the last of the rose's light.
 fn plan_two_exhibitions() {
   lines = """

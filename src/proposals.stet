@@ -26,7 +26,7 @@ fn State.proposal(self, name: Name) -> Exhibition {
   found
 }
 
-pub fn State.propose(edit self, name: Name, span: Span, tomorrow: Day) {
+pub fn State.propose(edit self, name: Name, span: Span) {
   if @exhibitions.has(name) {
     refuse(:exists, "there's already an exhibition called {name}")
   }
@@ -35,13 +35,13 @@ pub fn State.propose(edit self, name: Name, span: Span, tomorrow: Day) {
     refuse(:full, "the desk holds {max_exhibitions} exhibitions at most")
   }
 
-  check_dates(span, tomorrow)
+  check_dates(span, @tomorrow)
   @exhibitions.insert(name, Exhibition { span })
 }
 
-pub fn State.move_proposal(edit self, name: Name, span: Span, tomorrow: Day) {
+pub fn State.move_proposal(edit self, name: Name, span: Span) {
   lists = @proposal(name).lists
-  check_dates(span, tomorrow)
+  check_dates(span, @tomorrow)
   @exhibitions.put(name, Exhibition { span, lists })
 }
 
@@ -110,9 +110,9 @@ fn State.choices(self, case: Name, picks: [Pick]) -> List<Choice> {
 // ## Plans
 
 // Gathers what the planner needs to know.
-pub fn State.brief(self, name: Name, tomorrow: Day) -> Brief {
+pub fn State.brief(self, name: Name, by_clock: Day) -> Brief {
   Exhibition { span, lists, .. } = @proposal(name)
-  check_dates(span, tomorrow)
+  check_dates(span, @tomorrow_given(by_clock))
   if lists.is_empty() {
     refuse(:missing, "{name} has no cases yet, so choose some with LIST")
   }

@@ -8,14 +8,14 @@ import ./state { State }
 import ./units { Item, Name, hours_text, lux_hours }
 
 // Returns the reply.
-pub fn run(state: State, query: Query, tomorrow: Day) -> Text {
+pub fn run(state: State, query: Query, by_clock: Day) -> Text {
   match query {
     :help => help()
     :cases => cases(state)
     :hours(span) => hours(state, span)
     :objects => objects(state)
     :diary(object) => diary(state, object)
-    :light(item) => light(state, item, tomorrow)
+    :light(item) => light(state, item, state.tomorrow_given(by_clock))
     :exhibitions => exhibitions(state)
     :lists(name) => lists(state, name)
     :calendar(name) => calendar(state, name)

@@ -16,7 +16,7 @@ ExhibitionIndexes is store.Indexes<Name, Exhibition> {
 
 // Reserves the plan with this number. Much may have changed since it was made, so it's all checked
 // again. Confirming it a second time does nothing, so a client that lost the reply can ask again.
-pub fn State.confirm(edit self, name: Name, number: Int, tomorrow: Day) {
+pub fn State.confirm(edit self, name: Name, number: Int) {
   exhibition = @exhibition(name)
   plan = match exhibition.stage {
     :planned(latest) if latest.number == number => latest
@@ -25,35 +25,35 @@ pub fn State.confirm(edit self, name: Name, number: Int, tomorrow: Day) {
     :proposed | :planned(_) => refuse(:stale, "that isn't the current plan, so PLAN {name} again")
   }
 
-  check_dates(exhibition.span, tomorrow)
+  check_dates(exhibition.span, @tomorrow)
   for rotation in plan.rotations {
     @check_case_is_free(rotation.case, exhibition.span)
     @check_lamps(rotation)
   }
 
-  for object, added in @bookings_for(name, plan) { @book(object, added, tomorrow) }
+  for object, added in @bookings_for(name, plan) { @book(object, added) }
   @exhibitions.put(name, Exhibition { ..exhibition, stage: :confirmed(plan) })
 }
 
 // Gives up the exhibition's days from tomorrow on. One that has opened is kept, with today as its
 // last day, and any other becomes a proposal again.
-pub fn State.cancel(edit self, name: Name, tomorrow: Day) {
+pub fn State.cancel(edit self, name: Name) {
   Exhibition { span, lists, stage } = @exhibition(name)
   :confirmed(plan) = stage else refuse(:missing, "{name} isn't confirmed")
-  if span.last < tomorrow { refuse(:date, "{name} has no days left") }
+  if span.last < @tomorrow { refuse(:date, "{name} has no days left") }
 
   for object in plan.objects_during(span) {
     @edit_ledger(
       object,
-      found => found.release(
+      (found, tomorrow) => found.release(
         tomorrow,
         booking => booking.purpose is :exhibition(holder, _) and holder == name,
       ),
     )
   }
 
-  shown = span.before(tomorrow) else return @exhibitions.put(name, Exhibition { span, lists })
-  rotations = plan.rotations.map(rotation => rotation.before(tomorrow))
+  shown = span.before(@tomorrow) else return @exhibitions.put(name, Exhibition { span, lists })
+  rotations = plan.rotations.map(rotation => rotation.before(@tomorrow))
   @exhibitions.put(name, Exhibition {
     span: shown,
     lists,

@@ -1,6 +1,6 @@
 // Sends random commands to the desk and to the model, which knows only what was typed and printed.
 import random
-import ./helpers { Desk, desk_after, is_ok }
+import ./helpers { Desk, desk_after, is_ok, on }
 import ./model {
   Entry, Model, Terms, Use, anniversaries, date, day_count, day_of, items, object_of,
 }
@@ -298,9 +298,14 @@ fn Session.cancel(edit self) {
 // ## Sessions
 
 fn Session.wait(edit self) {
-  days_passed = @any_day(@model.today, @model.today + 30) - @model.today
-  @model.today += days_passed
-  @desk.today += days_passed
+  @model.today = @any_day(@model.today, @model.today + 30)
+  @desk.today = on("{date(@model.today)}")
+}
+
+// Once a change has been saved, the desk keeps to its date until the clock catches up.
+fn Session.set_clock_back(edit self) {
+  @set_lamps()
+  @desk.today -= @rng.below(100)
 }
 
 fn Session.report(edit self, line: Str) -> List<Text> {
@@ -326,7 +331,7 @@ fn outcomes_of_session(seed: Int) -> List<Text> {
       3 => session.erase_or_recall()
       4 | 5 => session.set_hours()
       6 | 7 => session.revise()
-      8 => session.set_lamps()
+      8 => if session.rng.below(2) == 0 { session.set_lamps() } else { session.set_clock_back() }
       9..=11 => session.propose("show-{step}")
       12 | 13 => session.edit_proposal()
       14..=16 => session.confirm()
@@ -359,7 +364,7 @@ const wanted_outcomes = """
   """
 
 test "the desk accepts just what the rules allow, and its reports match the model's" {
-  set_time_limit(120s)
+  set_time_limit(480s)
   outcomes = List.filled_by(200, seed => seed).flat_map(seed => outcomes_of_session(seed))
   expect outcomes.count(outcome => outcome == "CONFIRM reserved") >= 200
   expect Set.of(outcomes).keys().sorted() == wanted_outcomes.lines().flat_map(line => {

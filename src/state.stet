@@ -1,5 +1,5 @@
 // The saved records.
-part proposals, reservations
+part proposals, reservations, validity
 
 import server/saved_state
 import server/store
@@ -24,6 +24,7 @@ pub type State {
   pub readonly exhibitions: store.Table<Name, Exhibition, store.InMemory, ExhibitionIndexes> =
     store.Table(max_rows: max_exhibitions),
   plans_made: Int = 0,
+  pub readonly tomorrow: Day = days.earliest,  // As of the latest command.
 }
 
 pub State is store.Tables
@@ -40,8 +41,20 @@ pub State is saved_state.Stored {
       (_, _, exhibition) => exhibition?.is_filled_if_confirmed() else true,
     )
     tx.guard_rule("a confirmed exhibition fills each of its cases every day", are_filled)
+
+    kept_date = tx.keeps_rule("the date never goes back", after.tomorrow >= before.tomorrow)
+    proved require kept_date
+    proved require tx.skips_proof or if before.is_valid() { after.is_valid() }
   }
 }
+
+// ## The date
+
+// The clock or the time zone may be set back. If the desk followed, light that has been received
+// could be canceled, and days that the ledgers no longer check would be still to come.
+pub fn State.tomorrow_given(self, by_clock: Day) -> Day { max(@tomorrow, by_clock) }
+
+pub fn State.catch_up(edit self, by_clock: Day) { @tomorrow = @tomorrow_given(by_clock) }
 
 // ## Cases
 
@@ -62,15 +75,15 @@ fn State.case(self, name: Name) -> Case {
 // ## Opening hours
 
 // Confirmed exhibitions follow the new hours, so those are refused if an object can't bear them.
-pub fn State.set_hours(edit self, span: Span, week: Week, tomorrow: Day) {
-  if span.first < tomorrow {
-    refuse(:date, "hours can be set from tomorrow, {days.date(tomorrow)}")
+pub fn State.set_hours(edit self, span: Span, week: Week) {
+  if span.first < @tomorrow {
+    refuse(:date, "hours can be set from tomorrow, {days.date(@tomorrow)}")
   }
 
   for i, minutes in span.minutes_each_day(week) { @hours.put(span.first + i, minutes) }
 
   for object in @objects_on_show(span) {
-    @edit_ledger(object, found => found.retime(span, week, tomorrow))
+    @edit_ledger(object, (found, tomorrow) => found.retime(span, week, tomorrow))
   }
 }
 
@@ -114,12 +127,12 @@ pub fn State.ledger_for(self, item: Item) -> Ledger {
   found
 }
 
-pub fn State.book(edit self, name: Name, added: [Booking], tomorrow: Day) {
-  @edit_ledger(name, found => found.book(added, tomorrow))
+pub fn State.book(edit self, name: Name, added: [Booking]) {
+  @edit_ledger(name, (found, tomorrow) => found.book(added, tomorrow))
 }
 
-pub fn State.revise(edit self, name: Name, terms: Terms, tomorrow: Day) {
-  @edit_ledger(name, found => found.revise(terms, tomorrow))
+pub fn State.revise(edit self, name: Name, terms: Terms) {
+  @edit_ledger(name, (found, tomorrow) => found.revise(terms, tomorrow))
 }
 
 // Only a display that was recorded by hand can be erased, since it may have been mistyped.
@@ -127,20 +140,24 @@ pub fn State.erase_display(edit self, name: Name, first: Day) {
   index = @ledger(name).bookings
       .find_where(booking => booking.purpose is :display(_) and booking.span.first == first)
     else refuse(:missing, "no past display of {name} begins on {days.date(first)}")
-  @edit_ledger(name, found => found.erase(index))
+  @edit_ledger(name, (found, _) => found.erase(index))
 }
 
-pub fn State.recall_loan(edit self, name: Name, first: Day, tomorrow: Day) {
+pub fn State.recall_loan(edit self, name: Name, first: Day) {
   loan = @ledger(name).bookings
       .first_where(booking => booking.purpose is :loan(_) and booking.span.first == first)
     else refuse(:missing, "no loan of {name} begins on {days.date(first)}")
-  if loan.span.last < tomorrow { refuse(:date, "that loan has no days left") }
-  @edit_ledger(name, found => found.release(tomorrow, booking => booking.span.first == first))
+  if loan.span.last < @tomorrow { refuse(:date, "that loan has no days left") }
+  @edit_ledger(
+    name,
+    (found, tomorrow) => found.release(tomorrow, booking => booking.span.first == first),
+  )
 }
 
-fn State.edit_ledger(edit self, name: Name, make_edit: fn(edit Ledger) fails Fault) {
+// `make_edit` is given tomorrow's date.
+fn State.edit_ledger(edit self, name: Name, make_edit: fn(edit Ledger, Day) fails Fault) {
   var found = @ledger(name)
-  make_edit(edit found) catch fault { explain(fault, name, found) }
+  make_edit(edit found, @tomorrow) catch fault { explain(fault, name, found) }
   @objects.put(name, found)
 }
 

@@ -1,4 +1,4 @@
-import ./helpers { Desk, gallery, on }
+import ./helpers { Desk, broken_rule, gallery, on }
 
 test "a proposal's dates and lists can be changed" {
   var desk = gallery()
@@ -188,4 +188,16 @@ test "canceling after the opening keeps the light so far, and frees only that ex
     "PLAN next",
     "CONFIRM next 3",
   ])
+}
+
+// ## Changes that no command makes
+
+fn rule_broken_by(desk: Desk, make_edit: fn(edit State) fails reply.Refusal) -> Text? {
+  var after = copy desk.state
+  make_edit(edit after)
+  broken_rule(desk.state, after)
+}
+
+test "the date can't go back" {
+  expect rule_broken_by(gallery(), state => { state.tomorrow -= 1 }) == "the date never goes back"
 }

@@ -9,8 +9,8 @@ import ./units { Name }
 
 pub data Suggestion { lists: List<CaseList>, brief: Brief, rotations: List<Rotation> }
 
-pub fn search(state: State, name: Name, tomorrow: Day) -> Suggestion {
-  brief = state.brief(name, tomorrow)
+pub fn search(state: State, name: Name, by_clock: Day) -> Suggestion {
+  brief = state.brief(name, by_clock)
   rotations = planner.plan(brief)
   Suggestion { lists: state.exhibition(name).lists, brief, rotations }
 }

@@ -96,14 +96,10 @@ fn read<T: Copy + Owned>(
   answer else refuse(:busy, "try again later")
 }
 
-// Runs `apply` on a draft of the State, and returns its reply once its edits are on disk.
+// Runs `apply` on a draft of the State, and returns its reply once its edits are on disk. A refusal
+// discards them.
 fn change(local: Zone, apply: pure fn(edit State, Day) -> Text fails Refusal uses nothing) -> Text {
-  database.change(rules.no_caller(), (state, tx) => {
-    apply(edit state, day_after(tx.now, local)) catch refusal {
-      tx.rollback()
-      refusal.reply()
-    }
-  })
+  database.change(rules.no_caller(), (state, tx) => apply(edit state, day_after(tx.now, local)))
 }
 
 // The lamps may already have been on today, so the desk counts today as past.
