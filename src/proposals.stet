@@ -8,6 +8,10 @@ const max_listed_openings = 10_000
 // The objects that are acceptable in one case.
 pub data CaseList { case: Name, choices: List<Choice> }
 
+fn CaseList.accepts(self, item: Item) -> Bool {
+  @choices.any(choice => choice.object == item.object and choice.openings.has(item.opening else 1))
+}
+
 // No two plans have the same number, so it says which one a registrar has seen.
 pub data Plan { number: Int, rotations: List<Rotation> }
 
@@ -15,6 +19,13 @@ pub data Plan { number: Int, rotations: List<Rotation> }
 pub type Stage = proposed | planned(Plan) | confirmed(Plan)
 
 pub data Exhibition { span: Span, lists: List<CaseList> = [], stage: Stage = :proposed }
+
+fn Exhibition.plan(self) -> read Plan? {
+  match @stage {
+    :proposed => none
+    :planned(plan) | :confirmed(plan) => plan
+  }
+}
 
 pub fn State.exhibition(self, name: Name) -> Exhibition {
   @exhibitions.get(name) else refuse(:missing, "there's no exhibition called {name}")
@@ -27,6 +38,8 @@ fn State.proposal(self, name: Name) -> Exhibition {
 }
 
 pub fn State.propose(edit self, name: Name, span: Span) {
+  claim if succeeds and (old self).is_valid() { @is_valid() }
+
   if @exhibitions.has(name) {
     refuse(:exists, "there's already an exhibition called {name}")
   }
@@ -40,12 +53,16 @@ pub fn State.propose(edit self, name: Name, span: Span) {
 }
 
 pub fn State.move_proposal(edit self, name: Name, span: Span) {
+  claim if succeeds and (old self).is_valid() { @is_valid() }
+
   lists = @proposal(name).lists
   check_dates(span, @tomorrow)
   @exhibitions.put(name, Exhibition { span, lists })
 }
 
 pub fn State.drop_proposal(edit self, name: Name) {
+  claim if succeeds and (old self).is_valid() { @is_valid() }
+
   _ = @proposal(name)
   @exhibitions.remove(name)
 }
@@ -62,6 +79,8 @@ fn check_dates(span: Span, tomorrow: Day) {
 
 // Chooses a case for the exhibition, or replaces its list.
 pub fn State.list(edit self, name: Name, case: Name, picks: [Pick]) {
+  claim if succeeds and (old self).is_valid() { @is_valid() }
+
   Exhibition { span, lists, .. } = @proposal(name)
   list = CaseList { case, choices: @choices(case, picks) }
   var changed = lists
@@ -83,6 +102,8 @@ pub fn State.list(edit self, name: Name, case: Name, picks: [Pick]) {
 }
 
 pub fn State.unlist(edit self, name: Name, case: Name) {
+  claim if succeeds and (old self).is_valid() { @is_valid() }
+
   Exhibition { span, lists, .. } = @proposal(name)
   if not lists.any(list => list.case == case) { refuse(:missing, "{name} doesn't use case {case}") }
   @exhibitions.put(name, Exhibition { span, lists: lists.filter(list => list.case != case) })
@@ -139,17 +160,35 @@ pub fn State.keep_plan(
   lists: List<CaseList>,
   rotations: List<Rotation>,
 ) -> Int {
+  claim if succeeds and (old self).is_valid() { @is_valid() }
+
   current = @proposal(name)
   if current.span != span or current.lists != lists {
     refuse(:stale, "{name} was edited during the search, so PLAN it again")
   }
 
   @plans_made += 1
-  @exhibitions.put(name, Exhibition {
-    span,
-    lists,
-    stage: :planned(Plan { number: @plans_made, rotations }),
-  })
-
+  planned = Exhibition { span, lists, stage: :planned(Plan { number: @plans_made, rotations }) }
+  if not planned.is_filled_if_planned() { panic("a plan doesn't fill its cases as listed") }
+  @exhibitions.put(name, planned)
   @plans_made
+}
+
+// The planner isn't trusted, so this checks its answers.
+fn Exhibition.is_filled_if_planned(self) -> Bool {
+  claim result == @is_well_filled()
+
+  plan = @plan() else return true
+  if plan.rotations.size != @lists.size { return false }
+
+  for at, rotation in plan.rotations {
+    list = @lists[at]
+    is_filled = rotation.case == list.case
+      and not @lists[..at].any(earlier => earlier.case == list.case)
+      and rotation.fills(@span)
+      and rotation.stints.all(stint => list.accepts(stint.item))
+    if not is_filled { return false }
+  }
+
+  true
 }

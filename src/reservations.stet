@@ -17,6 +17,8 @@ ExhibitionIndexes is store.Indexes<Name, Exhibition> {
 // Reserves the plan with this number. Much may have changed since it was made, so it's all checked
 // again. Confirming it a second time does nothing, so a client that lost the reply can ask again.
 pub fn State.confirm(edit self, name: Name, number: Int) {
+  claim if succeeds and (old self).is_valid() { @is_valid() }
+
   exhibition = @exhibition(name)
   plan = match exhibition.stage {
     :planned(latest) if latest.number == number => latest
@@ -38,6 +40,8 @@ pub fn State.confirm(edit self, name: Name, number: Int) {
 // Gives up the exhibition's days from tomorrow on. One that has opened is kept, with today as its
 // last day, and any other becomes a proposal again.
 pub fn State.cancel(edit self, name: Name) {
+  claim if succeeds and (old self).is_valid() { @is_valid() }
+
   Exhibition { span, lists, stage } = @exhibition(name)
   :confirmed(plan) = stage else refuse(:missing, "{name} isn't confirmed")
   if span.last < @tomorrow { refuse(:date, "{name} has no days left") }
@@ -117,10 +121,4 @@ fn Plan.objects_during(self, span: Span) -> Set<Name> {
   }
 
   objects
-}
-
-fn Exhibition.is_filled_if_confirmed(self) -> Bool {
-  :confirmed(plan) = @stage else return true
-  plan.rotations.map(rotation => rotation.case) == @lists.map(list => list.case)
-    and plan.rotations.all(rotation => rotation.gaps(@span).is_empty())
 }

@@ -18,14 +18,65 @@ pub data Brief {
 // The days between two changeovers.
 pub data Stint { span: Span, item: Item, lux: Lux }
 
+pub spec fn Stint.is_part_before(self, whole: Stint, day: Day) -> Bool {
+  @item == whole.item
+    and @lux == whole.lux
+    and @span.first == whole.span.first
+    and @span.last == min(whole.span.last, day - 1)
+}
+
 // What one case shows, in order.
 pub data Rotation { case: Name, stints: List<Stint> }
 
 pub fn Rotation.before(self, day: Day) -> Rotation {
+  claim result.case == @case
+  claim every kept in result.stints {
+    any stint in @stints { kept.is_part_before(stint, day) }
+  }
+
+  claim every stint in @stints {
+    stint.span.first >= day or any kept in result.stints { kept.is_part_before(stint, day) }
+  }
+
+  claim every span: Span {
+    if are_exact(@stints, span.first, span.last + 1) and day <= span.last + 1 {
+      are_exact(result.stints, span.first, day)
+    }
+  }
+
   Rotation {
     ..self,
     stints: @stints.filter_map(stint => Stint { ..stint, span: try stint.span.before(day) }),
   }
+}
+
+// Whether the stints are in order, with one on each day from `first` up to `end` and none outside.
+pub spec fn are_exact(stints: [Stint], first: Int, end: Int) -> Bool {
+  are_within = every stint in stints { first <= stint.span.first and stint.span.last < end }
+  are_apart = every later in 0..stints.size {
+    every earlier in 0..later { stints[earlier].span.last < stints[later].span.first }
+  }
+
+  leave_no_gap = every day in first..end {
+    any stint in stints { stint.span.has(day) }
+  }
+
+  are_within and are_apart and leave_no_gap
+}
+
+pub fn Rotation.fills(self, span: Span) -> Bool {
+  claim result == are_exact(@stints, span.first, span.last + 1)
+
+  var next = Int(span.first)
+  for done, stint in @stints {
+    invariant next == if done == 0 { span.first } else { @stints[done - 1].span.last + 1 }
+    invariant are_exact(@stints[..done], span.first, next)
+
+    if stint.span.first != next { return false }
+    next = stint.span.last + 1
+  }
+
+  next == span.last + 1
 }
 
 // Returns the days of the span on which the case is empty.

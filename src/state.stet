@@ -7,7 +7,7 @@ import ./bookings { Booking }
 import ./days { Day, Span }
 import ./ledger { Fault, Ledger, Terms }
 import ./reply { refuse }
-import ./rotation { Brief, CaseBrief, Choice, Rotation, Stint }
+import ./rotation { Brief, CaseBrief, Choice, Rotation, Stint, are_exact }
 import ./units { Item, Lux, Minutes, Name, Opening, Pick, Week }
 
 const max_cases = 10_000
@@ -34,13 +34,13 @@ pub const database = saved_state.Database<State>.new()
 pub fn State.new() -> State { State {} }
 
 pub State is saved_state.Stored {
-  // This runs after every change, and nothing is saved if the rule is broken.
+  // This runs after every change, and nothing is saved if a rule is broken.
   fn rules(before: State, after: State, edit tx: saved_state.Tx) {
     are_filled = after.exhibitions.all_changes(
       before.exhibitions,
-      (_, _, exhibition) => exhibition?.is_filled_if_confirmed() else true,
+      (_, _, exhibition) => exhibition?.is_filled_if_planned() else true,
     )
-    tx.guard_rule("a confirmed exhibition fills each of its cases every day", are_filled)
+    tx.guard_rule("a plan has one listed object in each case every day", are_filled)
 
     kept_date = tx.keeps_rule("the date never goes back", after.tomorrow >= before.tomorrow)
     proved require kept_date
@@ -76,6 +76,8 @@ fn State.case(self, name: Name) -> Case {
 
 // Confirmed exhibitions follow the new hours, so those are refused if an object can't bear them.
 pub fn State.set_hours(edit self, span: Span, week: Week) {
+  claim if succeeds and (old self).is_valid() { @is_valid() }
+
   if span.first < @tomorrow {
     refuse(:date, "hours can be set from tomorrow, {days.date(@tomorrow)}")
   }
@@ -102,6 +104,8 @@ pub fn State.minutes_each_day(self, span: Span) -> List<Minutes> {
 // ## Objects
 
 pub fn State.add_object(edit self, name: Name, terms: Terms, openings: Opening) {
+  claim if succeeds and (old self).is_valid() { @is_valid() }
+
   if @objects.has(name) { refuse(:exists, "there's already an object called {name}") }
   if @objects.size() >= max_objects {
     refuse(:full, "the desk holds {max_objects} objects at most")
@@ -128,15 +132,21 @@ pub fn State.ledger_for(self, item: Item) -> Ledger {
 }
 
 pub fn State.book(edit self, name: Name, added: [Booking]) {
+  claim if succeeds and (old self).is_valid() { @is_valid() }
+
   @edit_ledger(name, (found, tomorrow) => found.book(added, tomorrow))
 }
 
 pub fn State.revise(edit self, name: Name, terms: Terms) {
+  claim if succeeds and (old self).is_valid() { @is_valid() }
+
   @edit_ledger(name, (found, tomorrow) => found.revise(terms, tomorrow))
 }
 
 // Only a display that was recorded by hand can be erased, since it may have been mistyped.
 pub fn State.erase_display(edit self, name: Name, first: Day) {
+  claim if succeeds and (old self).is_valid() { @is_valid() }
+
   index = @ledger(name).bookings
       .find_where(booking => booking.purpose is :display(_) and booking.span.first == first)
     else refuse(:missing, "no past display of {name} begins on {days.date(first)}")
@@ -144,6 +154,8 @@ pub fn State.erase_display(edit self, name: Name, first: Day) {
 }
 
 pub fn State.recall_loan(edit self, name: Name, first: Day) {
+  claim if succeeds and (old self).is_valid() { @is_valid() }
+
   loan = @ledger(name).bookings
       .first_where(booking => booking.purpose is :loan(_) and booking.span.first == first)
     else refuse(:missing, "no loan of {name} begins on {days.date(first)}")

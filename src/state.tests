@@ -201,3 +201,30 @@ fn rule_broken_by(desk: Desk, make_edit: fn(edit State) fails reply.Refusal) -> 
 test "the date can't go back" {
   expect rule_broken_by(gallery(), state => { state.tomorrow -= 1 }) == "the date never goes back"
 }
+
+// In the north case, it shows psalter/4, psalter/5 and the iris, and in the south the rose.
+test "an exhibition isn't saved unless it has one listed object in each case every day" {
+  var desk = planned_spring()
+  desk.accept(["CONFIRM spring 1"])
+  var spring = desk.state.exhibition("spring")
+  :confirmed(reserved) = spring.stage else panic("it was just confirmed")
+  var rotations = copy reserved.rotations
+  edit north = rotations[0].stints
+  match each(0..11) {
+    0 => north[1].span.first += 1
+    1 => north[1].span.first -= 1
+    2 => north[0].span.first -= 1
+    3 => north[2].span.last += 1
+    4 => north[2].span.last -= 1
+    5 => north.push(north[2])
+    6 => north.clear()
+    7 => north[0].item.opening = 6
+    8 => north[2].item.object = "rose"
+    9 => _ = rotations.pop()
+    else => (rotations[1].case, spring.lists[1].case) = ("north", "north")
+  }
+
+  spring.stage = :confirmed(Plan { ..reserved, rotations })
+  expect rule_broken_by(desk, state => state.exhibitions.put("spring", spring))
+    == "a plan has one listed object in each case every day"
+}
