@@ -27,6 +27,10 @@ pub data Booking {
 
 pub fn Booking.lights(self, opening: Opening) -> Bool { @opening is none or @opening == opening }
 
+pub fn Booking.is_for(self, exhibition: Name) -> Bool {
+  @purpose is :exhibition(holder, _) and holder == exhibition
+}
+
 pub fn Booking.total_minutes(self) -> Int { @minutes.sum(minutes => Int(minutes)) }
 
 // In lux-minutes.

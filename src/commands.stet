@@ -9,6 +9,8 @@ import ./units { Item, Name }
 
 // Returns the reply. `by_clock` is tomorrow's date, going by the machine's clock.
 pub fn run(edit state: State, command: Command, by_clock: Day) -> Text {
+  claim if succeeds and (old state).is_valid() { state.is_valid() }
+
   state.catch_up(by_clock)
   match command {
     :set_case(name, lamps) => state.set_case(name, lamps)

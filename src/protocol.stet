@@ -20,14 +20,17 @@ pub type Query =
   | lists(exhibition: Name)
   | calendar(exhibition: Name)
 
+pub type Display = Booking where it.purpose is :display(_)
+pub type Loan = Booking where it.purpose is :loan(_)
+
 pub type Command =
   | set_case(name: Name, lamps: List<Lux>)
   | set_hours(span: Span, week: Week)
   | add_object(name: Name, terms: Terms, openings: Opening)
   | revise(name: Name, terms: Terms)
-  | record_display(object: Name, booking: Booking)
+  | record_display(object: Name, booking: Display)
   | erase_display(object: Name, first: Day)
-  | promise_loan(object: Name, booking: Booking)
+  | promise_loan(object: Name, booking: Loan)
   | recall_loan(object: Name, first: Day)
   | propose(exhibition: Name, span: Span)
   | move(exhibition: Name, span: Span)

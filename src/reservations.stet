@@ -33,8 +33,30 @@ pub fn State.confirm(edit self, name: Name, number: Int) {
     @check_lamps(rotation)
   }
 
-  for object, added in @bookings_for(name, plan) { @book(object, added) }
+  @book_all(@bookings_for(name, plan))
   @exhibitions.put(name, Exhibition { ..exhibition, stage: :confirmed(plan) })
+}
+
+fn State.book_all(edit self, by_object: Map<Name, List<Booking>>) {
+  claim if succeeds { @differs_in_bookings(old self) }
+  claim if succeeds {
+    every object: Name {
+      is_joined(@bookings(object), (old self).bookings(object), by_object.get(object) else [])
+    }
+  }
+
+  for object, added in by_object {
+    invariant @differs_in_bookings(old self)
+    invariant every other: Name {
+      if _rest.has(other) or not by_object.has(other) {
+        @bookings(other) == (old self).bookings(other)
+      } else {
+        is_joined(@bookings(other), (old self).bookings(other), by_object[other])
+      }
+    }
+
+    @book(object, added)
+  }
 }
 
 // Gives up the exhibition's days from tomorrow on. One that has opened is kept, with today as its
@@ -46,23 +68,61 @@ pub fn State.cancel(edit self, name: Name) {
   :confirmed(plan) = stage else refuse(:missing, "{name} isn't confirmed")
   if span.last < @tomorrow { refuse(:date, "{name} has no days left") }
 
-  for object in plan.objects_during(span) {
-    @edit_ledger(
-      object,
-      (found, tomorrow) => found.release(
-        tomorrow,
-        booking => booking.purpose is :exhibition(holder, _) and holder == name,
-      ),
-    )
+  @release_all(name, plan.objects_during(span))
+  prove if (old self).is_valid() {
+    every object: Name {
+      is_released(@bookings(object), (old self).bookings(object), name, @tomorrow)
+    }
   }
 
-  shown = span.before(@tomorrow) else return @exhibitions.put(name, Exhibition { span, lists })
-  rotations = plan.rotations.map(rotation => rotation.before(@tomorrow))
-  @exhibitions.put(name, Exhibition {
-    span: shown,
-    lists,
-    stage: :confirmed(Plan { ..plan, rotations }),
-  })
+  if span.before(@tomorrow) is some(shown) {
+    rotations = plan.rotations.map(rotation => rotation.before(@tomorrow))
+    stage_now: Stage = :confirmed(Plan { ..plan, rotations })
+    @exhibitions.put(name, Exhibition { span: shown, lists, stage: stage_now })
+  } else {
+    @exhibitions.put(name, Exhibition { span, lists })
+  }
+
+  prove if (old self).is_valid() { @is_canceled(old self, name) }
+  proof cancel_keeps_agreement(self, old self, name)
+}
+
+fn State.release_all(edit self, name: Name, objects: Set<Name>) {
+  claim if succeeds { @differs_in_bookings(old self) }
+  claim if succeeds {
+    every object: Name {
+      if objects.has(object) {
+        is_released(@bookings(object), (old self).bookings(object), name, @tomorrow)
+      } else {
+        @bookings(object) == (old self).bookings(object)
+      }
+    }
+  }
+
+  for object in objects {
+    invariant @differs_in_bookings(old self)
+    invariant every other: Name {
+      if objects.has(other) and not _rest.has(other) {
+        is_released(@bookings(other), (old self).bookings(other), name, @tomorrow)
+      } else {
+        @bookings(other) == (old self).bookings(other)
+      }
+    }
+
+    @release(name, object)
+  }
+}
+
+fn State.release(edit self, name: Name, object: Name) {
+  claim if succeeds { @differs_in_bookings_of(old self, object) }
+  claim if succeeds {
+    is_released(@bookings(object), (old self).bookings(object), name, @tomorrow)
+  }
+
+  @edit_ledger(
+    object,
+    (found, tomorrow) => found.release(tomorrow, booking => booking.is_for(name)),
+  )
 }
 
 // A case's exhibitions don't overlap, so only the first that hasn't closed by then can clash.
@@ -85,6 +145,22 @@ fn State.check_lamps(self, rotation: Rotation) {
 
 // Returns each object's bookings, at the current opening hours.
 fn State.bookings_for(self, name: Name, plan: Plan) -> Map<Name, List<Booking>> {
+  claim if succeeds {
+    every rotation in plan.rotations {
+      every stint in rotation.stints {
+        result.get(stint.item.object) is some(added) and any booking in added {
+          is_booking_of(booking, stint.item.object, name, rotation.case, stint)
+        }
+      }
+    }
+  }
+
+  claim if succeeds {
+    every object, added in result {
+      every booking in added { is_in(plan.rotations, name, object, booking) }
+    }
+  }
+
   var by_object = Map<Name, List<Booking>>()
   for rotation in plan.rotations {
     for Stint { span, item, lux } in rotation.stints {
@@ -113,6 +189,12 @@ fn State.objects_on_show(self, span: Span) -> Set<Name> {
 }
 
 fn Plan.objects_during(self, span: Span) -> Set<Name> {
+  claim every rotation in @rotations {
+    every stint in rotation.stints {
+      result.has(stint.item.object) or not stint.span.overlaps(span)
+    }
+  }
+
   var objects = Set<Name>()
   for rotation in @rotations {
     for stint in rotation.stints {

@@ -1,5 +1,5 @@
 // The saved records.
-part proposals, reservations, validity
+part proposals, reservations, validity, proofs/changes
 
 import server/saved_state
 import server/store
@@ -132,7 +132,13 @@ pub fn State.ledger_for(self, item: Item) -> Ledger {
 }
 
 pub fn State.book(edit self, name: Name, added: [Booking]) {
-  claim if succeeds and (old self).is_valid() { @is_valid() }
+  claim if succeeds { @differs_in_bookings_of(old self, name) }
+  claim if succeeds { is_joined(@bookings(name), (old self).bookings(name), added) }
+  claim if succeeds
+      and (old self).is_valid()
+      and added.all(booking => booking.purpose is not :exhibition(_, _)) {
+    @is_valid()
+  }
 
   @edit_ledger(name, (found, tomorrow) => found.book(added, tomorrow))
 }

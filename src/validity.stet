@@ -1,7 +1,12 @@
 // What's true of the records between changes. `State.rules` proves that every change keeps it true.
 part of state
 
-spec fn State.is_valid(self) -> Bool { @is_checked_from_tomorrow() and @are_cases_filled() }
+pub spec fn State.is_valid(self) -> Bool {
+  @is_checked_from_tomorrow()
+    and @are_cases_filled()
+    and @are_stints_booked()
+    and @are_bookings_planned()
+}
 
 pub proof fn new_state_is_valid() { claim State.new().is_valid() }
 
@@ -26,5 +31,57 @@ spec fn Exhibition.is_well_filled(self) -> Bool {
       and (every earlier in 0..at { @lists[earlier].case != rotation.case })
       and are_exact(rotation.stints, @span.first, @span.last + 1)
       and every stint in rotation.stints { @lists[at].accepts(stint.item) }
+  }
+}
+
+// ## A confirmed plan is kept twice: as the stints that CALENDAR prints, and as bookings
+
+spec fn is_booking_of(
+  booking: Booking,
+  object: Name,
+  name: Name,
+  case: Name,
+  stint: Stint,
+) -> Bool {
+  booking.purpose == :exhibition(name, case)
+    and stint.span == booking.span
+    and stint.item.object == object
+    and stint.item.opening == booking.opening
+    and stint.lux == booking.lux
+}
+
+// An exhibition that isn't confirmed has none.
+spec fn State.calendar(self, name: Name) -> [Rotation] {
+  if @exhibitions.row(name)?.stage is some(:confirmed(plan)) { plan.rotations } else { [] }
+}
+
+spec fn State.bookings(self, object: Name) -> [Booking] {
+  if @objects.row(object) is some(found) { found.bookings } else { [] }
+}
+
+spec fn State.are_stints_booked(self) -> Bool {
+  every name: Name {
+    every rotation in @calendar(name) {
+      every stint in rotation.stints { @is_booked(name, rotation.case, stint) }
+    }
+  }
+}
+
+spec fn State.is_booked(self, name: Name, case: Name, stint: Stint) -> Bool {
+  object = stint.item.object
+  any booking in @bookings(object) { is_booking_of(booking, object, name, case, stint) }
+}
+
+spec fn State.are_bookings_planned(self) -> Bool {
+  every object: Name {
+    every booking in @bookings(object) {
+      if booking.purpose is :exhibition(name, _) { is_in(@calendar(name), name, object, booking) }
+    }
+  }
+}
+
+spec fn is_in(rotations: [Rotation], name: Name, object: Name, booking: Booking) -> Bool {
+  any rotation in rotations {
+    any stint in rotation.stints { is_booking_of(booking, object, name, rotation.case, stint) }
   }
 }

@@ -1,0 +1,75 @@
+// Describes the steps of a change, for the proofs that each command keeps the State valid.
+part of state
+
+// Whether only ledgers were edited, and they're as well checked as they were.
+spec fn State.differs_in_bookings(self, was: State) -> Bool {
+  identical(self, State { ..was, objects: @objects })
+    and (not was.is_checked_from_tomorrow() or @is_checked_from_tomorrow())
+}
+
+spec fn State.differs_in_bookings_of(self, was: State, object: Name) -> Bool {
+  @differs_in_bookings(was)
+    and every other: Name { other == object or @bookings(other) == was.bookings(other) }
+}
+
+spec fn is_joined(all: [Booking], earlier: [Booking], added: [Booking]) -> Bool {
+  (every booking in all { earlier.has(booking) or added.has(booking) })
+    and (every booking in earlier { all.has(booking) })
+    and every booking in added { all.has(booking) }
+}
+
+// Whether `kept` is `earlier` without the exhibition's days from tomorrow on.
+spec fn is_released(kept: [Booking], earlier: [Booking], name: Name, tomorrow: Day) -> Bool {
+  is_nothing_lost = every was in earlier {
+    if not was.is_for(name) {
+      kept.has(was)
+    } else if was.span.first < tomorrow {
+      any booking in kept { booking.is_part_before(was, tomorrow) }
+    }
+  }
+
+  is_nothing_lost and every booking in kept {
+    any was in earlier {
+      if was.is_for(name) { booking.is_part_before(was, tomorrow) } else { booking == was }
+    }
+  }
+}
+
+// Whether the exhibition's days from tomorrow on have gone from its calendar and from the ledgers.
+spec fn State.is_canceled(self, was: State, name: Name) -> Bool {
+  (every other: Name { other == name or @calendar(other) == was.calendar(other) })
+    and is_cut(@calendar(name), was.calendar(name), @tomorrow)
+    and every object: Name {
+      is_released(@bookings(object), was.bookings(object), name, @tomorrow)
+    }
+}
+
+spec fn is_cut(kept: [Rotation], earlier: [Rotation], tomorrow: Day) -> Bool {
+  is_nothing_lost = every was in earlier {
+    every whole in was.stints {
+      whole.span.first >= tomorrow or any rotation in kept {
+        rotation.case == was.case
+          and any stint in rotation.stints { stint.is_part_before(whole, tomorrow) }
+      }
+    }
+  }
+
+  is_nothing_lost and every rotation in kept {
+    every stint in rotation.stints {
+      any was in earlier {
+        rotation.case == was.case
+          and any whole in was.stints { stint.is_part_before(whole, tomorrow) }
+      }
+    }
+  }
+}
+
+proof fn cancel_keeps_agreement(state: State, was: State, canceled: Name) {
+  claim if state.is_canceled(was, canceled) and was.are_stints_booked() {
+    state.are_stints_booked()
+  }
+
+  claim if state.is_canceled(was, canceled) and was.are_bookings_planned() {
+    state.are_bookings_planned()
+  }
+}
