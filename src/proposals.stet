@@ -139,8 +139,9 @@ pub fn State.brief(self, name: Name, by_clock: Day) -> Brief {
   }
 
   var brief = Brief { span, minutes: @minutes_each_day(span), cases: [], ledgers: Map() }
+  holders = @case_holders(span)
   for CaseList { case, choices } in lists {
-    @check_case_is_free(case, span)
+    @check_case_is_free(case, holders)
     brief.cases.push(CaseBrief { case, lamps: @case(case).lamps, choices })
     for choice in choices {
       if not brief.ledgers.has(choice.object) {

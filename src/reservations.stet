@@ -1,16 +1,12 @@
 // Confirmed exhibitions, whose stints are booked in their objects' ledgers.
 part of state
 
-// Only confirmed exhibitions are in these indexes.
-data ExhibitionIndexes { case_and_last_day: store.Index<(Name, Day)>, last_day: store.Index<Day> }
+// Only confirmed exhibitions are indexed, so a search needn't read proposals or closed ones.
+data ExhibitionIndexes { last_day: store.Index<Day> }
 
 ExhibitionIndexes is store.Indexes<Name, Exhibition> {
   fn add_keys(edit self, _name: Name, exhibition: Exhibition) {
-    :confirmed(plan) = exhibition.stage else return
-    @last_day.add(exhibition.span.last)
-    for rotation in plan.rotations {
-      @case_and_last_day.add((rotation.case, exhibition.span.last))
-    }
+    if exhibition.stage is :confirmed(_) { @last_day.add(exhibition.span.last) }
   }
 }
 
@@ -28,9 +24,18 @@ pub fn State.confirm(edit self, name: Name, number: Int) {
   }
 
   check_dates(exhibition.span, @tomorrow)
+  holders = @case_holders(exhibition.span)
   for rotation in plan.rotations {
-    @check_case_is_free(rotation.case, exhibition.span)
+    @check_case_is_free(rotation.case, holders)
     @check_lamps(rotation)
+  }
+
+  prove every mine in plan.rotations { not holders.has(mine.case) }
+  prove every other: Name {
+    every theirs in @calendar(other) {
+      not @is_running(other, exhibition.span)
+        or every mine in plan.rotations { mine.case != theirs.case }
+    }
   }
 
   @book_all(@bookings_for(name, plan))
@@ -125,12 +130,51 @@ fn State.release(edit self, name: Name, object: Name) {
   )
 }
 
-// A case's exhibitions don't overlap, so only the first that hasn't closed by then can clash.
-fn State.check_case_is_free(self, case: Name, span: Span) {
-  var later = @exhibitions.all_by(it => it.case_and_last_day).under(case).from((case, span.first))
-  row = later.next() else return
-  taken = row.value().span
-  if taken.overlaps(span) { refuse(:clash, "{row.key()} has case {case} from {taken}") }
+// For each case that's taken on any day of the span, returns the first exhibition to have it.
+fn State.case_holders(self, span: Span) -> Map<Name, Name> {
+  claim every name: Name {
+    every rotation in @calendar(name) { result.has(rotation.case) or not @is_running(name, span) }
+  }
+
+  var holders = Map<Name, Name>()
+  names = @confirmed_during(span)
+  for done, name in names {
+    invariant every earlier in names[..done] {
+      every rotation in @calendar(earlier) { holders.has(rotation.case) }
+    }
+
+    for rotation in @confirmed_plan(name).rotations {
+      _ = holders.get_or_insert(rotation.case, name)
+    }
+  }
+
+  holders
+}
+
+// Returns the confirmed exhibitions that have a day of the span, in the order that they close.
+fn State.confirmed_during(self, span: Span) -> List<Name> {
+  claim every name: Name {
+    result.has(name) or @calendar(name).is_empty() or not @is_running(name, span)
+  }
+
+  @exhibitions
+    .all_by(it => it.last_day)
+    .from(span.first)
+    .keys()
+    .filter(name => @exhibitions.read(name, found => found.span.first <= span.last) == true)
+}
+
+fn State.confirmed_plan(self, name: Name) -> Plan {
+  some(:confirmed(plan)) =
+    @exhibitions.get(name)?.stage else panic("only confirmed exhibitions are indexed")
+  plan
+}
+
+fn State.check_case_is_free(self, case: Name, holders: Map<Name, Name>) {
+  claim succeeds == not holders.has(case)
+
+  holder = holders.get(case) else return
+  refuse(:clash, "{holder} has case {case} from {@exhibition(holder).span}")
 }
 
 fn State.check_lamps(self, rotation: Rotation) {
@@ -180,9 +224,8 @@ fn State.bookings_for(self, name: Name, plan: Plan) -> Map<Name, List<Booking>> 
 // Returns the objects that a confirmed exhibition shows on any day of the span.
 fn State.objects_on_show(self, span: Span) -> Set<Name> {
   var objects = Set<Name>()
-  for row in @exhibitions.all_by(it => it.last_day).from(span.first) {
-    :confirmed(plan) = row.value().stage else panic("only confirmed exhibitions are indexed")
-    objects.add_all(plan.objects_during(span))
+  for name in @confirmed_during(span) {
+    objects.add_all(@confirmed_plan(name).objects_during(span))
   }
 
   objects

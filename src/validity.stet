@@ -4,6 +4,7 @@ part of state
 pub spec fn State.is_valid(self) -> Bool {
   @is_checked_from_tomorrow()
     and @are_cases_filled()
+    and @are_cases_unshared()
     and @are_stints_booked()
     and @are_bookings_planned()
 }
@@ -32,6 +33,24 @@ spec fn Exhibition.is_well_filled(self) -> Bool {
       and are_exact(rotation.stints, @span.first, @span.last + 1)
       and every stint in rotation.stints { @lists[at].accepts(stint.item) }
   }
+}
+
+spec fn State.are_cases_unshared(self) -> Bool {
+  every one: Name {
+    every other: Name {
+      if one != other
+          and @exhibitions.row(one) is some(exhibition)
+          and @is_running(other, exhibition.span) {
+        every mine in @calendar(one) {
+          every theirs in @calendar(other) { mine.case != theirs.case }
+        }
+      }
+    }
+  }
+}
+
+spec fn State.is_running(self, name: Name, span: Span) -> Bool {
+  @exhibitions.row(name) is some(exhibition) and exhibition.span.overlaps(span)
 }
 
 // ## A confirmed plan is kept twice: as the stints that CALENDAR prints, and as bookings
