@@ -175,17 +175,7 @@ pub fn Ledger.retime(edit self, span: Span, week: Week, tomorrow: Day) fails Fau
   claim @terms == old @terms and @openings == old @openings
   claim if fails { identical(self, old self) }
   claim if succeeds { @safe_from == tomorrow }
-  claim @bookings.size == (old @bookings).size
-  claim if succeeds {
-    every i, was in old @bookings {
-      if was.purpose is :exhibition(_, _) {
-        @bookings[i].is_retimed(was, span, week)
-      } else {
-        @bookings[i] == was
-      }
-    }
-  }
-
+  claim if succeeds { are_retimed(@bookings, old @bookings, span, week) }
   claim has_same_past(@bookings, old @bookings, tomorrow)
 
   var bookings = copy @bookings
@@ -194,6 +184,16 @@ pub fn Ledger.retime(edit self, span: Span, week: Week, tomorrow: Day) fails Fau
   }
 
   self = checked(@terms, @openings, bookings, tomorrow)
+}
+
+pub spec fn are_retimed(bookings: [Booking], earlier: [Booking], span: Span, week: Week) -> Bool {
+  bookings.size == earlier.size and every i, was in earlier {
+    if was.purpose is :exhibition(_, _) {
+      bookings[i].is_retimed(was, span, week)
+    } else {
+      bookings[i] == was
+    }
+  }
 }
 
 // Gives up the days from tomorrow on in the bookings that `is_chosen` picks.

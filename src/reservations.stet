@@ -201,7 +201,9 @@ fn State.bookings_for(self, name: Name, plan: Plan) -> Map<Name, List<Booking>> 
 
   claim if succeeds {
     every object, added in result {
-      every booking in added { is_in(plan.rotations, name, object, booking) }
+      every booking in added {
+        is_in(plan.rotations, name, object, booking) and @has_opening_hours(booking)
+      }
     }
   }
 
@@ -223,8 +225,15 @@ fn State.bookings_for(self, name: Name, plan: Plan) -> Map<Name, List<Booking>> 
 
 // Returns the objects that a confirmed exhibition shows on any day of the span.
 fn State.objects_on_show(self, span: Span) -> Set<Name> {
+  claim if @are_cases_filled() {
+    every name: Name { are_all_among(@calendar(name), span, result) }
+  }
+
   var objects = Set<Name>()
-  for name in @confirmed_during(span) {
+  names = @confirmed_during(span)
+  for done, name in names {
+    invariant every earlier in names[..done] { are_all_among(@calendar(earlier), span, objects) }
+
     objects.add_all(@confirmed_plan(name).objects_during(span))
   }
 
@@ -232,11 +241,7 @@ fn State.objects_on_show(self, span: Span) -> Set<Name> {
 }
 
 fn Plan.objects_during(self, span: Span) -> Set<Name> {
-  claim every rotation in @rotations {
-    every stint in rotation.stints {
-      result.has(stint.item.object) or not stint.span.overlaps(span)
-    }
-  }
+  claim are_all_among(@rotations, span, result)
 
   var objects = Set<Name>()
   for rotation in @rotations {

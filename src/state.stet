@@ -5,7 +5,7 @@ import server/saved_state
 import server/store
 import ./bookings { Booking }
 import ./days { Day, Span }
-import ./ledger { Fault, Ledger, Terms }
+import ./ledger { Fault, Ledger, Terms, are_retimed }
 import ./reply { refuse }
 import ./rotation { Brief, CaseBrief, Choice, Rotation, Stint, are_exact }
 import ./units { Item, Lux, Minutes, Name, Opening, Pick, Week }
@@ -82,17 +82,81 @@ pub fn State.set_hours(edit self, span: Span, week: Week) {
     refuse(:date, "hours can be set from tomorrow, {days.date(@tomorrow)}")
   }
 
-  for i, minutes in span.minutes_each_day(week) { @hours.put(span.first + i, minutes) }
-
-  for object in @objects_on_show(span) {
-    @edit_ledger(object, (found, tomorrow) => found.retime(span, week, tomorrow))
+  @put_hours(span, week)
+  @retime_all(@objects_on_show(span), span, week)
+  prove if (old self).is_valid() {
+    every object: Name {
+      are_retimed(@bookings(object), (old self).bookings(object), span, week)
+    }
   }
+}
+
+fn State.put_hours(edit self, span: Span, week: Week) {
+  claim identical(self, State { ..old self, hours: @hours })
+  claim every day: Day {
+    @hours.row(day)
+      == if span.has(day) { some(days.minutes_on(day, week)) } else { (old @hours).row(day) }
+  }
+
+  for i, minutes in span.minutes_each_day(week) {
+    invariant every day: Day {
+      @hours.row(day)
+        == if span.first <= day < span.first + i {
+          some(days.minutes_on(day, week))
+        } else {
+          (old @hours).row(day)
+        }
+    }
+
+    @hours.put(span.first + i, minutes)
+  }
+}
+
+fn State.retime_all(edit self, objects: Set<Name>, span: Span, week: Week) {
+  claim if succeeds { @differs_in_bookings(old self) }
+  claim if succeeds {
+    every object: Name {
+      if objects.has(object) {
+        are_retimed(@bookings(object), (old self).bookings(object), span, week)
+      } else {
+        @bookings(object) == (old self).bookings(object)
+      }
+    }
+  }
+
+  for object in objects {
+    invariant @differs_in_bookings(old self)
+    invariant every other: Name {
+      if objects.has(other) and not _rest.has(other) {
+        are_retimed(@bookings(other), (old self).bookings(other), span, week)
+      } else {
+        @bookings(other) == (old self).bookings(other)
+      }
+    }
+
+    @retime(object, span, week)
+  }
+}
+
+fn State.retime(edit self, object: Name, span: Span, week: Week) {
+  claim if succeeds { @differs_in_bookings_of(old self, object) }
+  claim if succeeds {
+    are_retimed(@bookings(object), (old self).bookings(object), span, week)
+  }
+
+  @edit_ledger(object, (found, tomorrow) => found.retime(span, week, tomorrow))
 }
 
 // A day whose hours haven't been set isn't taken to be dark.
 pub fn State.minutes_each_day(self, span: Span) -> List<Minutes> {
+  claim if succeeds {
+    result.size == span.last - span.first + 1 and every day in span.first..span.last + 1 {
+      @hours.row(day) == some(result[day - span.first])
+    }
+  }
+
   var found = List<Minutes>()
-  for day in span.first..=span.last {
+  for day in span.first..span.last + 1 {
     found.push(
       @hours.get(day) else refuse(:missing, "there are no opening hours for {days.date(day)}")
     )

@@ -7,6 +7,7 @@ pub spec fn State.is_valid(self) -> Bool {
     and @are_cases_unshared()
     and @are_stints_booked()
     and @are_bookings_planned()
+    and @are_hours_followed()
 }
 
 pub proof fn new_state_is_valid() { claim State.new().is_valid() }
@@ -102,5 +103,20 @@ spec fn State.are_bookings_planned(self) -> Bool {
 spec fn is_in(rotations: [Rotation], name: Name, object: Name, booking: Booking) -> Bool {
   any rotation in rotations {
     any stint in rotation.stints { is_booking_of(booking, object, name, rotation.case, stint) }
+  }
+}
+
+// An exhibition's bookings are lit for the museum's hours, whenever those were set.
+spec fn State.are_hours_followed(self) -> Bool {
+  every object: Name {
+    every booking in @bookings(object) {
+      booking.purpose is not :exhibition(_, _) or @has_opening_hours(booking)
+    }
+  }
+}
+
+spec fn State.has_opening_hours(self, booking: Booking) -> Bool {
+  every day in booking.span.first..booking.span.last + 1 {
+    @hours.row(day) == some(booking.minutes[day - booking.span.first])
   }
 }

@@ -73,3 +73,12 @@ proof fn cancel_keeps_agreement(state: State, was: State, canceled: Name) {
     state.are_bookings_planned()
   }
 }
+
+// Whether `objects` has every one that the rotations show during the span.
+spec fn are_all_among(rotations: [Rotation], span: Span, objects: Set<Name>) -> Bool {
+  every rotation in rotations {
+    every stint in rotation.stints {
+      objects.has(stint.item.object) or not stint.span.overlaps(span)
+    }
+  }
+}
