@@ -10,6 +10,9 @@ import ./units { Item, Name }
 // Returns the reply. `by_clock` is tomorrow's date, going by the machine's clock.
 pub fn run(edit state: State, command: Command, by_clock: Day) -> Text {
   claim if succeeds and (old state).is_valid() { state.is_valid() }
+  claim if succeeds { state.keeps_all_but_displays_of(old state) }
+  claim if succeeds and command is not :erase_display(_, _) { state.keeps_past_of(old state) }
+  claim state.tomorrow == max((old state).tomorrow, by_clock)
 
   state.catch_up(by_clock)
   match command {

@@ -13,6 +13,7 @@ ExhibitionIndexes is store.Indexes<Name, Exhibition> {
 // Reserves the plan with this number. Much may have changed since it was made, so it's all checked
 // again. Confirming it a second time does nothing, so a client that lost the reply can ask again.
 pub fn State.confirm(edit self, name: Name, number: Int) {
+  claim if succeeds { @keeps_past_of(old self) }
   claim if succeeds and (old self).is_valid() { @is_valid() }
 
   exhibition = @exhibition(name)
@@ -67,6 +68,7 @@ fn State.book_all(edit self, by_object: Map<Name, List<Booking>>) {
 // Gives up the exhibition's days from tomorrow on. One that has opened is kept, with today as its
 // last day, and any other becomes a proposal again.
 pub fn State.cancel(edit self, name: Name) {
+  claim if succeeds { @keeps_past_of(old self) }
   claim if succeeds and (old self).is_valid() { @is_valid() }
 
   Exhibition { span, lists, stage } = @exhibition(name)

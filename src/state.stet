@@ -44,6 +44,7 @@ pub State is saved_state.Stored {
 
     kept_date = tx.keeps_rule("the date never goes back", after.tomorrow >= before.tomorrow)
     proved require kept_date
+    proved require tx.skips_proof or after.keeps_all_but_displays_of(before)
     proved require tx.skips_proof or if before.is_valid() { after.is_valid() }
   }
 }
@@ -76,6 +77,7 @@ fn State.case(self, name: Name) -> Case {
 
 // Confirmed exhibitions follow the new hours, so those are refused if an object can't bear them.
 pub fn State.set_hours(edit self, span: Span, week: Week) {
+  claim if succeeds { @keeps_past_of(old self) }
   claim if succeeds and (old self).is_valid() { @is_valid() }
 
   if span.first < @tomorrow {
@@ -168,6 +170,7 @@ pub fn State.minutes_each_day(self, span: Span) -> List<Minutes> {
 // ## Objects
 
 pub fn State.add_object(edit self, name: Name, terms: Terms, openings: Opening) {
+  claim if succeeds { @keeps_past_of(old self) }
   claim if succeeds and (old self).is_valid() { @is_valid() }
 
   if @objects.has(name) { refuse(:exists, "there's already an object called {name}") }
@@ -196,6 +199,7 @@ pub fn State.ledger_for(self, item: Item) -> Ledger {
 }
 
 pub fn State.book(edit self, name: Name, added: [Booking]) {
+  claim if succeeds { @keeps_past_of(old self) }
   claim if succeeds { @differs_in_bookings_of(old self, name) }
   claim if succeeds { is_joined(@bookings(name), (old self).bookings(name), added) }
   claim if succeeds
@@ -208,6 +212,7 @@ pub fn State.book(edit self, name: Name, added: [Booking]) {
 }
 
 pub fn State.revise(edit self, name: Name, terms: Terms) {
+  claim if succeeds { @keeps_past_of(old self) }
   claim if succeeds and (old self).is_valid() { @is_valid() }
 
   @edit_ledger(name, (found, tomorrow) => found.revise(terms, tomorrow))
@@ -215,6 +220,7 @@ pub fn State.revise(edit self, name: Name, terms: Terms) {
 
 // Only a display that was recorded by hand can be erased, since it may have been mistyped.
 pub fn State.erase_display(edit self, name: Name, first: Day) {
+  claim if succeeds { @keeps_all_but_displays_of(old self) }
   claim if succeeds and (old self).is_valid() { @is_valid() }
 
   index = @ledger(name).bookings
@@ -224,6 +230,7 @@ pub fn State.erase_display(edit self, name: Name, first: Day) {
 }
 
 pub fn State.recall_loan(edit self, name: Name, first: Day) {
+  claim if succeeds { @keeps_past_of(old self) }
   claim if succeeds and (old self).is_valid() { @is_valid() }
 
   loan = @ledger(name).bookings

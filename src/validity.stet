@@ -120,3 +120,31 @@ spec fn State.has_opening_hours(self, booking: Booking) -> Bool {
     @hours.row(day) == some(booking.minutes[day - booking.span.first])
   }
 }
+
+// ## What a change may do to the past
+
+// Whether each day that an object has had, up to today, is still on record with the same light.
+pub spec fn State.keeps_past_of(self, was: State) -> Bool { @keeps_days_of(was, false) }
+
+// A display that was recorded by hand may have been mistyped, so ERASE can remove one.
+pub spec fn State.keeps_all_but_displays_of(self, was: State) -> Bool { @keeps_days_of(was, true) }
+
+spec fn State.keeps_days_of(self, was: State, may_erase_displays: Bool) -> Bool {
+  every object: Name {
+    every earlier in was.bookings(object) {
+      earlier.span.first >= @tomorrow
+        or (may_erase_displays and earlier.purpose is :display(_))
+        or any booking in @bookings(object) { has_past_of(booking, earlier, @tomorrow) }
+    }
+  }
+}
+
+spec fn has_past_of(booking: Booking, was: Booking, tomorrow: Day) -> Bool {
+  last = min(was.span.last, tomorrow - 1)
+  booking.purpose == was.purpose
+    and booking.opening == was.opening
+    and booking.lux == was.lux
+    and booking.span.first == was.span.first
+    and booking.span.last >= last
+    and every i in 0..last - was.span.first + 1 { booking.minutes[i] == was.minutes[i] }
+}
