@@ -161,6 +161,16 @@ pub fn State.keep_plan(
   lists: List<CaseList>,
   rotations: List<Rotation>,
 ) -> Int {
+  claim if succeeds {
+    result == old @plans_made + 1
+      and (old @exhibitions).row(name) is some(was)
+      and was.span == span
+      and was.lists == lists
+      and @exhibitions.row(name)?.stage is some(:planned(plan))
+      and plan.number == result
+      and plan.rotations == rotations
+  }
+
   claim if succeeds and (old self).is_valid() { @is_valid() }
 
   current = @proposal(name)
@@ -192,4 +202,18 @@ fn Exhibition.is_filled_if_planned(self) -> Bool {
   }
 
   true
+}
+
+// Whether its plan is a new one with a new number, or the one that `was` had for the same proposal.
+// CANCEL may cut a confirmed plan short, so for that only the number is compared.
+fn Exhibition.has_plan_as_shown(self, was: Exhibition?, made_before: Int, made_now: Int) -> Bool {
+  plan = @plan() else return true
+  if @stage is :planned(_) and made_before < plan.number <= made_now { return true }
+
+  earlier = was else return false
+  match earlier.stage {
+    :proposed => false
+    :planned(shown) => plan == shown and @span == earlier.span and @lists == earlier.lists
+    :confirmed(reserved) => @stage is :confirmed(_) and plan.number == reserved.number
+  }
 }

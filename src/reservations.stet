@@ -13,6 +13,13 @@ ExhibitionIndexes is store.Indexes<Name, Exhibition> {
 // Reserves the plan with this number. Much may have changed since it was made, so it's all checked
 // again. Confirming it a second time does nothing, so a client that lost the reply can ask again.
 pub fn State.confirm(edit self, name: Name, number: Int) {
+  claim if succeeds {
+    (old @exhibitions).row(name)?.stage is some(:planned(plan) | :confirmed(plan))
+      and plan.number == number
+      and @exhibitions.row(name)?.stage == some(:confirmed(plan))
+  }
+
+  claim if (old @exhibitions).row(name)?.stage is some(:confirmed(_)) { identical(self, old self) }
   claim if succeeds { @keeps_past_of(old self) }
   claim if succeeds and (old self).is_valid() { @is_valid() }
 
@@ -68,6 +75,7 @@ fn State.book_all(edit self, by_object: Map<Name, List<Booking>>) {
 // Gives up the exhibition's days from tomorrow on. One that has opened is kept, with today as its
 // last day, and any other becomes a proposal again.
 pub fn State.cancel(edit self, name: Name) {
+  claim if succeeds and (old self).is_valid() { @is_canceled(old self, name) }
   claim if succeeds { @keeps_past_of(old self) }
   claim if succeeds and (old self).is_valid() { @is_valid() }
 

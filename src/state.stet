@@ -44,6 +44,16 @@ pub State is saved_state.Stored {
 
     kept_date = tx.keeps_rule("the date never goes back", after.tomorrow >= before.tomorrow)
     proved require kept_date
+
+    are_as_shown = after.plans_made >= before.plans_made
+      and after.exhibitions.all_changes(
+        before.exhibitions,
+        (_, was, now) => now?.has_plan_as_shown(was, before.plans_made, after.plans_made) else true,
+      )
+    kept_plans = tx.keeps_rule("a plan's number stands for the plan that was shown", are_as_shown)
+    proved require kept_plans
+
+    // These are only proved, since they're about every row.
     proved require tx.skips_proof or after.keeps_all_but_displays_of(before)
     proved require tx.skips_proof or if before.is_valid() { after.is_valid() }
   }

@@ -228,3 +228,23 @@ test "an exhibition isn't saved unless it has one listed object in each case eve
   expect rule_broken_by(desk, state => state.exhibitions.put("spring", spring))
     == "a plan has one listed object in each case every day"
 }
+
+test "a plan can't be altered under its number, or confirmed without being shown" {
+  desk = planned_spring()
+  var spring = desk.state.exhibition("spring"), name: Name = "spring", plans_made = 1
+  :planned(shown) = spring.stage else panic("it was just planned")
+  var plan = copy shown
+  match each(0..5) {
+    0 => plan.rotations[1].stints[0].lux = 40
+    1 => spring.lists[1].choices.push(Choice { object: "iris", openings: [1] })
+    2 => plan.number = 3
+    3 => name = "summer"
+    else => plans_made = 0
+  }
+
+  spring.stage = each(Stage.planned(plan), :confirmed(plan))
+  expect rule_broken_by(desk, state => {
+    state.exhibitions.put(name, spring)
+    state.plans_made = plans_made
+  }) == "a plan's number stands for the plan that was shown"
+}
