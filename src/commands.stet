@@ -5,7 +5,7 @@ import ./protocol { Command }
 import ./reply { refuse }
 import ./reports
 import ./state { State }
-import ./units { Item, Name }
+import ./units { Name }
 
 // Returns the reply. `by_clock` is tomorrow's date, going by the machine's clock.
 pub fn run(edit state: State, command: Command, by_clock: Day) -> Text {
@@ -56,7 +56,6 @@ pub fn run(edit state: State, command: Command, by_clock: Day) -> Text {
 }
 
 fn add_booking(edit state: State, object: Name, booking: Booking) -> Text {
-  _ = state.ledger_for(Item { object, opening: booking.opening })
   state.book(object, [booking])
   "OK {units.lux_hours(booking.light())} lux-hours"
 }

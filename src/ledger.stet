@@ -358,6 +358,13 @@ pub proof fn one_place_a_day(ledger: Ledger, day: Day) {
   claim ledger.bookings.count(booking => booking.span.first <= day <= booking.span.last) <= 1
 }
 
+pub proof fn only_one_lights_a_day(ledger: Ledger, at: Int, day: Day) {
+  require 0 <= at < ledger.bookings.size, ledger.bookings[at].span.has(day)
+  claim every opening: Opening {
+    light_on(ledger.bookings, opening, day) == exposure.dose(ledger.bookings[at], opening, day)
+  }
+}
+
 // However the periods are drawn, an opening never gets more than its allowance in 365 days for each
 // year of its terms, if it's lit on one of those that's still to come.
 pub proof fn never_overexposed(ledger: Ledger, opening: Opening, span: Span, lit_day: Day) {

@@ -1,12 +1,13 @@
 // The saved records.
-part proposals, reservations, validity, proofs/changes
+part proposals, reservations, validity, guarantees, proofs/changes
 
 import server/saved_state
 import server/store
 import ./bookings { Booking }
-import ./days { Day, Span }
+import ./days { Day, Span, period_end }
+import ./exposure { light_in, light_on }
 import ./ledger { Fault, Ledger, Terms, are_retimed }
-import ./reply { refuse }
+import ./reply { Refusal, refuse }
 import ./rotation { Brief, CaseBrief, Choice, Rotation, Stint, are_exact }
 import ./units { Item, Lux, Minutes, Name, Opening, Pick, Week }
 
@@ -198,14 +199,16 @@ pub fn State.ledger(self, name: Name) -> Ledger {
 // Like `ledger`, but also checks that the object has the item's opening.
 pub fn State.ledger_for(self, item: Item) -> Ledger {
   found = @ledger(item.object)
-  if item.opening is some(opening) {
-    if not found.is_book() { refuse(:missing, "{item.object} isn't a book") }
-    if opening > found.openings {
-      refuse(:missing, "{item.object} has {found.openings} openings")
-    }
-  }
-
+  check_opening(item, found)
   found
+}
+
+fn check_opening(item: Item, found: Ledger) {
+  opening = item.opening else return
+  if not found.is_book() { refuse(:missing, "{item.object} isn't a book") }
+  if opening > found.openings {
+    refuse(:missing, "{item.object} has {found.openings} openings")
+  }
 }
 
 pub fn State.book(edit self, name: Name, added: [Booking]) {
@@ -218,7 +221,13 @@ pub fn State.book(edit self, name: Name, added: [Booking]) {
     @is_valid()
   }
 
-  @edit_ledger(name, (found, tomorrow) => found.book(added, tomorrow))
+  @edit_ledger(name, (found, tomorrow) => {
+    for booking in added {
+      check_opening(Item { object: name, opening: booking.opening }, found)
+    }
+
+    found.book(added, tomorrow)
+  })
 }
 
 pub fn State.revise(edit self, name: Name, terms: Terms) {
@@ -254,9 +263,9 @@ pub fn State.recall_loan(edit self, name: Name, first: Day) {
 }
 
 // `make_edit` is given tomorrow's date.
-fn State.edit_ledger(edit self, name: Name, make_edit: fn(edit Ledger, Day) fails Fault) {
+fn State.edit_ledger(edit self, name: Name, make_edit: fn(edit Ledger, Day) fails Fault | Refusal) {
   var found = @ledger(name)
-  make_edit(edit found, @tomorrow) catch fault { explain(fault, name, found) }
+  make_edit(edit found, @tomorrow) catch Fault(fault) { explain(fault, name, found) }
   @objects.put(name, found)
 }
 

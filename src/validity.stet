@@ -2,7 +2,7 @@
 part of state
 
 pub spec fn State.is_valid(self) -> Bool {
-  @is_checked_from_tomorrow()
+  @is_all_light_checked()
     and @are_cases_filled()
     and @are_cases_unshared()
     and @are_stints_booked()
@@ -12,10 +12,14 @@ pub spec fn State.is_valid(self) -> Bool {
 
 pub proof fn new_state_is_valid() { claim State.new().is_valid() }
 
-// A ledger is safe from the day of its latest check, so that has to cover every day still to come.
-spec fn State.is_checked_from_tomorrow(self) -> Bool {
+// A ledger is safe for its own openings, from the day of its latest check. That has to cover all of
+// the light that's still to come.
+spec fn State.is_all_light_checked(self) -> Bool {
   every object: Name {
-    if @objects.row(object) is some(found) { found.safe_from <= @tomorrow }
+    if @objects.row(object) is some(found) {
+      found.safe_from <= @tomorrow
+        and every booking in found.bookings { (booking.opening else 1) <= found.openings }
+    }
   }
 }
 

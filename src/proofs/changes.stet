@@ -4,7 +4,7 @@ part of state
 // Whether only ledgers were edited, and they're as well checked as they were.
 spec fn State.differs_in_bookings(self, was: State) -> Bool {
   identical(self, State { ..was, objects: @objects })
-    and (not was.is_checked_from_tomorrow() or @is_checked_from_tomorrow())
+    and (not was.is_all_light_checked() or @is_all_light_checked())
 }
 
 spec fn State.differs_in_bookings_of(self, was: State, object: Name) -> Bool {
