@@ -86,6 +86,17 @@ test "today is the date in the museum's time zone" {
   })
 }
 
+test "the desk's date moves on at midnight" {
+  with_server(() => {
+    expect send("ann", "HOURS 2027-01-09 2027-01-09 7") == "OK"
+    move_clock(11h + 59m)
+    expect send("bo", "HOURS 2027-01-09 2027-01-09 8") == "OK"
+    move_clock(1m)
+    expect send("cy", "HOURS 2027-01-09 2027-01-09 9")
+      == "ERR date: hours can be set from tomorrow, 2027-01-10"
+  })
+}
+
 test "a day that has passed stays past, even if the server restarts in an earlier time zone" {
   with_server(() => {
     expect send("ann", "OBJECT iris 1000 1 50") == "OK"
@@ -132,6 +143,35 @@ test "when three clients want the same light at once, just one gets it" {
   })
 }
 
+test "a confirmation and longer hours at once can't both go through" {
+  with_server(() => {
+    plan_two_exhibitions()
+    lines = ["CONFIRM spring 1", "HOURS 2027-03-10 2027-03-10 10h01"]
+    replies = simulate(only: [], () => tasks.map(lines, line => send(line, line)))
+    expect replies.count(reply => is_ok(reply)) == 1
+    expect replies.count(reply => reply.starts_with("ERR light: iris")) == 1
+  })
+}
+
+test "of two exhibitions that want one case at once, just one gets it" {
+  with_server(() => {
+    plan_two_exhibitions()
+    for line in [
+      "OBJECT lily 5000 1 50",
+      "MOVE autumn 2027-03-10 2027-03-12",
+      "LIST autumn south lily",
+      "PLAN autumn",
+    ] {
+      expect is_ok(send("setup", line))
+    }
+
+    lines = ["CONFIRM spring 1", "CONFIRM autumn 3"]
+    replies = simulate(only: [], () => tasks.map(lines, line => send(line, line)))
+    expect replies.count(reply => is_ok(reply)) == 1
+    expect replies.count(reply => reply.starts_with("ERR clash")) == 1
+  })
+}
+
 test "a plan can't be confirmed if its list was replaced while it was being made" {
   with_server(() => {
     plan_two_exhibitions()
@@ -163,6 +203,22 @@ test "whatever fails, a plan is reserved whole or not at all, and a confirmed on
     for object in ["iris", "rose"] {
       count = last_line(send("bo", "DIARY {object}"))
       expect count == if was_saved { "OK 1 booking" } else { "OK 0 bookings" }
+    }
+  })
+}
+
+test "whatever fails, a cancellation frees all of a plan or none of it" {
+  with_server(() => {
+    plan_two_exhibitions()
+    expect is_ok(send("setup", "CONFIRM spring 1"))
+    reply = simulate(() => send("ann", "CANCEL spring"))
+
+    is_kept = is_ok(send("bo", "CALENDAR spring"))
+    expect not is_kept or not reply.contains("OK spring is a proposal again")
+    expect is_kept or not reply.contains("wasn't saved")
+    for object in ["iris", "rose"] {
+      count = last_line(send("bo", "DIARY {object}"))
+      expect count == if is_kept { "OK 1 booking" } else { "OK 0 bookings" }
     }
   })
 }
