@@ -25,7 +25,12 @@ pub fn Span.size(self) -> Size { @last - @first + 1 }
 
 pub fn Span.has(self, day: Int) -> Bool { @first <= day <= @last }
 
-pub fn Span.overlaps(self, other: Span) -> Bool { @first <= other.last and other.first <= @last }
+pub fn Span.overlaps(self, other: Span) -> Bool {
+  claim result == any day in @first..@last + 1 { other.first <= day <= other.last }
+
+  prove if @first <= other.last and other.first <= @last { @has(max(@first, other.first)) }
+  @first <= other.last and other.first <= @last
+}
 
 // Returns the part that comes before a day, if there's any.
 pub fn Span.before(self, day: Day) -> Span? {
@@ -53,8 +58,16 @@ pub fn date(day: time.DayNumber) -> time.Date { time.Date.from_day_number(day) }
 // date some years later, or 1 March if there's no 29 February in that year.
 pub fn period_end(first: Day, years: Years) -> Int {
   claim first + 365 * years <= result <= first + 366 * years
+  claim is_before_anniversary(result - 1, first, years)
+    and not is_before_anniversary(result, first, years)
 
   start = date(first)
   month_later = time.Date { year: start.year + years, month: start.month, day: 1 }
   month_later.day_number() + start.day - 1
+}
+
+spec fn is_before_anniversary(day: time.DayNumber, first: Day, years: Years) -> Bool {
+  (on, start) = (date(day), date(first))
+  (on.year - years, Int(on.month), Int(on.day))
+    < (Int(start.year), Int(start.month), Int(start.day))
 }

@@ -88,6 +88,7 @@ fn State.case(self, name: Name) -> Case {
 
 // Confirmed exhibitions follow the new hours, so those are refused if an object can't bear them.
 pub fn State.set_hours(edit self, span: Span, week: Week) {
+  claim if succeeds { @has_new_hours(old self, span, week) }
   claim if succeeds { @keeps_past_of(old self) }
   claim if succeeds and (old self).is_valid() { @is_valid() }
 
@@ -104,12 +105,16 @@ pub fn State.set_hours(edit self, span: Span, week: Week) {
   }
 }
 
+spec fn State.has_new_hours(self, was: State, span: Span, week: Week) -> Bool {
+  every day: Day {
+    @hours.row(day)
+      == if span.has(day) { some(days.minutes_on(day, week)) } else { was.hours.row(day) }
+  }
+}
+
 fn State.put_hours(edit self, span: Span, week: Week) {
   claim identical(self, State { ..old self, hours: @hours })
-  claim every day: Day {
-    @hours.row(day)
-      == if span.has(day) { some(days.minutes_on(day, week)) } else { (old @hours).row(day) }
-  }
+  claim @has_new_hours(old self, span, week)
 
   for i, minutes in span.minutes_each_day(week) {
     invariant every day: Day {
@@ -231,6 +236,7 @@ pub fn State.book(edit self, name: Name, added: [Booking]) {
 }
 
 pub fn State.revise(edit self, name: Name, terms: Terms) {
+  claim if succeeds { @objects.row(name)?.terms == some(terms) }
   claim if succeeds { @keeps_past_of(old self) }
   claim if succeeds and (old self).is_valid() { @is_valid() }
 
@@ -249,6 +255,14 @@ pub fn State.erase_display(edit self, name: Name, first: Day) {
 }
 
 pub fn State.recall_loan(edit self, name: Name, first: Day) {
+  claim if succeeds { @differs_in_bookings_of(old self, name) }
+  claim if succeeds {
+    (every was in (old self).bookings(name) { was.span.first == first or @bookings(name).has(was) })
+      and every booking in @bookings(name) {
+        booking.span.first != first or booking.span.last < @tomorrow
+      }
+  }
+
   claim if succeeds { @keeps_past_of(old self) }
   claim if succeeds and (old self).is_valid() { @is_valid() }
 
