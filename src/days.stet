@@ -28,7 +28,6 @@ pub fn Span.has(self, day: Int) -> Bool { @first <= day <= @last }
 pub fn Span.overlaps(self, other: Span) -> Bool {
   claim result == any day in @first..@last + 1 { other.first <= day <= other.last }
 
-  prove if @first <= other.last and other.first <= @last { @has(max(@first, other.first)) }
   @first <= other.last and other.first <= @last
 }
 

@@ -80,9 +80,6 @@ pub fn total_light(bookings: [Booking], opening: Opening, first: Int, end: Int) 
   for done, booking in bookings {
     invariant total == light_in(bookings[..done], opening, first, end)
 
-    prove light_in(bookings[..done + 1], opening, first, end)
-      == light_in(bookings[..done], opening, first, end)
-        + range_list(first, end).sum(day => dose(booking, opening, day))
     total += total_dose(booking, opening, first, end)
   }
 

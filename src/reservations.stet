@@ -59,7 +59,6 @@ fn State.book_all(edit self, by_object: Map<Name, List<Booking>>) {
   }
 
   for object, added in by_object {
-    invariant @differs_in_bookings(old self)
     invariant every other: Name {
       if _rest.has(other) or not by_object.has(other) {
         @bookings(other) == (old self).bookings(other)
@@ -114,18 +113,7 @@ fn State.release_all(edit self, name: Name, objects: Set<Name>) {
     }
   }
 
-  for object in objects {
-    invariant @differs_in_bookings(old self)
-    invariant every other: Name {
-      if objects.has(other) and not _rest.has(other) {
-        is_released(@bookings(other), (old self).bookings(other), name, @tomorrow)
-      } else {
-        @bookings(other) == (old self).bookings(other)
-      }
-    }
-
-    @release(name, object)
-  }
+  for object in objects { @release(name, object) }
 }
 
 fn State.release(edit self, name: Name, object: Name) {

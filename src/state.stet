@@ -142,18 +142,7 @@ fn State.retime_all(edit self, objects: Set<Name>, span: Span, week: Week) {
     }
   }
 
-  for object in objects {
-    invariant @differs_in_bookings(old self)
-    invariant every other: Name {
-      if objects.has(other) and not _rest.has(other) {
-        are_retimed(@bookings(other), (old self).bookings(other), span, week)
-      } else {
-        @bookings(other) == (old self).bookings(other)
-      }
-    }
-
-    @retime(object, span, week)
-  }
+  for object in objects { @retime(object, span, week) }
 }
 
 fn State.retime(edit self, object: Name, span: Span, week: Week) {
