@@ -358,6 +358,7 @@ pub proof fn one_place_a_day(ledger: Ledger, day: Day) {
   claim ledger.bookings.count(booking => booking.span.first <= day <= booking.span.last) <= 1
 }
 
+// So a day's light is that of the one booking which has the day.
 pub proof fn only_one_lights_a_day(ledger: Ledger, at: Int, day: Day) {
   require 0 <= at < ledger.bookings.size, ledger.bookings[at].span.has(day)
   claim every opening: Opening {

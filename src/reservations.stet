@@ -91,8 +91,11 @@ pub fn State.cancel(edit self, name: Name) {
 
   if span.before(@tomorrow) is some(shown) {
     rotations = plan.rotations.map(rotation => rotation.before(@tomorrow))
-    stage_now: Stage = :confirmed(Plan { ..plan, rotations })
-    @exhibitions.put(name, Exhibition { span: shown, lists, stage: stage_now })
+    @exhibitions.put(name, Exhibition {
+      span: shown,
+      lists,
+      stage: :confirmed(Plan { ..plan, rotations }),
+    })
   } else {
     @exhibitions.put(name, Exhibition { span, lists })
   }

@@ -89,6 +89,12 @@ fn State.case(self, name: Name) -> Case {
 // Confirmed exhibitions follow the new hours, so those are refused if an object can't bear them.
 pub fn State.set_hours(edit self, span: Span, week: Week) {
   claim if succeeds { @has_new_hours(old self, span, week) }
+  claim if succeeds and (old self).is_valid() {
+    every object: Name {
+      are_retimed(@bookings(object), (old self).bookings(object), span, week)
+    }
+  }
+
   claim if succeeds { @keeps_past_of(old self) }
   claim if succeeds and (old self).is_valid() { @is_valid() }
 
@@ -98,11 +104,6 @@ pub fn State.set_hours(edit self, span: Span, week: Week) {
 
   @put_hours(span, week)
   @retime_all(@objects_on_show(span), span, week)
-  prove if (old self).is_valid() {
-    every object: Name {
-      are_retimed(@bookings(object), (old self).bookings(object), span, week)
-    }
-  }
 }
 
 spec fn State.has_new_hours(self, was: State, span: Span, week: Week) -> Bool {
