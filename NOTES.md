@@ -10,7 +10,7 @@
 1. No confirmed exhibition or promised loan takes an object over its allowance in any rolling period, whatever else is in that period and whatever changes later.
 2. Each opening of a book keeps its own total.
 3. An object is never in two places on one day.
-4. A confirmed exhibition has one object in each of its cases on every day, and no other exhibition has that case.
+4. A confirmed exhibition has one listed object in each of its cases on every day, and no other exhibition has that case.
 5. What I confirm is the plan that I was shown. It's reserved whole or not at all, and survives a crash.
 6. Canceling never erases light that an object has already received.
 7. The desk's date never goes back.
