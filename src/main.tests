@@ -113,6 +113,19 @@ test "a day that has passed stays past, even if the server restarts in an earlie
   })
 }
 
+test "light that was received before a PLAN stays received when the clock is set back" {
+  with_server(() => {
+    plan_two_exhibitions()
+    expect send("ann", "LOAN iris 2027-01-09 2027-01-09 50 2 tate") == "OK 100 lux-hours"
+    move_clock(24h)
+    expect is_ok(send("bo", "PLAN autumn"))
+
+    move_clock(-24h)
+    expect send("cy", "RECALL iris 2027-01-09") == "ERR date: that loan has no days left"
+    expect send("cy", "LIGHT iris").contains("iris  100       0 ")
+  })
+}
+
 // Spring (plan 1) shows the iris and the rose. Autumn (plan 2) wants the last of the rose's light.
 fn plan_two_exhibitions() {
   lines = """
