@@ -5,6 +5,7 @@ import server/scenarios {
 }
 import ./days
 import ./helpers { is_ok, last_line, on }
+import ./protocol { Verb }
 
 with scenarios
 
@@ -142,6 +143,51 @@ fn plan_two_exhibitions() {
     """
   expect send("setup", lines).lines() == List<Str>.filled(10, "OK")
   for name in ["spring", "autumn"] { expect is_ok(send("setup", "PLAN {name}")) }
+}
+
+// A way to save a change with each verb, or none if it only reads.
+table saving_line(verb: Verb) -> Str? {
+  :case                                       => "CASE east 50"
+  :hours                                      => "HOURS 2027-11-01 2027-11-01 7"
+  :object                                     => "OBJECT tulip 1 1 50"
+  :book                                       => "BOOK psalter 1 1 50 2"
+  :revise                                     => "REVISE iris 6000 1 50"
+  :shown                                      => "SHOWN lily 2026-02-01 2026-02-01 0 0 hall"
+  :loan                                       => "LOAN lily 2027-07-01 2027-07-01 0 0 tate"
+  :erase                                      => "ERASE lily 2026-01-01"
+  :recall                                     => "RECALL lily 2027-06-01"
+  :propose                                    => "PROPOSE winter 2027-12-01 2027-12-01"
+  :move                                       => "MOVE spring 2027-03-02 2027-03-10"
+  :list                                       => "LIST spring north lily"
+  :unlist                                     => "UNLIST spring south"
+  :plan                                       => "PLAN spring"
+  :confirm                                    => "CONFIRM spring 1"
+  :cancel                                     => "CANCEL autumn"
+  :drop                                       => "DROP spring"
+  :cases or :objects or :diary or :light or :lists => none
+  :calendar or :exhibitions or :help or :quit => none
+}
+
+test "every command that's saved keeps its date when the clock is set back" {
+  line = saving_line(each(Verb.all)) else return
+  with_server(() => {
+    plan_two_exhibitions()
+    for setup in [
+      "REVISE rose 10000 1 50",
+      "CONFIRM autumn 2",
+      "OBJECT lily 5000 1 50",
+      "SHOWN lily 2026-01-01 2026-01-01 0 0 hall",
+      "LOAN lily 2027-06-01 2027-06-01 0 0 tate",
+    ] {
+      expect is_ok(send("setup", setup))
+    }
+
+    move_clock(24h)
+    expect is_ok(send("ann", line))
+
+    move_clock(-24h)
+    expect send("bo", "SHOWN lily 2027-01-09 2027-01-09 50 2 hall") == "OK 100 lux-hours"
+  })
 }
 
 test "when three clients want the same light at once, just one gets it" {
