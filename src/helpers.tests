@@ -51,7 +51,7 @@ fn respond(edit state: State, line: Str, tomorrow: Day) -> Text {
     :command(command) => commands.run(edit state, command, tomorrow)
     :plan(name) => {
       found = suggestions.search(state, name, tomorrow)
-      found.shortfall() else found.offer(edit state, name)
+      found.shortfall() else found.offer(edit state, name, tomorrow)
     }
     :quit => "OK"
   }

@@ -25,7 +25,10 @@ pub fn Suggestion.shortfall(self) -> Text? {
 }
 
 // Keeps the suggestion as the plan that can be confirmed, and returns the reply.
-pub fn Suggestion.offer(self, edit state: State, name: Name) -> Text {
+pub fn Suggestion.offer(self, edit state: State, name: Name, by_clock: Day) -> Text {
+  claim state.tomorrow == max((old state).tomorrow, by_clock)
+
+  state.catch_up(by_clock)
   number = state.keep_plan(name, @brief.span, @lists, @rotations)
   printouts.suggestion(@brief, @rotations, "OK to reserve this, send CONFIRM {name} {number}")
 }

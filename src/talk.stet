@@ -72,7 +72,7 @@ fn carry_out(request: protocol.Request, local: Zone) -> Answer {
 
 fn plan(name: Name, local: Zone) -> Text {
   found = read(local, (state, tomorrow) => suggestions.search(state, name, tomorrow))
-  found.shortfall() else change(local, (state, _) => found.offer(edit state, name))
+  found.shortfall() else change(local, (state, tomorrow) => found.offer(edit state, name, tomorrow))
 }
 
 // Runs `work` on what's saved, without holding up the other connections.
