@@ -190,6 +190,25 @@ test "canceling after the opening keeps the light so far, and frees only that ex
   ])
 }
 
+test "weeks of light aren't lost if the clock is reset after nothing has been saved for a while" {
+  (line, object) = each(
+    ("CANCEL spring", "rose"),
+    ("HOURS 2027-03-01 2027-04-29 5", "rose"),
+    ("RECALL psalter 2027-02-01", "psalter/9"),
+  )
+  var desk = planned_spring()
+  desk.accept(["CONFIRM spring 1", "LOAN psalter/9 2027-02-01 2027-02-20 30 10 tate"])
+  desk.today = on("2027-03-21")
+  light = desk.send("LIGHT {object}")
+
+  desk.today = on("2000-01-01")
+  expect desk.send(line)
+    == "ERR date: the machine's clock is behind 2027-01-08, so it isn't known which days are past"
+
+  desk.today = on("2027-03-21")
+  expect desk.send("LIGHT {object}") == light
+}
+
 // ## Changes that no command makes
 
 fn rule_broken_by(desk: Desk, make_edit: fn(edit State) fails reply.Refusal) -> Text? {
