@@ -14,6 +14,11 @@ pub fn run(edit state: State, command: Command, by_clock: Day) -> Text {
   claim if succeeds and command is not :erase_display(_, _) { state.keeps_past_of(old state) }
   claim state.tomorrow == max((old state).tomorrow, by_clock)
 
+  // If the clock has gone back, any booked day may already have passed.
+  claim if succeeds and by_clock < (old state).tomorrow and command is not :erase_display(_, _) {
+    state.keeps_bookings_of(old state)
+  }
+
   state.catch_up(by_clock)
   match command {
     :set_case(name, lamps) => state.set_case(name, lamps)

@@ -133,6 +133,13 @@ pub spec fn State.keeps_past_of(self, was: State) -> Bool { @keeps_days_of(was, 
 // A display that was recorded by hand may have been mistyped, so ERASE can remove one.
 pub spec fn State.keeps_all_but_displays_of(self, was: State) -> Bool { @keeps_days_of(was, true) }
 
+// Whether every booking is still there, with all of its days.
+pub spec fn State.keeps_bookings_of(self, was: State) -> Bool {
+  every object: Name {
+    every earlier in was.bookings(object) { @bookings(object).has(earlier) }
+  }
+}
+
 spec fn State.keeps_days_of(self, was: State, may_erase_displays: Bool) -> Bool {
   every object: Name {
     every earlier in was.bookings(object) {
