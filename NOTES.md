@@ -17,6 +17,7 @@
 
 ## Other rules
 - Today counts as past. SHOWN may include it, and loans, exhibitions and new opening hours start tomorrow at the earliest.
+- While the machine's clock is behind the desk's date, CANCEL, RECALL and setting HOURS are refused, since any booked day may have passed.
 - A period runs from any day to the day before its anniversary. One that starts on 29 February ends on 28 February.
 - Light is counted exactly, in lux-minutes, and is printed rounded up to whole lux-hours. An object may use the whole of its allowance.
 - The opening hours are the same for every case, and a case is dark outside them. A day with no hours set can't be planned.

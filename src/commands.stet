@@ -22,7 +22,10 @@ pub fn run(edit state: State, command: Command, by_clock: Day) -> Text {
   state.catch_up(by_clock)
   match command {
     :set_case(name, lamps) => state.set_case(name, lamps)
-    :set_hours(span, week) => state.set_hours(span, week)
+    :set_hours(span, week) => {
+      state.set_hours(span, week)
+      state.check_clock(by_clock)
+    }
     :add_object(name, terms, openings) => state.add_object(name, terms, openings)
     :revise(name, terms) => state.revise(name, terms)
     :record_display(object, booking) => {
@@ -40,7 +43,10 @@ pub fn run(edit state: State, command: Command, by_clock: Day) -> Text {
 
       return add_booking(edit state, object, booking)
     }
-    :recall_loan(object, first) => state.recall_loan(object, first)
+    :recall_loan(object, first) => {
+      state.recall_loan(object, first)
+      state.check_clock(by_clock)
+    }
     :propose(name, span) => state.propose(name, span)
     :move(name, span) => state.move_proposal(name, span)
     :list(name, case, picks) => state.list(name, case, picks)
@@ -52,6 +58,7 @@ pub fn run(edit state: State, command: Command, by_clock: Day) -> Text {
     }
     :cancel(name) => {
       state.cancel(name)
+      state.check_clock(by_clock)
       if state.exhibition(name).stage is :confirmed(_) { return "OK {name} closes today" }
       return "OK {name} is a proposal again"
     }

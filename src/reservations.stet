@@ -20,6 +20,7 @@ pub fn State.confirm(edit self, name: Name, number: Int) {
   }
 
   claim if (old @exhibitions).row(name)?.stage is some(:confirmed(_)) { identical(self, old self) }
+  claim if succeeds { @keeps_bookings_of(old self) }
   claim if succeeds { @keeps_past_of(old self) }
   claim if succeeds and (old self).is_valid() { @is_valid() }
 

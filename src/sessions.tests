@@ -137,7 +137,8 @@ fn Session.erase_or_recall(edit self) {
   })
 
   verb = if is_recall { "RECALL" } else { "ERASE" }
-  _ = @attempt("{verb} {object} {date(first)}", next, next.entries.size < @model.entries.size)
+  is_fair = next.entries.size < @model.entries.size and (not is_recall or @is_clock_right())
+  _ = @attempt("{verb} {object} {date(first)}", next, is_fair)
 }
 
 fn Session.set_lamps(edit self) {
@@ -153,7 +154,8 @@ fn Session.set_hours(edit self) {
   (week, hours) = @any_week()
   var next = copy @model
   for day in first..=last { next.minutes[day] = week[day % 7] }
-  _ = @attempt("HOURS {date(first)} {date(last)} {hours}", next, first > @model.today)
+  is_fair = first > @model.today and @is_clock_right()
+  _ = @attempt("HOURS {date(first)} {date(last)} {hours}", next, is_fair)
 }
 
 // Half of the new allowances are just what's used, or one less.
@@ -284,7 +286,8 @@ fn Session.cancel(edit self) {
   name = @rng.choice(@shows.keys()) else return
   var next = copy @model
   next.entries.retain(entry => not entry.is_in(name) or entry.day <= @model.today)
-  if not @attempt("CANCEL {name}", next, next.entries.size < @model.entries.size) { return }
+  is_fair = next.entries.size < @model.entries.size and @is_clock_right()
+  if not @attempt("CANCEL {name}", next, is_fair) { return }
 
   edit show = @shows[name]
   if show.first <= @model.today {
@@ -307,6 +310,8 @@ fn Session.set_clock_back(edit self) {
   @set_lamps()
   @desk.today -= @rng.below(100)
 }
+
+fn Session.is_clock_right(self) -> Bool { @desk.today == on("{date(@model.today)}") }
 
 fn Session.report(edit self, line: Str) -> List<Text> {
   rows_of(@desk.send(line)).map(row => row.join(" "))

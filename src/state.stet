@@ -68,6 +68,17 @@ pub fn State.tomorrow_given(self, by_clock: Day) -> Day { max(@tomorrow, by_cloc
 
 pub fn State.catch_up(edit self, by_clock: Day) { @tomorrow = @tomorrow_given(by_clock) }
 
+// The desk's date is only that of its latest change. If the clock is behind it, any number of days
+// may have passed since, so a command that gives up or alters booked days is refused.
+pub fn State.check_clock(self, by_clock: Day) {
+  if by_clock < @tomorrow {
+    refuse(
+      :date,
+      "the machine's clock is behind {days.date(@tomorrow - 1)}, so it isn't known which days are past",
+    )
+  }
+}
+
 // ## Cases
 
 pub fn State.set_case(edit self, name: Name, lamps: [Lux]) {
