@@ -25,6 +25,13 @@ pub data Booking {
   minutes: List<Minutes>,  // One for each day.
 } where minutes.size == span.last - span.first + 1
 
+// Whether they're in order, and no two share a day.
+pub spec fn are_apart(bookings: [Booking]) -> Bool {
+  every later in 0..bookings.size {
+    every earlier in 0..later { bookings[earlier].span.last < bookings[later].span.first }
+  }
+}
+
 pub fn Booking.lights(self, opening: Opening) -> Bool { @opening is none or @opening == opening }
 
 pub fn Booking.is_for(self, exhibition: Name) -> Bool {

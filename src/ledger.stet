@@ -1,8 +1,9 @@
 // One object's bookings. No other module can build or edit a Ledger, so its claims hold for every
 // object that the desk has.
-import ./bookings { Booking }
+import ./bookings { Booking, are_apart }
 import ./days { Day, Span, Years, period_end }
 import ./exposure { Period, light_in, light_on }
+import ./tally
 import ./units { Item, Lux, LuxHours, Name, Opening, Week }
 
 // What the conservator allows, for each opening.
@@ -27,12 +28,6 @@ pub type Ledger {
   claim every booking in @bookings {
     booking.span.last < @safe_from or booking.lux <= @terms.brightest
   }
-
-pub spec fn are_apart(bookings: [Booking]) -> Bool {
-  every later in 0..bookings.size {
-    every earlier in 0..later { bookings[earlier].span.last < bookings[later].span.first }
-  }
-}
 
 pub spec fn is_safe(terms: Terms, openings: Opening, bookings: [Booking], from: Day) -> Bool {
   every opening: Opening {
@@ -297,7 +292,19 @@ fn checked(terms: Terms, openings: Opening, take bookings: List<Booking>, from: 
     }
   }
 
+  // An opening that no booking names has only the light that they all get, so no more than the
+  // first.
+  named = Set.of(bookings.filter_map(booking => booking.opening))
   for opening in 1..openings + 1 {
+    invariant every earlier: Opening {
+      earlier >= opening or is_opening_safe(terms, earlier, bookings, from)
+    }
+
+    if opening > 1 and not named.has(opening) {
+      proof unnamed_is_safe(terms, opening, bookings, from)
+      continue
+    }
+
     if worst_excess(terms, opening, bookings, from) is some(period) {
       fail Fault.overexposed(opening, period, terms.allowance)
     }
@@ -306,8 +313,19 @@ fn checked(terms: Terms, openings: Opening, take bookings: List<Booking>, from: 
   Ledger { terms, openings, bookings, safe_from: from }
 }
 
+proof fn unnamed_is_safe(terms: Terms, opening: Opening, bookings: [Booking], from: Day) {
+  require every booking in bookings { booking.opening != some(opening) }
+  require is_opening_safe(terms, 1, bookings, from)
+  claim is_opening_safe(terms, opening, bookings, from)
+
+  prove every day: Int {
+    light_on(bookings, opening, day) <= light_on(bookings, 1, day)
+  }
+}
+
 // Returns the period that's furthest over the allowance, among those with light from `from` on.
 fn worst_excess(terms: Terms, opening: Opening, bookings: [Booking], from: Day) -> Period? {
+  proved require are_apart(bookings)
   claim (result is none) == is_opening_safe(terms, opening, bookings, from)
 
   last = last_day_shown(bookings, opening)
@@ -318,7 +336,7 @@ fn worst_excess(terms: Terms, opening: Opening, bookings: [Booking], from: Day) 
   }
 
   if last < from { return none }
-  exposure.periods(bookings, opening, terms.years, Span { first: from, last })
+  tally.periods(bookings, opening, terms.years, from)
     .filter(period => period.ahead != 0 and period.light > terms.lux_minutes())
     .max_by(period => period.light)
 }

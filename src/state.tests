@@ -137,7 +137,7 @@ test "new opening hours change what's reserved, and are refused if that would be
   var desk = planned_spring()
   desk.accept(["CONFIRM spring 1"])
   expect desk.send("HOURS 2027-04-29 2027-05-09 11")
-    == "ERR light: iris would get 12030 lux-hours from 2025-06-21 to 2028-06-20, and is allowed 12000"
+    == "ERR light: iris would get 12030 lux-hours from 2027-04-10 to 2030-04-09, and is allowed 12000"
 
   desk.accept(["HOURS 2027-04-28 2027-04-28 0", "HOURS 2027-04-29 2028-12-31 11"])
   expect desk.send("DIARY iris") == """
