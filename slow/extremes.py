@@ -31,9 +31,22 @@ def largest_book(desk):
     assert len(desk.send("LIGHT atlas")) == 1002
 
 
+def costliest_ledgers(desk):
+    """The store checks all of these in one go when it compacts, as part of someone's command."""
+    for n in range(3):
+        desk.send(f"BOOK codex-{n} 1000000000 1 50 1000")
+        for opening in range(1, 1001):
+            desk.send(f"SHOWN codex-{n}/{opening} {day(-40 - opening)} {day(-40 - opening)} 50 7 hall")
+    for n in range(3):
+        desk.send(f"LOAN codex-{n} {day(0)} 2299-12-31 50 7 tate")
+    for hours in range(24):
+        desk.send(f"HOURS 2100-01-01 2299-12-31 {hours}")
+
+
 with Desk() as desk:
     largest_hopeless_exhibition(desk)
     largest_book(desk)
+    costliest_ledgers(desk)
 
 with Desk() as desk:
     desk.send("DIARY atlas", "OK 2 bookings")
