@@ -18,8 +18,11 @@ import ./units { Name }
 const max_line_size = 8_192
 const max_thinking_time = 60s
 
-// A person is typing, and may stop to think.
-pub const options: listener.Options = listener.Options { idle_timeout: 30m }
+pub const options: listener.Options = listener.Options {
+  idle_timeout: 30m,  // A person is typing, and may stop to think.
+  // A command may have to compact the store's journal, which checks many ledgers without a pause.
+  limits: tasks.Limits { cpu: :per_slice(10m) },
+}
 
 pub fn handle_connection(edit connection: listener.Connection, local: Zone) {
   loop {
