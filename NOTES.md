@@ -1,8 +1,11 @@
 # Notes
 
 ## Open questions
-- **What if a past display comes to light late, and shows that a finished exhibition went over?** The desk records it, since hiding it would let the object be lit again. So rule 1 is about the light that's still to come. If the record would put any of that over, it's refused until the exhibition is canceled or the loan is recalled.
-- **What if the machine's clock or time zone is set back?** The desk keeps to the date of the latest command that it saved until the clock catches up, since following the clock would let received light be canceled. The price is that a command saved while the clock is wrongly ahead moves the desk's date for good, and only restoring a backup undoes that.
+- **What if a past display comes to light late, and shows that a finished exhibition went over?** The desk records it, since hiding it would let the object be lit again. So rule 1 is about the light that's still to come. If the record would put any of that over, it's refused until the exhibition is canceled or the loan is recalled. Until then LIGHT leaves it out, and the booking stands.
+- **How far should the desk trust the machine's clock?** It keeps to the date of its latest saved command if the clock is behind that. Two risks are left, and closing either one by the clock alone widens the other.
+  - A clock that's set back, but not to before that command, goes unnoticed. CANCEL, RECALL or HOURS can then remove light that was received in the days between. Saving the date every day would close this.
+  - A command saved while the clock is wrongly ahead moves the desk's date for good. Nothing can then be planned before that date, nothing can be canceled until it comes, and only restoring a backup undoes it. A command to set the date back would close this, but could erase received light.
+- **Must PLAN find a rotation whenever there is one?** It gives up after a fixed amount of searching. With light to spare, it still leaves a gap in a row of 21 cases that each prefer the object which the next one needs. A complete search could take far longer.
 - **Is a case's list in order of preference?** The desk takes every listed object as acceptable, keeps changes of object few, and uses the order only to break ties.
 - **Who may use the desk?** SPEC.md names no sign-in, so there's none, and the server listens only on this machine's loopback address.
 
@@ -13,7 +16,7 @@
 4. A confirmed exhibition has one listed object in each of its cases on every day, and no other exhibition has that case.
 5. What I confirm is the plan that I was shown. It's reserved whole or not at all, and survives a crash.
 6. Canceling never erases light that an object has already received.
-7. The desk's date never goes back.
+7. The desk's date never goes back to before its latest saved command.
 
 ## Other rules
 - Today counts as past. SHOWN may include it, and loans, exhibitions and new opening hours start tomorrow at the earliest.
