@@ -65,19 +65,6 @@ pub fn period_end(first: Day, years: Years) -> Int {
   month_later.day_number() + start.day - 1
 }
 
-pub proof fn later_periods_end_later(first: Day, later: Day, years: Years) {
-  require first <= later
-  claim period_end(first, years) <= period_end(later, years)
-
-  (end, later_end) = (period_end(first, years), period_end(later, years))
-  time.date_round_trip_from_day(first)
-  time.date_round_trip_from_day(later)
-  time.date_round_trip_from_day(end - 1)
-  time.date_round_trip_from_day(later_end)
-  time.epoch_day_is_monotonic(date(later), date(first))
-  time.epoch_day_is_monotonic(date(end - 1), date(later_end))
-}
-
 spec fn is_before_anniversary(day: time.DayNumber, first: Day, years: Years) -> Bool {
   (on, start) = (date(day), date(first))
   (on.year - years, Int(on.month), Int(on.day))

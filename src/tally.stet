@@ -78,7 +78,6 @@ pub fn periods(bookings: [Booking], opening: Opening, years: Years, from: Day) -
     end = period_end(first, years)
     if end <= from { continue }
 
-    proof counts_any_day(tally, bookings, opening, end)
     proof adds_up(bookings, opening, days.earliest, first, end)
     proof adds_up(bookings, opening, days.earliest, from, end)
     proof adds_up(bookings, opening, days.earliest, min(first, from), max(first, from))
@@ -96,7 +95,6 @@ pub fn periods(bookings: [Booking], opening: Opening, years: Years, from: Day) -
     end = period_end(first, years)
     if light_in(bookings, opening, max(first, from), end) != 0 {
       if tally.shown.find_where(day => day >= first) is some(at) {
-        none_between(tally, bookings, opening, first, tally.shown[at])
         moving_up_loses_nothing(bookings, opening, years, from, first, tally.shown[at])
       } else {
         none_between(tally, bookings, opening, max(first, from), end)
@@ -121,8 +119,6 @@ proof fn none_between(tally: Tally, bookings: [Booking], opening: Opening, first
   require tally.is_right(bookings, opening, days.latest + 1), first >= days.earliest
   require every day in tally.shown { day < first or day >= end }
   claim light_in(bookings, opening, first, end) == 0
-
-  prove every day in first..end { light_on(bookings, opening, day) == 0 }
 }
 
 proof fn counts_any_day(tally: Tally, bookings: [Booking], opening: Opening, end: Int) {
@@ -132,7 +128,6 @@ proof fn counts_any_day(tally: Tally, bookings: [Booking], opening: Opening, end
   at = tally.shown.partition_point(day => day < end)
   next = if at < tally.shown.size { Int(tally.shown[at]) } else { days.latest + 1 }
   none_between(tally, bookings, opening, min(end, next), max(end, next))
-  adds_up(bookings, opening, days.earliest, min(end, next), max(end, next))
 }
 
 proof fn moving_up_loses_nothing(
@@ -150,17 +145,9 @@ proof fn moving_up_loses_nothing(
   claim light_in(bookings, opening, later, period_end(later, years))
     >= light_in(bookings, opening, first, period_end(first, years))
 
-  days.later_periods_end_later(first, later, years)
   (end, later_end) = (period_end(first, years), period_end(later, years))
-  prove max(first, from) < end
   adds_up(bookings, opening, first, max(first, from), end)
   if end <= later { adds_up(bookings, opening, first, end, later) }
-  prove later < end
   adds_up(bookings, opening, first, later, end)
   adds_up(bookings, opening, later, end, later_end)
-  adds_up(bookings, opening, max(later, from), end, later_end)
-  if from < later {
-    adds_up(bookings, opening, first, max(first, from), later)
-    adds_up(bookings, opening, max(first, from), later, end)
-  }
 }
