@@ -1,21 +1,29 @@
 // These tests run the real main on a simulated network, disk and clock.
 import tasks
+import time
 import server/scenarios {
-  checkpoint, move_clock, power_loss, send_sigterm, set_disk_fault, start, write_bytes,
+  checkpoint, move_clock, power_loss, send_sigterm, set_disk_fault, start, wait, write_bytes,
 }
-import ./days
-import ./helpers { is_ok, last_line, on }
+import ./helpers { is_ok, last_line }
 import ./protocol { Verb }
 
 with scenarios
 
-// The clock starts at noon UTC on 2027-01-08.
+// A new desk starts at noon UTC on 2027-01-08.
 fn with_server(scenario: fn()) {
-  scenarios.run(main, settings: ["--port", "8090"], () => {
-    move_clock(days.date(on("2027-01-08")).start_of_day() + 12h - Moment.from_ms(checkpoint().at))
+  scenarios.run(main, autostart: false, settings: ["--port", "8090"], () => {
+    set_clock("2027-01-08")
+    start([])
     scenario()
   })
 }
+
+fn time_until_noon(date: Str) -> Duration {
+  time.Date.parse(date).map(day => day.start_of_day() + 12h - Moment.from_ms(checkpoint().at))
+    else panic("not a date")
+}
+
+fn set_clock(date: Str) { move_clock(time_until_noon(date)) }
 
 // Sends a line on the named connection, which stays open. Returns the reply, if there is one.
 fn send(connection: Str, line: Str) -> Text {
@@ -279,5 +287,54 @@ test "whatever fails, a cancellation frees all of a plan or none of it" {
       count = last_line(send("bo", "DIARY {object}"))
       expect count == if is_kept { "OK 1 booking" } else { "OK 0 bookings" }
     }
+  })
+}
+
+// ## A wrong clock
+
+// The rose gets 300 lux-hours a day, from 1 March to 29 April.
+fn confirm_spring() {
+  for line in [
+    "HOURS 2027-01-09 2028-12-31 10",
+    "CASE north 30",
+    "OBJECT rose 30000 3 30-50",
+    "PROPOSE spring 2027-03-01 2027-04-29",
+    "LIST spring north rose",
+    "PLAN spring",
+    "CONFIRM spring 1",
+  ] {
+    expect is_ok(send("setup", line))
+  }
+}
+
+// Like `send`, on a connection of its own, since a long wait or a restart closes the others.
+fn ask(line: Str) -> Text {
+  reply = send("registrar", line)
+  scenarios.close("registrar")
+  reply
+}
+
+// The lux-hours that LIGHT says an object has received, and has reserved.
+fn light_of(object: Str) -> (Int, Int) {
+  [_, received, reserved, ..] =
+    ask("LIGHT {object}").lines()[1].words().list() else panic("a short row")
+  (received.to_int() else panic("not a total"), reserved.to_int() else panic("not a total"))
+}
+
+test "light that's received while nobody sends a command is kept when the clock is set back" {
+  with_server(() => {
+    confirm_spring()
+    wait(time_until_noon("2027-03-21"))
+    set_clock("2027-02-21")
+    for _ in 0..2 {
+      expect ask("CANCEL spring").starts_with("ERR date:")
+      expect light_of("rose") == (6_300, 11_700)
+      power_loss()
+      start([])
+    }
+
+    set_clock("2027-03-21")
+    expect ask("CANCEL spring") == "OK spring closes today"
+    expect light_of("rose") == (6_300, 0)
   })
 }
