@@ -4,7 +4,8 @@ import time
 import server/scenarios {
   checkpoint, move_clock, power_loss, send_sigterm, set_disk_fault, start, wait, write_bytes,
 }
-import ./helpers { is_ok, last_line }
+import ./days
+import ./helpers { is_ok, last_line, on }
 import ./protocol { Verb }
 
 with scenarios
@@ -336,5 +337,47 @@ test "light that's received while nobody sends a command is kept when the clock 
     set_clock("2027-03-21")
     expect ask("CANCEL spring") == "OK spring closes today"
     expect light_of("rose") == (6_300, 0)
+  })
+}
+
+// Each of the ways in which the desk comes to look at the clock.
+type Occasion = startup | quiet_hour | report | refusal | change | plan
+
+// Where the clock is put, in days from the desk's date.
+type Offset = Int where -9 <= it <= 7
+
+test "a day that the desk has seen stays past" (steps: List<(Offset, Occasion)>) {
+  with_server(() => {
+    // The meter gets one lux-hour a day, so what it has received tells the desk's date.
+    for line in [
+      "OBJECT meter 1000 1 1",
+      "LOAN meter 2027-01-09 2028-01-08 1 1 tate",
+      "HOURS 2029-01-01 2029-01-01 1",
+      "CASE north 1",
+      "PROPOSE later 2029-01-01 2029-01-01",
+      "LIST later north meter",
+    ] {
+      expect is_ok(ask(line))
+    }
+
+    var days_passed = 0
+    for (offset, occasion) in steps.first_items(6) {
+      if occasion is :startup { power_loss() }
+      set_clock("{days.date(on("2027-01-08") + days_passed + offset)}")
+      match occasion {
+        :startup => start([])
+        :quiet_hour => wait(1h, jumps: 2)
+        :report => expect is_ok(ask("CASES"))
+        :refusal => expect not is_ok(ask("DROP nothing"))
+        :change => expect is_ok(ask("CASE south 1"))
+        :plan => expect is_ok(ask("PLAN later"))
+      }
+
+      days_passed += max(offset, 0)
+      power_loss()
+      set_clock("2026-01-01")
+      start([])
+      expect light_of("meter") == (days_passed, 365 - days_passed)
+    }
   })
 }
