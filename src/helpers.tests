@@ -38,6 +38,7 @@ pub fn broken_rule(before: State, after: State) -> Text? {
 
 // A refused request's draft is discarded, and any other has to keep the rules, as in the store.
 pub fn Desk.send(edit self, line: Str) -> Text {
+  @state.catch_up(@today + 1)
   var draft = copy @state
   reply = respond(edit draft, line, @today + 1) catch refusal { return refusal.reply() }
   if broken_rule(@state, draft) is some(rule) { panic("{line} broke the rule that {rule}") }
@@ -47,7 +48,7 @@ pub fn Desk.send(edit self, line: Str) -> Text {
 
 fn respond(edit state: State, line: Str, tomorrow: Day) -> Text {
   match protocol.parse(line) {
-    :query(query) => reports.run(state, query, tomorrow)
+    :query(query) => reports.run(state, query)
     :command(command) => commands.run(edit state, command, tomorrow)
     :plan(name) => {
       found = suggestions.search(state, name, tomorrow)

@@ -11,6 +11,7 @@ import server/listener
 import server/saved_state
 import ./state { database }
 import ./talk
+import ./timekeeper
 
 data Options is cli.Cli {
   port: net.Port,   // where to listen, on this machine
@@ -28,6 +29,7 @@ fn main() {
 }
 
 fn listen(port: net.Port, local: Zone) {
+  timekeeper.save_new_date(local)
   has_listened = listener.serve(
     "127.0.0.1",
     port,
@@ -35,6 +37,7 @@ fn listen(port: net.Port, local: Zone) {
     number => Console.line("listening on 127.0.0.1:{number}"),
     connection => talk.handle_connection(edit connection, local),
     talk.send_goodbye,
+    background: () => timekeeper.watch_clock(local),
   )
   if not has_listened { tasks.quit(1) }
 }

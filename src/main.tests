@@ -381,3 +381,33 @@ test "a day that the desk has seen stays past" (steps: List<(Offset, Occasion)>)
     }
   })
 }
+
+test "reports go by the saved date while the disk is full, and the new one is saved afterwards" {
+  with_server(() => {
+    expect is_ok(ask("OBJECT iris 1000 1 50"))
+    expect is_ok(ask("LOAN iris 2027-01-09 2027-01-10 50 2 tate"))
+    set_disk_fault(:full)
+    set_clock("2027-01-09")
+    expect light_of("iris") == (0, 200)
+
+    set_disk_fault(:ok)
+    wait(1h)
+    set_clock("2027-01-08")
+    expect light_of("iris") == (100, 100)
+  })
+}
+
+test "whatever fails, light that LIGHT has shown as received stays received" {
+  with_server(() => {
+    expect is_ok(ask("OBJECT iris 1000 1 50"))
+    expect is_ok(ask("LOAN iris 2027-01-09 2027-01-10 50 2 tate"))
+    set_clock("2027-01-09")
+    reply = simulate(() => {
+      reply = send("ann", "LIGHT iris")
+      set_clock("2027-01-08")
+      reply
+    })
+
+    if reply.contains("iris  100 ") { expect light_of("iris") == (100, 100) }
+  })
+}

@@ -1,5 +1,5 @@
 // The commands that only read.
-import ./days { Day, Span, date }
+import ./days { Span, date }
 import ./ledger { Totals }
 import ./printouts
 import ./protocol { Query, Verb }
@@ -8,14 +8,14 @@ import ./state { State }
 import ./units { Item, Name, hours_text, lux_hours }
 
 // Returns the reply.
-pub fn run(state: State, query: Query, by_clock: Day) -> Text {
+pub fn run(state: State, query: Query) -> Text {
   match query {
     :help => help()
     :cases => cases(state)
     :hours(span) => hours(state, span)
     :objects => objects(state)
     :diary(object) => diary(state, object)
-    :light(item) => light(state, item, state.tomorrow_given(by_clock))
+    :light(item) => light(state, item)
     :exhibitions => exhibitions(state)
     :lists(name) => lists(state, name)
     :calendar(name) => calendar(state, name)
@@ -88,11 +88,11 @@ fn diary(state: State, object: Name) -> Text {
   listing(headings, rows, "OK {rows.size.with_noun("booking", "bookings")}")
 }
 
-fn light(state: State, item: Item, tomorrow: Day) -> Text {
+fn light(state: State, item: Item) -> Text {
   ledger = state.ledger_for(item)
   var rows = List<List<Text>>()
   for opening in (item.opening else 1)..=(item.opening else ledger.openings) {
-    Totals { received, reserved, fullest, spare_lux_hours } = ledger.totals(opening, tomorrow)
+    Totals { received, reserved, fullest, spare_lux_hours } = ledger.totals(opening, state.tomorrow)
     rows.push([
       "{ledger.item(item.object, opening)}",
       "{lux_hours(received)}",

@@ -305,11 +305,8 @@ fn Session.wait(edit self) {
   @desk.today = on("{date(@model.today)}")
 }
 
-// Once a change has been saved, the desk keeps to its date until the clock catches up.
-fn Session.set_clock_back(edit self) {
-  @set_lamps()
-  @desk.today -= @rng.below(100)
-}
+// The desk keeps to its date until the clock catches up.
+fn Session.set_clock_back(edit self) { @desk.today -= @rng.below(100) }
 
 fn Session.is_clock_right(self) -> Bool { @desk.today == on("{date(@model.today)}") }
 

@@ -25,7 +25,7 @@ pub type State {
   pub readonly exhibitions: store.Table<Name, Exhibition, store.InMemory, ExhibitionIndexes> =
     store.Table(max_rows: max_exhibitions),
   plans_made: Int = 0,
-  pub readonly tomorrow: Day = days.earliest,  // As of the latest command.
+  pub readonly tomorrow: Day = days.earliest,  // The day after the desk's date.
 }
 
 pub State is store.Tables
@@ -64,12 +64,14 @@ pub State is saved_state.Stored {
 
 // The clock or the time zone may be set back. If the desk followed, light that has been received
 // could be canceled, and days that the ledgers no longer check would be still to come.
-pub fn State.tomorrow_given(self, by_clock: Day) -> Day { max(@tomorrow, by_clock) }
+fn State.tomorrow_given(self, by_clock: Day) -> Day { max(@tomorrow, by_clock) }
+
+pub fn State.has_new_date(self, by_clock: Day) -> Bool { @tomorrow_given(by_clock) != @tomorrow }
 
 pub fn State.catch_up(edit self, by_clock: Day) { @tomorrow = @tomorrow_given(by_clock) }
 
-// The desk's date is only that of its latest change. If the clock is behind it, any number of days
-// may have passed since, so a command that gives up or alters booked days is refused.
+// If the clock is behind the desk's date, any number of days may have passed since that was saved,
+// so a command that gives up or alters booked days is refused.
 pub fn State.check_clock(self, by_clock: Day) {
   if by_clock < @tomorrow {
     refuse(

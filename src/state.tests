@@ -198,8 +198,9 @@ test "weeks of light aren't lost if the clock is reset after nothing has been sa
   )
   var desk = planned_spring()
   desk.accept(["CONFIRM spring 1", "LOAN psalter/9 2027-02-01 2027-02-20 30 10 tate"])
-  desk.today = on("2027-03-21")
-  light = desk.send("LIGHT {object}")
+  var unharmed = copy desk
+  unharmed.today = on("2027-03-21")
+  light = unharmed.send("LIGHT {object}")
 
   desk.today = on("2000-01-01")
   expect desk.send(line)

@@ -13,6 +13,7 @@ import ./reply { Refusal, refuse }
 import ./reports
 import ./state { database, State }
 import ./suggestions
+import ./timekeeper { day_after }
 import ./units { Name }
 
 const max_line_size = 8_192
@@ -62,8 +63,10 @@ fn respond(line: [u8], local: Zone) -> Answer {
 }
 
 fn carry_out(request: protocol.Request, local: Zone) -> Answer {
+  // A report or a refusal saves nothing itself, but the date that it goes by mustn't be taken back.
+  timekeeper.save_new_date(local)
   text = match request {
-    :query(query) => read(local, (state, tomorrow) => reports.run(state, query, tomorrow))
+    :query(query) => read(local, (state, _) => reports.run(state, query))
     :command(command) =>
       change(local, (state, tomorrow) => commands.run(edit state, command, tomorrow))
     :plan(name) => plan(name, local)
@@ -103,9 +106,4 @@ fn read<T: Copy + Owned>(
 // discards them.
 fn change(local: Zone, apply: pure fn(edit State, Day) -> Text fails Refusal uses nothing) -> Text {
   database.change(rules.no_caller(), (state, tx) => apply(edit state, day_after(tx.now, local)))
-}
-
-// The lamps may already have been on today, so the desk counts today as past.
-fn day_after(now: Moment, local: Zone) -> Day {
-  Day.of(local.to_local(now).date.day_number() + 1) else panic("the clock is outside the calendar")
 }
