@@ -340,6 +340,23 @@ test "light that's received while nobody sends a command is kept when the clock 
   })
 }
 
+test "a clock that's years ahead doesn't move the desk's date" {
+  with_server(() => {
+    confirm_spring()
+    set_clock("2037-01-08")
+    wait(2h)
+    for _ in 0..2 {
+      expect ask("CASE south 50").starts_with("ERR date:")
+      expect light_of("rose") == (0, 18_000)
+      send_sigterm()
+      start([])
+    }
+
+    set_clock("2027-01-08")
+    expect ask("CANCEL spring") == "OK spring is a proposal again"
+  })
+}
+
 // Each of the ways in which the desk comes to look at the clock.
 type Occasion = startup | quiet_hour | report | refusal | change | plan
 
