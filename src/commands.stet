@@ -12,6 +12,7 @@ pub fn run(edit state: State, command: Command, by_clock: Day) -> Text {
   claim if succeeds and (old state).is_valid() { state.is_valid() }
   claim if succeeds { state.keeps_all_but_displays_of(old state) }
   claim if succeeds and command is not :erase_display(_, _) { state.keeps_past_of(old state) }
+  claim state.is_within_a_week_of(old state)
   claim state.tomorrow == max((old state).tomorrow, by_clock)
 
   // If the clock has gone back, any booked day may already have passed.

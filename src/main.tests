@@ -177,20 +177,38 @@ table saving_line(verb: Verb) -> Str? {
   :calendar or :exhibitions or :help or :quit => none
 }
 
+fn prepare_for_saving_lines() {
+  plan_two_exhibitions()
+  for setup in [
+    "REVISE rose 10000 1 50",
+    "CONFIRM autumn 2",
+    "OBJECT lily 5000 1 50",
+    "SHOWN lily 2026-01-01 2026-01-01 0 0 hall",
+    "LOAN lily 2027-06-01 2027-06-01 0 0 tate",
+  ] {
+    expect is_ok(send("setup", setup))
+  }
+}
+
+test "every command that saves waits for a clock that's over a week ahead to be put right" {
+  line = saving_line(each(Verb.all)) else return
+  with_server(() => {
+    prepare_for_saving_lines()
+    saved = scenarios.stored_rows()
+    set_clock("2027-01-16")
+    expect send("ann", line)
+      == "ERR date: the desk's date is 2027-01-08 and the clock's is 2027-01-16, so put the clock right, or send TODAY 2027-01-16 if it is right"
+    expect scenarios.stored_rows() == saved
+
+    set_clock("2027-01-15")
+    expect is_ok(send("ann", line))
+  })
+}
+
 test "every command that's saved keeps its date when the clock is set back" {
   line = saving_line(each(Verb.all)) else return
   with_server(() => {
-    plan_two_exhibitions()
-    for setup in [
-      "REVISE rose 10000 1 50",
-      "CONFIRM autumn 2",
-      "OBJECT lily 5000 1 50",
-      "SHOWN lily 2026-01-01 2026-01-01 0 0 hall",
-      "LOAN lily 2027-06-01 2027-06-01 0 0 tate",
-    ] {
-      expect is_ok(send("setup", setup))
-    }
-
+    prepare_for_saving_lines()
     move_clock(24h)
     expect is_ok(send("ann", line))
 
@@ -361,9 +379,11 @@ test "a clock that's years ahead doesn't move the desk's date" {
 type Occasion = startup | quiet_hour | report | refusal | change | plan
 
 // Where the clock is put, in days from the desk's date.
-type Offset = Int where -9 <= it <= 7
+type Offset = Int where -9 <= it <= 16
 
-test "a day that the desk has seen stays past" (steps: List<(Offset, Occasion)>) {
+test "the desk's date follows the clock by up to a week, and never goes back" (
+  steps: List<(Offset, Occasion)>,
+) {
   with_server(() => {
     // The meter gets one lux-hour a day, so what it has received tells the desk's date.
     for line in [
@@ -381,16 +401,17 @@ test "a day that the desk has seen stays past" (steps: List<(Offset, Occasion)>)
     for (offset, occasion) in steps.first_items(6) {
       if occasion is :startup { power_loss() }
       set_clock("{days.date(on("2027-01-08") + days_passed + offset)}")
+      is_believed = offset <= 7
       match occasion {
         :startup => start([])
         :quiet_hour => wait(1h, jumps: 2)
         :report => expect is_ok(ask("CASES"))
         :refusal => expect not is_ok(ask("DROP nothing"))
-        :change => expect is_ok(ask("CASE south 1"))
-        :plan => expect is_ok(ask("PLAN later"))
+        :change => expect is_ok(ask("CASE south 1")) == is_believed
+        :plan => expect is_ok(ask("PLAN later")) == is_believed
       }
 
-      days_passed += max(offset, 0)
+      if is_believed { days_passed += max(offset, 0) }
       power_loss()
       set_clock("2026-01-01")
       start([])

@@ -68,7 +68,11 @@ fn State.tomorrow_given(self, by_clock: Day) -> Day { max(@tomorrow, by_clock) }
 
 pub fn State.has_new_date(self, by_clock: Day) -> Bool { @tomorrow_given(by_clock) != @tomorrow }
 
-pub fn State.catch_up(edit self, by_clock: Day) { @tomorrow = @tomorrow_given(by_clock) }
+pub fn State.catch_up(edit self, by_clock: Day) {
+  claim @is_within_a_week_of(old self)
+
+  @tomorrow = @tomorrow_given(by_clock)
+}
 
 // If the clock is behind the desk's date, any number of days may have passed since that was saved,
 // so a command that gives up or alters booked days is refused.

@@ -26,6 +26,7 @@ pub fn Suggestion.shortfall(self) -> Text? {
 
 // Keeps the suggestion as the plan that can be confirmed, and returns the reply.
 pub fn Suggestion.offer(self, edit state: State, name: Name, by_clock: Day) -> Text {
+  claim state.is_within_a_week_of(old state)
   claim state.tomorrow == max((old state).tomorrow, by_clock)
 
   state.catch_up(by_clock)

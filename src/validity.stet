@@ -125,6 +125,13 @@ spec fn State.has_opening_hours(self, booking: Booking) -> Bool {
   }
 }
 
+// ## What a change may do to the date
+
+// Whether the date has neither gone back nor jumped. A new desk has none yet, and may take any.
+pub spec fn State.is_within_a_week_of(self, was: State) -> Bool {
+  was.tomorrow == days.earliest or was.tomorrow <= @tomorrow <= was.tomorrow + 7
+}
+
 // ## What a change may do to the past
 
 // Whether each day that an object has had, up to today, is still on record with the same light.
