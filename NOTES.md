@@ -2,7 +2,6 @@
 
 ## Open questions
 - **What if a past display comes to light late, and shows that a finished exhibition went over?** The desk records it, since hiding it would let the object be lit again. So rule 1 is about the light that's still to come. If the record would put any of that over, it's refused until the exhibition is canceled or the loan is recalled. Until then LIGHT leaves it out, and the booking stands.
-- **How far should the desk trust the machine's clock?** A clock that's wrongly ahead moves the desk's date for good. Nothing can then be planned before that date, nothing can be canceled until it comes, and only restoring a backup undoes it. A command to set the date back would close this, but could erase received light.
 - **Must PLAN find a rotation whenever there is one?** It gives up after a fixed amount of searching. With light to spare, it still leaves a gap in a row of 21 cases that each prefer the object which the next one needs. A complete search could take far longer.
 - **Is a case's list in order of preference?** The desk takes every listed object as acceptable, keeps changes of object few, and uses the order only to break ties.
 - **Who may use the desk?** SPEC.md names no sign-in, so there's none, and the server listens only on this machine's loopback address.
@@ -15,10 +14,12 @@
 5. What I confirm is the plan that I was shown. It's reserved whole or not at all, and survives a crash.
 6. Canceling never erases light that an object has already received.
 7. The desk's date never goes back, and light received up to it is never lost, except by ERASE.
+8. The desk's date never jumps by more than 7 days unless I vouch for it.
 
 ## Other rules
-- Today counts as past. SHOWN may include it, and loans, exhibitions and new opening hours start tomorrow at the earliest.
+- Today is the desk's date, and counts as past. SHOWN may include it, and loans, exhibitions and new opening hours start tomorrow at the earliest.
 - The desk saves each new date when it starts, before it carries out any command, and within a minute while it runs. If it can't, reports go by the date that's saved.
+- While the clock is more than 7 days ahead, a change or a PLAN is refused for that before anything else is looked at, once its words have been read. TODAY's date is read like any other, so one that's malformed or outside the calendar gets `ERR bad`.
 - While the machine's clock is behind the desk's date, CANCEL, RECALL and setting HOURS are refused, since any booked day may have passed.
 - A period runs from any day to the day before its anniversary. One that starts on 29 February ends on 28 February.
 - Light is counted exactly, in lux-minutes, and is printed rounded up to whole lux-hours. An object may use the whole of its allowance.

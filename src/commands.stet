@@ -1,6 +1,5 @@
 // The commands that write. Each edits a draft of the State, which is discarded if it's refused.
 import ./bookings { Booking }
-import ./days { Day }
 import ./protocol { Command }
 import ./reply { refuse }
 import ./reports
@@ -8,20 +7,22 @@ import ./state { State }
 import ./units { Name }
 
 // Returns the reply. `by_clock` is tomorrow's date, going by the machine's clock.
-pub fn run(edit state: State, command: Command, by_clock: Day) -> Text {
+pub fn run(edit state: State, command: Command, by_clock: Int) -> Text {
   claim if succeeds and (old state).is_valid() { state.is_valid() }
   claim if succeeds { state.keeps_all_but_displays_of(old state) }
   claim if succeeds and command is not :erase_display(_, _) { state.keeps_past_of(old state) }
+  claim if succeeds { state.tomorrow == max((old state).tomorrow, by_clock) }
   claim state.is_within_a_week_of(old state)
-  claim state.tomorrow == max((old state).tomorrow, by_clock)
+    or (command is :vouch(today) and state.tomorrow == today + 1)
 
   // If the clock has gone back, any booked day may already have passed.
   claim if succeeds and by_clock < (old state).tomorrow and command is not :erase_display(_, _) {
     state.keeps_bookings_of(old state)
   }
 
-  state.catch_up(by_clock)
+  if command is :vouch(today) { state.vouch(today, by_clock) } else { state.catch_up(by_clock) }
   match command {
+    :vouch(_) => return reports.today(state, by_clock)
     :set_case(name, lamps) => state.set_case(name, lamps)
     :set_hours(span, week) => {
       state.set_hours(span, week)

@@ -1,5 +1,5 @@
 import random
-import ./helpers { desk_after, gallery, on }
+import ./helpers { desk_after, gallery }
 
 test "displays and loans go in an object's diary, in order" {
   var desk = desk_after(["BOOK psalter 9000 3 30-50 12", "OBJECT iris 15000 5 50"])
@@ -45,7 +45,7 @@ test "an allowance can't be revised to less than what's promised" {
   desk.accept(["REVISE iris 1000 1 30-50"])
   expect desk.send("LOAN iris 2027-04-01 2027-04-01 1 1 met").starts_with("ERR light")
 
-  desk.today = on("2027-03-02")
+  desk.wait_until("2027-03-02")
   desk.accept(["REVISE iris 0 100 1"])
 }
 
@@ -57,7 +57,7 @@ test "recalling a loan keeps its days up to today, and only a display can be era
     "LOAN iris 2027-04-01 2027-04-02 50 10 met",
     "LOAN iris 2027-05-01 2027-05-01 50 10 prado",
   ])
-  desk.today = on("2027-03-02")
+  desk.wait_until("2027-03-02")
   expect desk.send("RECALL iris 2026-06-01").starts_with("ERR missing")
   expect desk.send("ERASE iris 2027-03-01").starts_with("ERR missing")
   desk.accept(["ERASE iris 2026-06-01", "RECALL iris 2027-03-01", "RECALL iris 2027-04-01"])

@@ -9,7 +9,8 @@ import ./suggestions
 
 pub fn on(text: Str) -> Day { days.parse(text) else panic("not a date") }
 
-pub data Desk { state: State, today: Day }
+// `today` is the clock's date.
+pub data Desk { state: State, today: Int }
 
 // Today is Friday 2027-01-08, and each of the lines has to be accepted.
 pub fn desk_after(lines: [Str]) -> Desk {
@@ -25,6 +26,19 @@ pub fn Desk.accept(edit self, lines: [Str]) {
   }
 }
 
+// The desk runs until then, with no command.
+pub fn Desk.wait_until(edit self, date: Str) {
+  for day in @today..=on(date) {
+    @today = day
+    @save_new_date()
+  }
+}
+
+fn Desk.save_new_date(edit self) {
+  if not @state.has_new_date(@today + 1) { return }
+  @state.catch_up(@today + 1) catch refusal { panic("{refusal.reply()}") }
+}
+
 pub fn last_line(reply: Str) -> Text { reply.lines().last() else panic("the reply is empty") }
 
 pub fn is_ok(reply: Str) -> Bool { last_line(reply).starts_with("OK") }
@@ -38,7 +52,7 @@ pub fn broken_rule(before: State, after: State) -> Text? {
 
 // A refused request's draft is discarded, and any other has to keep the rules, as in the store.
 pub fn Desk.send(edit self, line: Str) -> Text {
-  @state.catch_up(@today + 1)
+  @save_new_date()
   var draft = copy @state
   reply = respond(edit draft, line, @today + 1) catch refusal { return refusal.reply() }
   if broken_rule(@state, draft) is some(rule) { panic("{line} broke the rule that {rule}") }
@@ -46,9 +60,9 @@ pub fn Desk.send(edit self, line: Str) -> Text {
   reply
 }
 
-fn respond(edit state: State, line: Str, tomorrow: Day) -> Text {
+fn respond(edit state: State, line: Str, tomorrow: Int) -> Text {
   match protocol.parse(line) {
-    :query(query) => reports.run(state, query)
+    :query(query) => reports.run(state, query, tomorrow)
     :command(command) => commands.run(edit state, command, tomorrow)
     :plan(name) => {
       found = suggestions.search(state, name, tomorrow)

@@ -154,27 +154,27 @@ fn plan_two_exhibitions() {
   for name in ["spring", "autumn"] { expect is_ok(send("setup", "PLAN {name}")) }
 }
 
-// A way to save a change with each verb, or none if it only reads.
+// A way to save a change with each verb, or none if it only reads. TODAY has tests of its own.
 table saving_line(verb: Verb) -> Str? {
-  :case                                       => "CASE east 50"
-  :hours                                      => "HOURS 2027-11-01 2027-11-01 7"
-  :object                                     => "OBJECT tulip 1 1 50"
-  :book                                       => "BOOK psalter 1 1 50 2"
-  :revise                                     => "REVISE iris 6000 1 50"
-  :shown                                      => "SHOWN lily 2026-02-01 2026-02-01 0 0 hall"
-  :loan                                       => "LOAN lily 2027-07-01 2027-07-01 0 0 tate"
-  :erase                                      => "ERASE lily 2026-01-01"
-  :recall                                     => "RECALL lily 2027-06-01"
-  :propose                                    => "PROPOSE winter 2027-12-01 2027-12-01"
-  :move                                       => "MOVE spring 2027-03-02 2027-03-10"
-  :list                                       => "LIST spring north lily"
-  :unlist                                     => "UNLIST spring south"
-  :plan                                       => "PLAN spring"
-  :confirm                                    => "CONFIRM spring 1"
-  :cancel                                     => "CANCEL autumn"
-  :drop                                       => "DROP spring"
+  :case    => "CASE east 50"
+  :hours   => "HOURS 2027-11-01 2027-11-01 7"
+  :object  => "OBJECT tulip 1 1 50"
+  :book    => "BOOK psalter 1 1 50 2"
+  :revise  => "REVISE iris 6000 1 50"
+  :shown   => "SHOWN lily 2026-02-01 2026-02-01 0 0 hall"
+  :loan    => "LOAN lily 2027-07-01 2027-07-01 0 0 tate"
+  :erase   => "ERASE lily 2026-01-01"
+  :recall  => "RECALL lily 2027-06-01"
+  :propose => "PROPOSE winter 2027-12-01 2027-12-01"
+  :move    => "MOVE spring 2027-03-02 2027-03-10"
+  :list    => "LIST spring north lily"
+  :unlist  => "UNLIST spring south"
+  :plan    => "PLAN spring"
+  :confirm => "CONFIRM spring 1"
+  :cancel  => "CANCEL autumn"
+  :drop    => "DROP spring"
   :cases or :objects or :diary or :light or :lists => none
-  :calendar or :exhibitions or :help or :quit => none
+  :calendar or :exhibitions or :today or :help or :quit => none
 }
 
 fn prepare_for_saving_lines() {
@@ -365,6 +365,7 @@ test "a clock that's years ahead doesn't move the desk's date" {
     wait(2h)
     for _ in 0..2 {
       expect ask("CASE south 50").starts_with("ERR date:")
+      expect ask("TODAY") == "OK desk 2027-01-08, clock 2037-01-08"
       expect light_of("rose") == (0, 18_000)
       send_sigterm()
       start([])
@@ -372,6 +373,41 @@ test "a clock that's years ahead doesn't move the desk's date" {
 
     set_clock("2027-01-08")
     expect ask("CANCEL spring") == "OK spring is a proposal again"
+  })
+}
+
+fn restart_on(date: Str) {
+  send_sigterm()
+  set_clock(date)
+  start([])
+}
+
+test "the desk catches up by itself after a week's stop, and needs TODAY after a longer one" {
+  with_server(() => {
+    confirm_spring()
+    restart_on("2027-01-15")
+    expect ask("TODAY") == "OK desk 2027-01-15, clock 2027-01-15"
+
+    restart_on("2027-01-23")
+    for line in ["CASE south 50", "TODAY 2027-01-22"] { expect ask(line).starts_with("ERR date:") }
+    expect ask("TODAY 2027-01-23") == "OK desk 2027-01-23, clock 2027-01-23"
+    expect ask("CASE south 50") == "OK"
+  })
+}
+
+test "a date that's vouched for is saved, and TODAY can't set it back" {
+  with_server(() => {
+    confirm_spring()
+    restart_on("2027-03-21")
+    expect is_ok(ask("TODAY 2027-03-21"))
+
+    set_clock("2027-02-21")
+    for _ in 0..2 {
+      expect ask("TODAY 2027-02-21").starts_with("ERR date:")
+      expect ask("TODAY") == "OK desk 2027-03-21, clock 2027-02-21"
+      power_loss()
+      start([])
+    }
   })
 }
 

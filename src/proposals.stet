@@ -131,9 +131,10 @@ fn State.choices(self, case: Name, picks: [Pick]) -> List<Choice> {
 // ## Plans
 
 // Gathers what the planner needs to know.
-pub fn State.brief(self, name: Name, by_clock: Day) -> Brief {
+pub fn State.brief(self, name: Name, by_clock: Int) -> Brief {
+  tomorrow = @tomorrow_given(by_clock)
   Exhibition { span, lists, .. } = @proposal(name)
-  check_dates(span, @tomorrow_given(by_clock))
+  check_dates(span, tomorrow)
   if lists.is_empty() {
     refuse(:missing, "{name} has no cases yet, so choose some with LIST")
   }

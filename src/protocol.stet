@@ -11,6 +11,7 @@ pub type Request = query(Query) | command(Command) | plan(exhibition: Name) | qu
 
 pub type Query =
   | help
+  | today
   | cases
   | hours(Span)
   | objects
@@ -24,6 +25,7 @@ pub type Display = Booking where it.purpose is :display(_)
 pub type Loan = Booking where it.purpose is :loan(_)
 
 pub type Command =
+  | vouch(today: Day)
   | set_case(name: Name, lamps: List<Lux>)
   | set_hours(span: Span, week: Week)
   | add_object(name: Name, terms: Terms, openings: Opening)
@@ -65,6 +67,7 @@ pub table Verb | arguments: Str                          | purpose: Str {
   cancel       | "exhibition"                            | "give up a confirmed exhibition's days after today"
   drop         | "exhibition"                            | "delete a proposal"
   exhibitions  | ""                                      | "list the exhibitions"
+  today        | "[date]"                                | "show the desk's date, or vouch for the clock"
   help         | ""                                      | "show this list"
   quit         | ""                                      | "close the connection"
 }
@@ -122,6 +125,8 @@ pub fn parse(line: [u8]) -> Request {
     (:cancel, [name]) => :command(:cancel(parse_name(name)))
     (:drop, [name]) => :command(:drop(parse_name(name)))
     (:exhibitions, []) => :query(:exhibitions)
+    (:today, []) => :query(:today)
+    (:today, [date]) => :command(:vouch(parse_day(date)))
     (:help, []) => :query(:help)
     (:quit, []) => :quit
     else => refuse(:usage, verb.usage())

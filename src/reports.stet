@@ -8,9 +8,10 @@ import ./state { State }
 import ./units { Item, Name, hours_text, lux_hours }
 
 // Returns the reply.
-pub fn run(state: State, query: Query) -> Text {
+pub fn run(state: State, query: Query, by_clock: Int) -> Text {
   match query {
     :help => help()
+    :today => today(state, by_clock)
     :cases => cases(state)
     :hours(span) => hours(state, span)
     :objects => objects(state)
@@ -24,6 +25,10 @@ pub fn run(state: State, query: Query) -> Text {
 
 fn help() -> Text {
   listing(["command", "purpose"], Verb.all.map(verb => [verb.usage(), verb.purpose]), "OK")
+}
+
+pub fn today(state: State, by_clock: Int) -> Text {
+  "OK desk {date(state.tomorrow - 1)}, clock {date(by_clock - 1)}"
 }
 
 fn cases(state: State) -> Text {

@@ -1,4 +1,4 @@
-import ./helpers { desk_after, on }
+import ./helpers { desk_after }
 
 test "LIGHT totals each opening, and moves light from reserved to received as days pass" {
   var desk = desk_after([
@@ -16,7 +16,7 @@ test "LIGHT totals each opening, and moves light from reserved to received as da
     OK allowed 5000 lux-hours in any 2 years
     """
 
-  desk.today = on("2027-03-01")
+  desk.wait_until("2027-03-01")
   expect desk.send("LIGHT psalter/1") == """
       item       received  reserved  fullest period            used  spare
       psalter/1  6500      1500      2025-03-05 to 2027-03-04  3000  2000

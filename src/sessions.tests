@@ -302,7 +302,7 @@ fn Session.cancel(edit self) {
 
 fn Session.wait(edit self) {
   @model.today = @any_day(@model.today, @model.today + 30)
-  @desk.today = on("{date(@model.today)}")
+  @desk.wait_until("{date(@model.today)}")
 }
 
 // The desk keeps to its date until the clock catches up.

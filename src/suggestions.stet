@@ -1,5 +1,4 @@
 // The PLAN command. Its search runs on a snapshot, outside any change, so that it holds nobody up.
-import ./days { Day }
 import ./planner
 import ./printouts
 import ./reply { Refusal }
@@ -9,7 +8,7 @@ import ./units { Name }
 
 pub data Suggestion { lists: List<CaseList>, brief: Brief, rotations: List<Rotation> }
 
-pub fn search(state: State, name: Name, by_clock: Day) -> Suggestion {
+pub fn search(state: State, name: Name, by_clock: Int) -> Suggestion {
   brief = state.brief(name, by_clock)
   rotations = planner.plan(brief)
   Suggestion { lists: state.exhibition(name).lists, brief, rotations }
@@ -25,9 +24,9 @@ pub fn Suggestion.shortfall(self) -> Text? {
 }
 
 // Keeps the suggestion as the plan that can be confirmed, and returns the reply.
-pub fn Suggestion.offer(self, edit state: State, name: Name, by_clock: Day) -> Text {
+pub fn Suggestion.offer(self, edit state: State, name: Name, by_clock: Int) -> Text {
   claim state.is_within_a_week_of(old state)
-  claim state.tomorrow == max((old state).tomorrow, by_clock)
+  claim if succeeds { state.tomorrow == max((old state).tomorrow, by_clock) }
 
   state.catch_up(by_clock)
   number = state.keep_plan(name, @brief.span, @lists, @rotations)

@@ -1,4 +1,4 @@
-import ./helpers { gallery, on }
+import ./helpers { gallery }
 
 test "PLAN suggests dimmer lamps, page turns and changes of object, and reserves nothing" {
   var desk = gallery()
@@ -33,7 +33,7 @@ test "PLAN needs a case, opening hours for every day, and an opening day that's 
     == "ERR missing: spring has no cases yet, so choose some with LIST"
   desk.accept(["LIST spring north rose", "MOVE spring 2028-12-01 2029-01-01"])
   expect desk.send("PLAN spring") == "ERR missing: there are no opening hours for 2029-01-01"
-  desk.today = on("2028-12-01")
+  desk.wait_until("2028-12-01")
   expect desk.send("PLAN spring") == "ERR date: an exhibition opens tomorrow at the earliest"
 }
 

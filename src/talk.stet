@@ -7,7 +7,6 @@ import zone { Zone }
 import server/listener
 import server/rules
 import ./commands
-import ./days { Day }
 import ./protocol
 import ./reply { Refusal, refuse }
 import ./reports
@@ -66,9 +65,9 @@ fn carry_out(request: protocol.Request, local: Zone) -> Answer {
   // A report or a refusal saves nothing itself, but the date that it goes by mustn't be taken back.
   timekeeper.save_new_date(local)
   text = match request {
-    :query(query) => read(local, (state, _) => reports.run(state, query))
+    :query(query) => read(local, (state, by_clock) => reports.run(state, query, by_clock))
     :command(command) =>
-      change(local, (state, tomorrow) => commands.run(edit state, command, tomorrow))
+      change(local, (state, by_clock) => commands.run(edit state, command, by_clock))
     :plan(name) => plan(name, local)
     :quit => "OK goodbye"
   }
@@ -77,20 +76,20 @@ fn carry_out(request: protocol.Request, local: Zone) -> Answer {
 }
 
 fn plan(name: Name, local: Zone) -> Text {
-  found = read(local, (state, tomorrow) => suggestions.search(state, name, tomorrow))
-  found.shortfall() else change(local, (state, tomorrow) => found.offer(edit state, name, tomorrow))
+  found = read(local, (state, by_clock) => suggestions.search(state, name, by_clock))
+  found.shortfall() else change(local, (state, by_clock) => found.offer(edit state, name, by_clock))
 }
 
 // Runs `work` on what's saved, without holding up the other connections.
 fn read<T: Copy + Owned>(
   local: Zone,
-  work: pure fn(State, Day) -> T fails Refusal uses nothing,
+  work: pure fn(State, Int) -> T fails Refusal uses nothing,
 ) -> T {
-  (state, tomorrow) = (database.state(), day_after(Clock.now(), local))
+  (state, by_clock) = (database.state(), day_after(Clock.now(), local))
   limits = tasks.Limits { cpu: :total(max_thinking_time) }
   answer = tasks.isolated(
     limits: limits,
-    () => cores.compute(() => work(state, tomorrow)),
+    () => cores.compute(() => work(state, by_clock)),
   ) catch tasks.StopReport(report) {
     match report.reason {
       :cpu | :memory => refuse(:full, "that's too much to work out at once")
@@ -104,6 +103,6 @@ fn read<T: Copy + Owned>(
 
 // Runs `apply` on a draft of the State, and returns its reply once its edits are on disk. A refusal
 // discards them.
-fn change(local: Zone, apply: pure fn(edit State, Day) -> Text fails Refusal uses nothing) -> Text {
+fn change(local: Zone, apply: pure fn(edit State, Int) -> Text fails Refusal uses nothing) -> Text {
   database.change(rules.no_caller(), (state, tx) => apply(edit state, day_after(tx.now, local)))
 }

@@ -2,15 +2,12 @@
 import tasks
 import zone { Zone }
 import server/rules
-import ./days { Day }
 import ./state { database }
 
 const time_between_looks = 1m
 
 // The lamps may already have been on today, so the desk counts today as past.
-pub fn day_after(now: Moment, local: Zone) -> Day {
-  Day.of(local.to_local(now).date.day_number() + 1) else panic("the clock is outside the calendar")
-}
+pub fn day_after(now: Moment, local: Zone) -> Int { local.to_local(now).date.day_number() + 1 }
 
 // Writes only if there's a new date. If that fails, the desk goes on by the one that's saved.
 pub fn save_new_date(local: Zone) {
