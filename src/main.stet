@@ -9,9 +9,13 @@ import tasks
 import zone { Zone }
 import server/listener
 import server/saved_state
-import ./state { database }
+import ./commands
+import ./state { database, State }
 import ./talk
 import ./timekeeper
+
+// Only a registrar's command vouches for the clock.
+claim never uses State.vouch except [commands.run]
 
 data Options is cli.Cli {
   port: net.Port,   // where to listen, on this machine

@@ -44,12 +44,24 @@ fn Session.new(seed: Int) -> Session {
 // The desk has to accept the line just when it's fair, and the model that follows keeps the rules.
 fn Session.attempt(edit self, line: Str, next: Model, is_fair: Bool = true) -> Bool {
   reply = @desk.send(line)
+  verb = line.cut(' ').0
+  if @is_clock_far_ahead() and verb != "TODAY" {
+    @expect_both_dates(reply)
+    @outcomes.push("{verb} ahead")
+    return false
+  }
+
   if is_ok(reply) != (is_fair and next.keeps_the_rules()) { panic("{line} gave {reply}") }
   if is_ok(reply) { @model = next }
 
   outcome: Text = if is_ok(reply) { "OK" } else { reply.cut(':').0.trim_prefix("ERR ") }
-  @outcomes.push("{line.cut(' ').0} {outcome}")
+  @outcomes.push("{verb} {outcome}")
   is_ok(reply)
+}
+
+fn Session.expect_both_dates(self, reply: Str) {
+  expect reply.starts_with("ERR date:")
+  for word in ["{date(@model.today)}", "{date(@clock())}", "TODAY"] { expect reply.contains(word) }
 }
 
 // The words of each row, without the headings or the last line.
@@ -144,8 +156,9 @@ fn Session.erase_or_recall(edit self) {
 fn Session.set_lamps(edit self) {
   case = @any_case()
   lamps: List<Int> = [20 + 10 * @rng.below(3), 20 + 10 * @rng.below(5), 20 + 10 * @rng.below(5)]
-  _ = @attempt("CASE {case} {lamps.map(lux => "{lux}").join(",")}", copy @model)
-  @lamps[case] = lamps
+  if @attempt("CASE {case} {lamps.map(lux => "{lux}").join(",")}", copy @model) {
+    @lamps[case] = lamps
+  }
 }
 
 fn Session.set_hours(edit self) {
@@ -189,6 +202,8 @@ fn Session.propose(edit self, name: Text) {
   first = @any_day(@model.today + 1, @model.today + 300)
   last = first + @rng.below(60)
   @attempt_edit(name, "PROPOSE {name} {date(first)} {date(last)}", Show { first, last }, true)
+  if not @shows.has(name) { return }
+
   for _ in 0..2 { @list(name) }
   @plan(name)
 }
@@ -243,6 +258,12 @@ fn Session.plan(edit self, name: Text) {
     @model.entries.any(e => e.case() is some(case) and lists.has(case) and first <= e.day <= last)
   can_search = not is_confirmed and not is_taken and first > @model.today and not lists.is_empty()
   reply = @desk.send("PLAN {name}")
+  if @is_clock_far_ahead() {
+    @expect_both_dates(reply)
+    @outcomes.push("PLAN ahead")
+    return
+  }
+
   expect (is_ok(reply) or reply.contains("ERR gaps")) == can_search
 
   number = reply.cut_text("send CONFIRM {name} ").1 else return
@@ -300,7 +321,9 @@ fn Session.cancel(edit self) {
 
 // ## Sessions
 
+// A clock that's ahead is put right first.
 fn Session.wait(edit self) {
+  if @is_clock_far_ahead() { @desk.today = on("{date(@model.today)}") }
   @model.today = @any_day(@model.today, @model.today + 30)
   @desk.wait_until("{date(@model.today)}")
 }
@@ -308,13 +331,30 @@ fn Session.wait(edit self) {
 // The desk keeps to its date until the clock catches up.
 fn Session.set_clock_back(edit self) { @desk.today -= @rng.below(100) }
 
-fn Session.is_clock_right(self) -> Bool { @desk.today == on("{date(@model.today)}") }
+fn Session.set_clock_ahead(edit self) {
+  step = 5 + @rng.below(8)
+  @desk.today = on("{date(@model.today + step)}")
+  if step <= 7 { @model.today += step }
+}
+
+fn Session.vouch(edit self) {
+  day = if @rng.below(4) == 0 { @clock() - 1 + @rng.below(3) } else { @clock() }
+  is_fair = day == @clock() and day >= @model.today
+  _ = @attempt("TODAY {date(day)}", Model { ..@model, today: day }, is_fair)
+}
+
+fn Session.clock(self) -> Int { @desk.today - on("{date(0)}") }
+
+fn Session.is_clock_right(self) -> Bool { @clock() == @model.today }
+
+fn Session.is_clock_far_ahead(self) -> Bool { @clock() > @model.today + 7 }
 
 fn Session.report(edit self, line: Str) -> List<Text> {
   rows_of(@desk.send(line)).map(row => row.join(" "))
 }
 
 fn Session.compare_reports(edit self) {
+  expect @desk.send("TODAY") == "OK desk {date(@model.today)}, clock {date(@clock())}"
   for object, _ in copy @model.terms { expect @report("DIARY {object}") == @model.diary(object) }
   if @any_show() is some(name) { expect @report("CALENDAR {name}") == @model.calendar(name) }
 
@@ -327,8 +367,9 @@ fn Session.compare_reports(edit self) {
 
 fn outcomes_of_session(seed: Int) -> List<Text> {
   var session = Session(seed)
-  for step in 0..70 {
-    match session.rng.below(20) {
+  for step in 0..77 {
+    if session.is_clock_far_ahead() and session.rng.below(3) == 0 { session.vouch() }
+    match session.rng.below(21) {
       0..=2 => session.show_or_lend()
       3 => session.erase_or_recall()
       4 | 5 => session.set_hours()
@@ -338,6 +379,7 @@ fn outcomes_of_session(seed: Int) -> List<Text> {
       12 | 13 => session.edit_proposal()
       14..=16 => session.confirm()
       17 => session.cancel()
+      18 => if session.rng.below(2) == 0 { session.vouch() } else { session.set_clock_ahead() }
       else => session.wait()
     }
 
@@ -349,20 +391,22 @@ fn outcomes_of_session(seed: Int) -> List<Text> {
 
 // The sessions would show little if they stopped reaching any of these.
 const wanted_outcomes = """
-  CANCEL OK closed date missing
-  CASE OK
-  CONFIRM OK clash confirmed date light missing reserved stale
-  DROP OK confirmed
-  ERASE OK missing
-  HOURS OK date light
-  LIST OK confirmed light
-  LOAN OK clash date light
-  MOVE OK confirmed date
-  PROPOSE OK
-  RECALL OK date missing
-  REVISE OK light
-  SHOWN OK clash date light
-  UNLIST OK confirmed missing
+  CANCEL OK ahead closed date missing
+  CASE OK ahead
+  CONFIRM OK ahead clash confirmed date light missing reserved stale
+  DROP OK ahead confirmed
+  ERASE OK ahead missing
+  HOURS OK ahead date light
+  LIST OK ahead confirmed light
+  LOAN OK ahead clash date light
+  MOVE OK ahead confirmed date
+  PLAN ahead
+  PROPOSE OK ahead
+  RECALL OK ahead date missing
+  REVISE OK ahead light
+  SHOWN OK ahead clash date light
+  TODAY OK date
+  UNLIST OK ahead confirmed missing
   """
 
 test "the desk accepts just what the rules allow, and its reports match the model's" {
