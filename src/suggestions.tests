@@ -1,4 +1,4 @@
-import ./helpers { gallery }
+import ./helpers { Desk, desk_after, gallery, last_line }
 
 test "PLAN suggests dimmer lamps, page turns and changes of object, and reserves nothing" {
   var desk = gallery()
@@ -43,4 +43,29 @@ test "a plan isn't kept if its proposal was edited during the search" {
   found = search(desk.state, "spring", desk.today + 1)
   desk.accept([each("LIST spring north iris", "MOVE spring 2027-03-01 2027-04-30")])
   expect found.offer(edit desk.state, "spring", desk.today + 1) fails Refusal { reason: :stale, .. }
+}
+
+// Each case prefers the next one's object, and the last has only its own.
+fn row_of(count: Int) -> Desk {
+  var desk = desk_after(["HOURS 2030-03-01 2030-03-31 7", "PROPOSE row 2030-03-01 2030-03-31"])
+  for n in 1..=count { desk.accept(["CASE c{n} 50", "OBJECT o{n} 100000 5 50-50"]) }
+  for n in 1..count { desk.accept(["LIST row c{n} o{n + 1} o{n}"]) }
+  desk.accept(["LIST row c{count} o{count}"])
+  desk
+}
+
+test "PLAN fills a row of cases that each prefer the object which the next one needs" {
+  count = each(21, 100)
+  var desk = row_of(count)
+  lines = desk.send("PLAN row").lines().map(line => line.words().list().join(" "))
+  expect lines.last() == "OK to reserve this, send CONFIRM row 1"
+  expect lines[1..lines.size - 1]
+    == List.filled_by(count, i => "c{i + 1} 2030-03-01 2030-03-31 o{i + 1} 50 10850 install")
+  desk.accept(["CONFIRM row 1"])
+}
+
+test "PLAN leaves a gap in the row on a day that has too few objects" {
+  var desk = row_of(21)
+  desk.accept(["LOAN o1 2030-03-10 2030-03-10 0 0 away"])
+  expect last_line(desk.send("PLAN row")).starts_with("ERR gaps:")
 }
