@@ -1,4 +1,6 @@
-import ./helpers { Desk, desk_after, gallery, last_line }
+import random
+import ./days
+import ./helpers { Desk, desk_after, gallery, last_line, on }
 
 test "PLAN suggests dimmer lamps, page turns and changes of object, and reserves nothing" {
   var desk = gallery()
@@ -68,4 +70,56 @@ test "PLAN leaves a gap in the row on a day that has too few objects" {
   var desk = row_of(21)
   desk.accept(["LOAN o1 2030-03-10 2030-03-10 0 0 away"])
   expect last_line(desk.send("PLAN row")).starts_with("ERR gaps:")
+}
+
+// The lines that add an object with just enough light for the weeks, at `weekly` lux-hours each.
+fn just_enough(edit rng: random.Rng, name: Str, weekly: Int, weeks: Int) -> List<Text> {
+  needed = weekly * weeks
+  match rng.below(6) {
+    0 => [
+      "OBJECT {name} {needed + 700} 5 30-50",
+      "SHOWN {name} 2027-01-01 2027-01-01 50 7 hall",
+      "LOAN {name} 2031-01-01 2031-01-01 50 7 tate",
+    ]
+    1 => ["BOOK {name} {needed} 5 30-50 2", "SHOWN {name}/1 2027-01-01 2027-01-01 50 7 hall"]
+    2 => ["BOOK {name} {weekly} 5 30-50 {weeks}"]  // Its pages have to be turned.
+    else => ["OBJECT {name} {needed} 5 30-50"]
+  }
+}
+
+// Each case has an object of its own, which it lists after some of the other cases', and perhaps
+// after one that can't last and one that's away for a day.
+fn cases_with_their_own(seed: Int, count: Int) -> Desk {
+  var rng = random.new(seed)
+  weeks = 2 + rng.below(8)
+  dates = "2030-03-01 {days.date(on("2030-03-01") + 7 * weeks - 1)}"
+  var desk = desk_after([
+    "HOURS {dates} 0,7,7,7,9,7,5",
+    "PROPOSE all {dates}",
+    "OBJECT frail 1000 5 30-50",
+    "OBJECT away 1000000 5 30-50",
+    "LOAN away 2030-03-10 2030-03-10 0 0 tate",
+  ])
+  for n in 0..count {
+    dimmest = if rng.below(8) == 0 { 40 } else { 30 }
+    desk.accept(["CASE c{n} 20,{dimmest},50"])
+    desk.accept(just_enough(edit rng, "o{n}", 42 * dimmest, weeks).map(line => line[..]))
+  }
+
+  var order = List.filled_by(count, n => n)
+  if rng.below(2) == 0 { rng.shuffle(edit order) }
+  for n in order {
+    var listed = ["frail", "away"].filter(_ => rng.below(8) == 0).map(name => "{name}")
+    listed.push("o{min(n + 1, count - 1)}")
+    for _ in 0..rng.below(3) { listed.push("o{rng.below(count)}") }
+    desk.accept(["LIST all c{n} {listed.join(" ")} o{n}"])
+  }
+
+  desk
+}
+
+test "PLAN fills every case if each can have an object of its own for the whole run" {
+  var desk = cases_with_their_own(each(0..25), each(1, 3, 30, 100))
+  expect last_line(desk.send("PLAN all")) == "OK to reserve this, send CONFIRM all 1"
+  desk.accept(["CONFIRM all 1"])
 }
