@@ -2,7 +2,6 @@
 
 ## Open questions
 - **What if a past display comes to light late, and shows that a finished exhibition went over?** The desk records it, since hiding it would let the object be lit again. So rule 1 is about the light that's still to come. If the record would put any of that over, it's refused until the exhibition is canceled or the loan is recalled. Until then LIGHT leaves it out, and the booking stands.
-- **Must PLAN find a rotation whenever there is one?** It gives up after a fixed amount of searching. With light to spare, it still leaves a gap in a row of 21 cases that each prefer the object which the next one needs. A complete search could take far longer.
 - **Is a case's list in order of preference?** The desk takes every listed object as acceptable, keeps changes of object few, and uses the order only to break ties.
 - **Who may use the desk?** SPEC.md names no sign-in, so there's none, and the server listens only on this machine's loopback address.
 
@@ -15,6 +14,7 @@
 6. Canceling never erases light that an object has already received.
 7. The desk's date never goes back, and light received up to it is never lost, except by ERASE.
 8. The desk's date never jumps by more than 7 days unless I vouch for it.
+9. If every case can have an object of its own for the whole run, PLAN fills them all.
 
 ## Other rules
 - Today is the desk's date, and counts as past. SHOWN may include it, and loans, exhibitions and new opening hours start tomorrow at the earliest.

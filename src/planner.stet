@@ -1,6 +1,7 @@
 // Suggests what each case should show. It first fills the days with the lamps as dim as each object
 // allows, since that needs the fewest changeovers, and then turns them up where there's light to
 // spare. Nothing here is trusted: the ledgers check a plan when it's confirmed.
+import graph
 import ./budget { Budget, Stretch, Timetable }
 import ./days { Span }
 import ./ledger { Ledger }
@@ -30,10 +31,12 @@ type Board {
   effort: Int = 0,                  // Roughly, the steps that the search has taken.
 }
 
-// Returns a rotation for each of the brief's cases. It has gaps where nothing was found to show.
+// Returns a rotation for each of the brief's cases. It has gaps where nothing was found to show,
+// but never if each case can have an object of its own for the whole run.
 pub fn plan(brief: Brief) -> List<Rotation> {
   var board = Board(brief)
   board.search()
+  if not board.all_gaps().is_empty() { board.match_objects() }
   for case in 0..board.cases.size { board.tidy(case) }
 
   var rotations = List<Rotation>()
@@ -136,6 +139,67 @@ fn Board.all_gaps(self) -> List<(Size, Stretch)> {
 
 fn Board.days_filled(self) -> Int {
   @cases.sum(case => case.placements.sum(placement => placement.days.size()))
+}
+
+// ## Matching
+
+// One object's placements, which fill a case from the first day to the last.
+type Stay { case: Size, candidate: Size, placements: List<Placement> }
+
+// Gives each case an object of its own for the whole run, if that can be done, and otherwise leaves
+// the board as it is. Different objects share no light, so any such choice will do.
+fn Board.match_objects(edit self) {
+  searched = @cases.map(case => case.placements)
+  @replace_placements(@cases.map(_ => List<Placement>()))
+
+  var stays = List<Stay>()
+  for case in 0..@cases.size {
+    for candidate in 0..@cases[case].candidates.size {
+      if @stay(case, candidate) is some(stay) { stays.push(stay) }
+    }
+  }
+
+  @replace_placements(@choose_stays(stays) else searched)
+}
+
+// A book may need several runs, since an opening can come back once it has rested.
+fn Board.stay(edit self, case: Size, candidate: Size) -> Stay? {
+  var placements = List<Placement>(), rest = copy @whole
+  while rest.size() > 0 {
+    run = @run(case, candidate, rest)
+    rest.first = run.last()?.days.end else break
+    for placement in run { @reserve(case, placement) }
+    placements.append(run)
+  }
+
+  for placement in placements { @unreserve(case, placement) }
+  if rest.size() == 0 { Stay { case, candidate, placements } } else { none }
+}
+
+// Returns the placements of one stay for each case, with no object in two of them. It's a flow from
+// the cases through their stays to the objects, in which a stay costs its place in the list.
+fn Board.choose_stays(self, stays: [Stay]) -> List<List<Placement>>? {
+  first_object = @cases.size
+  source = first_object + @is_taken.size
+  sink = source + 1
+  var edges: List<(Int, Int)> = stays.map(
+    stay => (stay.case, first_object + @cases[stay.case].candidates[stay.candidate].object)
+  )
+  for case in 0..first_object { edges.push((source, case)) }
+  for object in first_object..source { edges.push((object, sink)) }
+
+  var costs = stays.map(stay => u32(stay.candidate))
+  costs.grow_to(edges.size, 0)
+  network = graph.Network.from_edges(sink + 1, edges) else panic("each edge joins two nodes")
+  flow = network.min_cost_flow(source, sink, List.filled(edges.size, u32(1)), costs, @cases.size)
+  if flow.total < @cases.size { return none }
+
+  var by_case = @cases.map(_ => List<Placement>())
+  for edge, stay in stays {
+    if flow.edge_flows[edge] > 0 { by_case[stay.case] = stay.placements }
+  }
+
+  by_case
 }
 
 // ## Filling

@@ -116,6 +116,31 @@ test "three objects fill two cases with no light to spare" {
   expect planned(brief) == ["b@30 0..60, c@30 60..90", "a@30 0..30, c@30 30..60, a@30 60..90"]
 }
 
+// Each case prefers the next one's object, in a chain that's too long for the search to undo.
+fn Brief.add_row(edit self, lasts: Int, openings: Opening = 1) {
+  for n in 0..30 { @add_object("o{n}", lasts, openings) }
+  for n in 0..29 { @add_case(["o{n + 1}", "o{n}"]) }
+  @add_case(["o29"])
+}
+
+test "when each case is given an object of its own, the lists' order breaks ties" {
+  (first, second) = each(("a", "b"), ("b", "a"))
+  var brief = brief_for(90)
+  for name in ["a", "b"] { brief.add_object(name, 120) }
+  brief.add_case([first, second])
+  brief.add_row(90)
+  expect planned(brief) == ["{first}@40 0..90"] + List.filled_by(30, n => "o{n}@30 0..90")
+}
+
+test "a case can have a book of its own whose openings have to rest and come back" {
+  var brief = brief_for(730)
+  brief.add_row(183, openings: 2)
+  expect planned(brief) == List.filled_by(
+    30,
+    n => "o{n}/1@30 0..183, o{n}/2@30 183..366, o{n}/1@30 366..549, o{n}/2@30 549..730",
+  )
+}
+
 // Makes up a rotation, and gives each object just the light that it uses there, with `slack`
 // percent more. Some are on loan while they rest, and some are also listed for other cases.
 fn solvable_brief(seed: Int, slack: Int) -> Brief {

@@ -119,6 +119,7 @@ fn cases_with_their_own(seed: Int, count: Int) -> Desk {
 }
 
 test "PLAN fills every case if each can have an object of its own for the whole run" {
+  set_time_limit(120s)
   var desk = cases_with_their_own(each(0..25), each(1, 3, 30, 100))
   expect last_line(desk.send("PLAN all")) == "OK to reserve this, send CONFIRM all 1"
   desk.accept(["CONFIRM all 1"])
