@@ -20,6 +20,24 @@ def largest_hopeless_exhibition(desk):
     desk.send("PLAN hopeless", "ERR gaps")
 
 
+def largest_matching(desk, name, first, hours):
+    """Ten years, in which half of the cases prefer the only object that the other half can keep."""
+    dates = f"{day(first)} {day(first + 3652)}"
+    desk.send(f"HOURS {dates} {hours}")
+    desk.send(f"PROPOSE {name} {dates}")
+    others = [f"{name}-frail-{n}" for n in range(190)]
+    for other in others:
+        desk.send(f"OBJECT {other} 210 100 30-50")
+        if hours == 0:
+            desk.send(f"LOAN {other} {dates} 0 0 tate")
+    for n in range(100):
+        desk.send(f"OBJECT {name}-{n} 100000000 100 30-50")
+    for n in range(50):
+        desk.send(f"LIST {name} case-{n} {name}-{n + 50} {name}-{n}")
+        desk.send(f"LIST {name} case-{n + 50} {' '.join(others)} {name}-{n + 50}")
+    desk.plan_and_confirm(name)
+
+
 def largest_book(desk):
     """A thousand openings, all lit for the whole calendar, with the longest rolling period."""
     desk.send("BOOK atlas 1000000000 100 1-100000 1000")
@@ -45,6 +63,8 @@ def costliest_ledgers(desk):
 
 with Desk() as desk:
     largest_hopeless_exhibition(desk)
+    largest_matching(desk, "lit", first=4000, hours=7)
+    largest_matching(desk, "dark", first=8000, hours=0)
     largest_book(desk)
     costliest_ledgers(desk)
 

@@ -30,9 +30,8 @@ pub fn Timetable.minutes(self, stretch: Stretch) -> Int {
 
 // Returns the whole stretch if it has no open day.
 pub fn Timetable.through_first_open_day(self, stretch: Stretch) -> Stretch {
-  var start = Stretch { first: stretch.first, end: stretch.first + 1 }
-  while start.end < stretch.end and @minutes(start) == 0 { start.end += 1 }
-  start
+  end = @elapsed.partition_point(minutes => minutes <= @elapsed[stretch.first])
+  Stretch { first: stretch.first, end: min(end, stretch.end) }
 }
 
 // The part of a rolling period that's in the exhibition, and the lux-minutes that it has left.

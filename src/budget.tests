@@ -41,3 +41,13 @@ test "a budget affords just the days that the ledger accepts" {
     first = found.end + 1 + rng.below(200)
   }
 }
+
+test "a stretch's start runs through its first open day, or to its end if it has none" {
+  minutes: List<units.Minutes> = [0, 0, 60, 1, 0, 60, 0, 0]
+  first = each(0..8)
+  for end in first + 1..=8 {
+    size = minutes[first..end].find_where(open => open > 0).map(at => at + 1) else (end - first)
+    expect Timetable(minutes).through_first_open_day(Stretch { first, end })
+      == Stretch { first, end: first + size }
+  }
+}
