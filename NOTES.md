@@ -1,9 +1,7 @@
 # Notes
 
 ## Open questions
-- **What if a past display comes to light late, and shows that a finished exhibition went over?** The desk records it, since hiding it would let the object be lit again. So rule 1 is about the light that's still to come. If the record would put any of that over, it's refused until the exhibition is canceled or the loan is recalled. Until then LIGHT leaves it out, and the booking stands.
-- **Is a case's list in order of preference?** The desk takes every listed object as acceptable, keeps changes of object few, and uses the order only to break ties.
-- **Who may use the desk?** SPEC.md names no sign-in, so there's none, and the server listens only on this machine's loopback address.
+None.
 
 ## Rules that always hold
 1. No confirmed exhibition or promised loan takes an object over its allowance in any rolling period, whatever else is in that period and whatever changes later.
@@ -18,7 +16,7 @@
 
 ## Other rules
 - Today is the desk's date, and counts as past. SHOWN may include it, and loans, exhibitions and new opening hours start tomorrow at the earliest.
-- The desk saves each new date when it starts, before it carries out any command, and within a minute while it runs. If it can't, reports go by the date that's saved.
+- If a new date can't be saved, reports go by the one that is, and the desk tries again each minute and before each command.
 - While the clock is more than 7 days ahead, a change or a PLAN is refused for that before anything else is looked at, once its words have been read. TODAY's date is read like any other, so one that's malformed or outside the calendar gets `ERR bad`.
 - While the machine's clock is behind the desk's date, CANCEL, RECALL and setting HOURS are refused, since any booked day may have passed.
 - A period runs from any day to the day before its anniversary. One that starts on 29 February ends on 28 February.
@@ -26,6 +24,8 @@
 - The opening hours are the same for every case, and a case is dark outside them. A day with no hours set can't be planned.
 - Confirmed exhibitions follow a change of opening hours, and a loan keeps the hours that it was promised with.
 - HOURS, REVISE, SHOWN and LOAN are refused if they would put light that's still to come over an allowance. So is a REVISE or a LOAN that leaves a booking to come brighter than its object can bear.
+- A late SHOWN is recorded even if it shows that a finished exhibition went over, so rule 1 is about the light that's still to come. While it's refused for light to come, LIGHT leaves it out and the booking stands.
+- Every object in a case's list is acceptable, and the list's order only breaks ties.
 - A proposal or a plan reserves nothing. CONFIRM takes only the latest plan of a proposal that hasn't been edited since, and checks it again. Repeating it only prints the calendar.
 - Changing a case's lamp levels or an object's dimmest level doesn't affect confirmed exhibitions.
 - A changeover is done before opening, so an object may be in one place one day and in another the next.
