@@ -411,6 +411,18 @@ test "a date that's vouched for is saved, and TODAY can't set it back" {
   })
 }
 
+test "a CANCEL that races with TODAY is refused or keeps the light, and never goes by the old date" {
+  with_server(() => {
+    confirm_spring()
+    restart_on("2027-03-21")
+    lines = ["CANCEL spring", "TODAY 2027-03-21", "today 2027-03-21"]
+    replies = simulate(only: [], () => tasks.map(lines, line => send(line, line)))
+    expect replies[1..].all(reply => reply == "OK desk 2027-03-21, clock 2027-03-21")
+    expect replies[0] == "OK spring closes today" or replies[0].starts_with("ERR date:")
+    expect light_of("rose") == (6_300, if is_ok(replies[0]) { 0 } else { 11_700 })
+  })
+}
+
 // Each of the ways in which the desk comes to look at the clock.
 type Occasion = startup | quiet_hour | report | refusal | change | plan
 
