@@ -12,7 +12,11 @@ None.
 6. Canceling never erases light that an object has already received.
 7. The desk's date never goes back, and light received up to it is never lost, except by ERASE.
 8. The desk's date never jumps by more than 7 days unless I vouch for it.
-9. If every case can have an object of its own for the whole run, PLAN fills them all.
+9. Without pins, if every case can have an object of its own for the whole run, with page turns obeying the changeover rules, PLAN fills them all.
+10. Every unpinned stint of a confirmed exhibition keeps its changeover rules, except that CANCEL may cut it short.
+11. A plan that's offered or confirmed has every pin exactly as I gave it.
+12. No pin overexposes an object or puts it in two places.
+13. If a case lists up to five objects, none a book or listed for another case, PLAN fills it whenever that's possible with at most one unpinned stint for each object, each including an open day.
 
 ## Other rules
 - Today is the desk's date, and counts as past. SHOWN may include it, and loans, exhibitions and new opening hours start tomorrow at the earliest.
@@ -26,9 +30,14 @@ None.
 - HOURS, REVISE, SHOWN and LOAN are refused if they would put light that's still to come over an allowance. So is a REVISE or a LOAN that leaves a booking to come brighter than its object can bear.
 - A late SHOWN is recorded even if it shows that a finished exhibition went over, so rule 1 is about the light that's still to come. While it's refused for light to come, LIGHT leaves it out and the booking stands.
 - Every object in a case's list is acceptable, and the list's order only breaks ties.
-- A proposal or a plan reserves nothing. CONFIRM takes only the latest plan of a proposal that hasn't been edited since, and checks it again. Repeating it only prints the calendar.
+- A proposal, a pin or a plan reserves nothing. CONFIRM takes only the latest plan of a proposal that hasn't been edited since, and checks it again. Repeating it only prints the calendar.
 - Changing a case's lamp levels or an object's dimmest level doesn't affect confirmed exhibitions.
 - A changeover is done before opening, so an object may be in one place one day and in another the next.
-- A canceled exhibition becomes a proposal again if it hasn't opened, and otherwise closes today and stays on record.
+- A canceled exhibition becomes a proposal again if it hasn't opened, and otherwise closes today and stays on record. Its rules and pins remain, but one that closes loses its pins' days after today.
+- A stint that PLAN chooses begins on an allowed day, the opening day or the day after a pin in its case. It lasts at least `shortest` days, open or closed, unless it fills a whole stretch between pins or the run's ends. Before EMPTY days, it may end on any day.
+- Only the days that CHANGEOVERS names are allowed, so `-date` alone allows none. All seven weekdays are shown as `any`.
+- Setting rules, PIN and UNPIN are edits of a proposal, even if the rules are the same as before.
+- PIN gives the first of these that applies: `missing`, `bad` for a book without an opening, `date`, `light`, `clash`, `full`. It doesn't look at allowances, loans or other exhibitions. PLAN does, and also gets `ERR light` if a pin's level no longer suits the lamps or the object.
+- UNLIST removes its case's pins. LIST can't drop a pinned object or opening, and MOVE can't leave a pinned day outside the run. MOVE shifts neither pins nor the rules' dates.
 - Names are 1 to 64 letters, digits, dots, dashes or underscores. Names and commands may be typed in either case.
 - The connection is closed after a line that doesn't start with a command or is over 8,192 bytes, and after 30 minutes of silence.
