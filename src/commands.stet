@@ -53,6 +53,7 @@ pub fn run(edit state: State, command: Command, by_clock: Int) -> Text {
     :move(name, span) => state.move_proposal(name, span)
     :list(name, case, picks) => state.list(name, case, picks)
     :unlist(name, case) => state.unlist(name, case)
+    :set_changeovers(name, rules) => state.set_changeovers(name, rules)
     :drop(name) => state.drop_proposal(name)
     :confirm(name, plan) => {
       state.confirm(name, plan)

@@ -84,3 +84,16 @@ pub fn gallery() -> Desk {
     "PROPOSE spring 2027-03-01 2027-04-29",
   ])
 }
+
+// Spring opens on a Monday, which is the closed day. A week at 30 lux is 1800 lux-hours.
+pub const eight_weeks_lines: [Str; 7] = [
+  "HOURS 2030-01-01 2030-12-31 0,10,10,10,10,10,10",
+  "CASE north 30,50",
+  "OBJECT rose 9600 3 30-50",
+  "OBJECT iris 6000 3 30-50",
+  "BOOK psalter 4000 3 30-50 6",
+  "PROPOSE spring 2030-03-04 2030-04-28",
+  "LIST spring north rose iris",
+]
+
+pub fn eight_weeks() -> Desk { desk_after(eight_weeks_lines) }

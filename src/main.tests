@@ -156,23 +156,24 @@ fn plan_two_exhibitions() {
 
 // A way to save a change with each verb, or none if it only reads. TODAY has tests of its own.
 table saving_line(verb: Verb) -> Str? {
-  :case    => "CASE east 50"
-  :hours   => "HOURS 2027-11-01 2027-11-01 7"
-  :object  => "OBJECT tulip 1 1 50"
-  :book    => "BOOK psalter 1 1 50 2"
-  :revise  => "REVISE iris 6000 1 50"
-  :shown   => "SHOWN lily 2026-02-01 2026-02-01 0 0 hall"
-  :loan    => "LOAN lily 2027-07-01 2027-07-01 0 0 tate"
-  :erase   => "ERASE lily 2026-01-01"
-  :recall  => "RECALL lily 2027-06-01"
-  :propose => "PROPOSE winter 2027-12-01 2027-12-01"
-  :move    => "MOVE spring 2027-03-02 2027-03-10"
-  :list    => "LIST spring north lily"
-  :unlist  => "UNLIST spring south"
-  :plan    => "PLAN spring"
-  :confirm => "CONFIRM spring 1"
-  :cancel  => "CANCEL autumn"
-  :drop    => "DROP spring"
+  :case        => "CASE east 50"
+  :hours       => "HOURS 2027-11-01 2027-11-01 7"
+  :object      => "OBJECT tulip 1 1 50"
+  :book        => "BOOK psalter 1 1 50 2"
+  :revise      => "REVISE iris 6000 1 50"
+  :shown       => "SHOWN lily 2026-02-01 2026-02-01 0 0 hall"
+  :loan        => "LOAN lily 2027-07-01 2027-07-01 0 0 tate"
+  :erase       => "ERASE lily 2026-01-01"
+  :recall      => "RECALL lily 2027-06-01"
+  :propose     => "PROPOSE winter 2027-12-01 2027-12-01"
+  :move        => "MOVE spring 2027-03-02 2027-03-10"
+  :list        => "LIST spring north lily"
+  :unlist      => "UNLIST spring south"
+  :changeovers => "CHANGEOVERS spring 7 mon"
+  :plan        => "PLAN spring"
+  :confirm     => "CONFIRM spring 1"
+  :cancel      => "CANCEL autumn"
+  :drop        => "DROP spring"
   :cases or :objects or :diary or :light or :lists => none
   :calendar or :exhibitions or :today or :help or :quit => none
 }

@@ -18,7 +18,12 @@ pub data Plan { number: Int, rotations: List<Rotation> }
 // Any edit of a proposal takes it back to the first stage.
 pub type Stage = proposed | planned(Plan) | confirmed(Plan)
 
-pub data Exhibition { span: Span, lists: List<CaseList> = [], stage: Stage = :proposed }
+pub data Exhibition {
+  span: Span,
+  lists: List<CaseList> = [],
+  stage: Stage = :proposed,
+  rules: Changeovers = Changeovers {},
+}
 
 fn Exhibition.plan(self) -> read Plan? {
   match @stage {
@@ -31,10 +36,11 @@ pub fn State.exhibition(self, name: Name) -> Exhibition {
   @exhibitions.get(name) else refuse(:missing, "there's no exhibition called {name}")
 }
 
+// Leaves out any plan, which an edit withdraws.
 fn State.proposal(self, name: Name) -> Exhibition {
   found = @exhibition(name)
   if found.stage is :confirmed(_) { refuse(:confirmed, "{name} is already confirmed") }
-  found
+  Exhibition { ..found, stage: :proposed }
 }
 
 pub fn State.propose(edit self, name: Name, span: Span) {
@@ -55,9 +61,15 @@ pub fn State.propose(edit self, name: Name, span: Span) {
 pub fn State.move_proposal(edit self, name: Name, span: Span) {
   claim if succeeds and (old self).is_valid() { @is_valid() }
 
-  lists = @proposal(name).lists
+  proposal = @proposal(name)
   check_dates(span, @tomorrow)
-  @exhibitions.put(name, Exhibition { span, lists })
+  @exhibitions.put(name, Exhibition { ..proposal, span })
+}
+
+pub fn State.set_changeovers(edit self, name: Name, rules: Changeovers) {
+  claim if succeeds and (old self).is_valid() { @is_valid() }
+
+  @exhibitions.put(name, Exhibition { ..@proposal(name), rules })
 }
 
 pub fn State.drop_proposal(edit self, name: Name) {
@@ -81,10 +93,10 @@ fn check_dates(span: Span, tomorrow: Day) {
 pub fn State.list(edit self, name: Name, case: Name, picks: [Pick]) {
   claim if succeeds and (old self).is_valid() { @is_valid() }
 
-  Exhibition { span, lists, .. } = @proposal(name)
+  proposal = @proposal(name)
   list = CaseList { case, choices: @choices(case, picks) }
-  var changed = lists
-  if lists.find_where(other => other.case == case) is some(at) {
+  var changed = proposal.lists
+  if changed.find_where(other => other.case == case) is some(at) {
     changed[at] = list
   } else {
     changed.push(list)
@@ -98,15 +110,16 @@ pub fn State.list(edit self, name: Name, case: Name, picks: [Pick]) {
     refuse(:full, "an exhibition lists {max_listed_openings} objects and openings at most")
   }
 
-  @exhibitions.put(name, Exhibition { span, lists: changed })
+  @exhibitions.put(name, Exhibition { ..proposal, lists: changed })
 }
 
 pub fn State.unlist(edit self, name: Name, case: Name) {
   claim if succeeds and (old self).is_valid() { @is_valid() }
 
-  Exhibition { span, lists, .. } = @proposal(name)
+  proposal = @proposal(name)
+  lists = proposal.lists
   if not lists.any(list => list.case == case) { refuse(:missing, "{name} doesn't use case {case}") }
-  @exhibitions.put(name, Exhibition { span, lists: lists.filter(list => list.case != case) })
+  @exhibitions.put(name, Exhibition { ..proposal, lists: lists.filter(list => list.case != case) })
 }
 
 // Gives one choice for each object, with no opening in it twice.
@@ -133,13 +146,13 @@ fn State.choices(self, case: Name, picks: [Pick]) -> List<Choice> {
 // Gathers what the planner needs to know.
 pub fn State.brief(self, name: Name, by_clock: Int) -> Brief {
   tomorrow = @tomorrow_given(by_clock)
-  Exhibition { span, lists, .. } = @proposal(name)
+  Exhibition { span, lists, rules, .. } = @proposal(name)
   check_dates(span, tomorrow)
   if lists.is_empty() {
     refuse(:missing, "{name} has no cases yet, so choose some with LIST")
   }
 
-  var brief = Brief { span, minutes: @minutes_each_day(span), cases: [], ledgers: Map() }
+  var brief = Brief { span, rules, minutes: @minutes_each_day(span), cases: [], ledgers: Map() }
   holders = @case_holders(span)
   for CaseList { case, choices } in lists {
     @check_case_is_free(case, holders)
@@ -154,12 +167,13 @@ pub fn State.brief(self, name: Name, by_clock: Int) -> Brief {
   brief
 }
 
-// Returns the plan's number. The span and the lists are those that it was made for.
+// Returns the plan's number. The span, the lists and the rules are those that it was made for.
 pub fn State.keep_plan(
   edit self,
   name: Name,
   span: Span,
   lists: List<CaseList>,
+  rules: Changeovers,
   rotations: List<Rotation>,
 ) -> Int {
   claim if succeeds {
@@ -167,6 +181,7 @@ pub fn State.keep_plan(
       and (old @exhibitions).row(name) is some(was)
       and was.span == span
       and was.lists == lists
+      and was.rules == rules
       and @exhibitions.row(name)?.stage is some(:planned(plan))
       and plan.number == result
       and plan.rotations == rotations
@@ -175,12 +190,12 @@ pub fn State.keep_plan(
   claim if succeeds and (old self).is_valid() { @is_valid() }
 
   current = @proposal(name)
-  if current.span != span or current.lists != lists {
+  if current.span != span or current.lists != lists or current.rules != rules {
     refuse(:stale, "{name} was edited during the search, so PLAN it again")
   }
 
   @plans_made += 1
-  planned = Exhibition { span, lists, stage: :planned(Plan { number: @plans_made, rotations }) }
+  planned = Exhibition { ..current, stage: :planned(Plan { number: @plans_made, rotations }) }
   if not planned.is_filled_if_planned() { panic("a plan doesn't fill its cases as listed") }
   @exhibitions.put(name, planned)
   @plans_made
@@ -214,7 +229,10 @@ fn Exhibition.has_plan_as_shown(self, was: Exhibition?, made_before: Int, made_n
   earlier = was else return false
   match earlier.stage {
     :proposed => false
-    :planned(shown) => plan == shown and @span == earlier.span and @lists == earlier.lists
+    :planned(shown) => plan == shown
+      and @span == earlier.span
+      and @lists == earlier.lists
+      and @rules == earlier.rules
     :confirmed(reserved) => @stage is :confirmed(_) and plan.number == reserved.number
   }
 }

@@ -1,5 +1,6 @@
 // Parses a line into a request.
 import ./bookings { Booking, Purpose }
+import ./changeovers { Changeovers, max_shortest, weekday_names }
 import ./days { Day, Span }
 import ./ledger { Terms }
 import ./reply { refuse }
@@ -19,6 +20,7 @@ pub type Query =
   | light(Item)
   | exhibitions
   | lists(exhibition: Name)
+  | changeovers(exhibition: Name)
   | calendar(exhibition: Name)
 
 pub type Display = Booking where it.purpose is :display(_)
@@ -38,6 +40,7 @@ pub type Command =
   | move(exhibition: Name, span: Span)
   | list(exhibition: Name, case: Name, picks: List<Pick>)
   | unlist(exhibition: Name, case: Name)
+  | set_changeovers(exhibition: Name, rules: Changeovers)
   | drop(exhibition: Name)
   | confirm(exhibition: Name, plan: Int)
   | cancel(exhibition: Name)
@@ -61,6 +64,7 @@ pub table Verb | arguments: Str                          | purpose: Str {
   list         | "exhibition case item..."               | "choose a case, and what it may show"
   unlist       | "exhibition case"                       | "take a case out of a proposal"
   lists        | "exhibition"                            | "show what each case may show"
+  changeovers  | "exhibition [shortest day...]"          | "set or show when objects may be changed"
   plan         | "exhibition"                            | "suggest how to keep the cases filled"
   confirm      | "exhibition plan"                       | "reserve a plan, and print its calendar"
   calendar     | "exhibition"                            | "print the changeover days again"
@@ -114,6 +118,9 @@ pub fn parse(line: [u8]) -> Request {
       :command(:list(parse_name(name), parse_name(case), words[3..].map(word => parse_pick(word))))
     (:unlist, [name, case]) => :command(:unlist(parse_name(name), parse_name(case)))
     (:lists, [name]) => :query(:lists(parse_name(name)))
+    (:changeovers, [name]) => :query(:changeovers(parse_name(name)))
+    (:changeovers, [name, shortest, _, ..]) =>
+      :command(:set_changeovers(parse_name(name), parse_changeovers(shortest, words[3..])))
     (:plan, [name]) => :plan(parse_name(name))
     (:confirm, [name, plan]) => :command(
       :confirm(
@@ -195,6 +202,29 @@ fn parse_span(first_word: Str, last_word: Str) -> Span {
   (first, last) = (parse_day(first_word), parse_day(last_word))
   if last < first { refuse(:bad, "the last day is before the first") }
   Span { first, last }
+}
+
+fn parse_changeovers(shortest: Str, day_words: [Str]) -> Changeovers {
+  var rules = Changeovers {
+    shortest: parse_number(shortest, "the shortest stint", 1, max_shortest),
+    weekdays: [false; 7],
+  }
+
+  for word in day_words {
+    if word == "any" {
+      rules.weekdays = [true; 7]
+    } else if weekday_names.find(word) is some(weekday) {
+      rules.weekdays[weekday] = true
+    } else if word.strip_prefix("-") is some(date) {
+      rules.ruled_out.push(parse_day(date))
+    } else if days.parse(word) is some(day) {
+      rules.dates.push(day)
+    } else {
+      refuse(:bad, "a changeover day is mon to sun, any, a date such as 2027-03-01, or -date")
+    }
+  }
+
+  rules
 }
 
 // Reads "7" or "7h30".

@@ -19,6 +19,7 @@ pub fn run(state: State, query: Query, by_clock: Int) -> Text {
     :light(item) => light(state, item)
     :exhibitions => exhibitions(state)
     :lists(name) => lists(state, name)
+    :changeovers(name) => "OK {state.exhibition(name).rules}"
     :calendar(name) => calendar(state, name)
   }
 }

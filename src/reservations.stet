@@ -79,7 +79,7 @@ pub fn State.cancel(edit self, name: Name) {
   claim if succeeds { @keeps_past_of(old self) }
   claim if succeeds and (old self).is_valid() { @is_valid() }
 
-  Exhibition { span, lists, stage } = @exhibition(name)
+  Exhibition { span, lists, stage, rules } = @exhibition(name)
   :confirmed(plan) = stage else refuse(:missing, "{name} isn't confirmed")
   if span.last < @tomorrow { refuse(:date, "{name} has no days left") }
 
@@ -95,10 +95,11 @@ pub fn State.cancel(edit self, name: Name) {
     @exhibitions.put(name, Exhibition {
       span: shown,
       lists,
+      rules,
       stage: :confirmed(Plan { ..plan, rotations }),
     })
   } else {
-    @exhibitions.put(name, Exhibition { span, lists })
+    @exhibitions.put(name, Exhibition { span, lists, rules })
   }
 
   prove if (old self).is_valid() { @is_canceled(old self, name) }

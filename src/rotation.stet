@@ -1,4 +1,5 @@
 // What the planner is asked, and what it answers.
+import ./changeovers { Changeovers }
 import ./days { Day, Span }
 import ./ledger { Ledger }
 import ./units { Item, Lux, Minutes, Name, Opening }
@@ -10,6 +11,7 @@ pub data CaseBrief { case: Name, lamps: List<Lux>, choices: List<Choice> }
 
 pub data Brief {
   span: Span,
+  rules: Changeovers = Changeovers {},
   minutes: List<Minutes>,  // One for each day.
   cases: List<CaseBrief>,
   ledgers: Map<Name, Ledger>,

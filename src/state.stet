@@ -4,6 +4,7 @@ part proposals, reservations, validity, guarantees, proofs/changes
 import server/saved_state
 import server/store
 import ./bookings { Booking }
+import ./changeovers { Changeovers }
 import ./days { Day, Span, period_end }
 import ./exposure { light_in, light_on }
 import ./ledger { Fault, Ledger, Terms, are_retimed }

@@ -300,11 +300,12 @@ test "a plan can't be altered under its number, or confirmed without being shown
   var spring = desk.state.exhibition("spring"), name: Name = "spring", plans_made = 1
   :planned(shown) = spring.stage else panic("it was just planned")
   var plan = copy shown
-  match each(0..5) {
+  match each(0..6) {
     0 => plan.rotations[1].stints[0].lux = 40
     1 => spring.lists[1].choices.push(Choice { object: "iris", openings: [1] })
     2 => plan.number = 3
     3 => name = "summer"
+    4 => spring.rules.shortest = 2
     else => plans_made = 0
   }
 

@@ -29,6 +29,6 @@ pub fn Suggestion.offer(self, edit state: State, name: Name, by_clock: Int) -> T
   claim if succeeds { state.tomorrow == max((old state).tomorrow, by_clock) }
 
   state.catch_up(by_clock)
-  number = state.keep_plan(name, @brief.span, @lists, @rotations)
+  number = state.keep_plan(name, @brief.span, @lists, @brief.rules, @rotations)
   printouts.suggestion(@brief, @rotations, "OK to reserve this, send CONFIRM {name} {number}")
 }

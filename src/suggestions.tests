@@ -43,7 +43,9 @@ test "a plan isn't kept if its proposal was edited during the search" {
   var desk = gallery()
   desk.accept(["LIST spring north rose"])
   found = search(desk.state, "spring", desk.today + 1)
-  desk.accept([each("LIST spring north iris", "MOVE spring 2027-03-01 2027-04-30")])
+  desk.accept([
+    each("LIST spring north iris", "MOVE spring 2027-03-01 2027-04-30", "CHANGEOVERS spring 1 mon"),
+  ])
   expect found.offer(edit desk.state, "spring", desk.today + 1) fails Refusal { reason: :stale, .. }
 }
 
