@@ -82,7 +82,12 @@ pub fn Budget.affordable(self, timetable: Timetable, wanted: Stretch, lux: Int) 
 }
 
 pub fn Budget.can_afford(self, timetable: Timetable, wanted: Stretch, lux: Int) -> Bool {
-  @affordable(timetable, wanted, lux) == wanted
+  for limit in @limits[@first_limit_in(wanted)..] {
+    lit = limit.days.within(wanted) else break
+    if lux * timetable.minutes(lit) > limit.spare { return false }
+  }
+
+  true
 }
 
 // A negative level gives the light back.

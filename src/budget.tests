@@ -33,6 +33,10 @@ test "a budget affords just the days that the ledger accepts" {
     found = budget.affordable(timetable, Stretch { first, end: span.size() }, lux)
     expect found.end == span.size()
       or not accepts(ledger, lit(tomorrow + first, found.size() + 1, lux))
+    for end in found.end..=min(found.end + 1, span.size()) {
+      expect budget.can_afford(timetable, Stretch { first, end }, lux) == (end == found.end)
+    }
+
     if found.size() > 0 {
       ledger.book([lit(tomorrow + first, found.size(), lux)], tomorrow)
       budget.spend(timetable, found, lux)

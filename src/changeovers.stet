@@ -31,3 +31,11 @@ pub Changeovers is Shown {
     "shortest {@shortest}, on {words.join(" ")}"
   }
 }
+
+pub fn Changeovers.allows(self, day: Day) -> Bool {
+  // Day 0 was a Thursday.
+  claim result
+    == (not @ruled_out.has(day) and (@weekdays[(day + 3).floor_mod(7)] or @dates.has(day)))
+
+  (@weekdays[date(day).weekday() - 1] or @dates.has(day)) and not @ruled_out.has(day)
+}

@@ -43,6 +43,12 @@ pub fn last_line(reply: Str) -> Text { reply.lines().last() else panic("the repl
 
 pub fn is_ok(reply: Str) -> Bool { last_line(reply).starts_with("OK") }
 
+// The reply without its headings, the year 2030 or the spaces that line up its columns.
+pub fn Desk.rows(edit self, line: Str) -> Text {
+  lines = @send(line).replace("2030-", "").lines().map(row => row.words().list().join(" "))
+  lines[min(1, lines.size - 1)..].join("\n")
+}
+
 // Returns the name of a rule of `State.rules` that the change breaks.
 pub fn broken_rule(before: State, after: State) -> Text? {
   var tx = saved_state.fake_tx("", Moment.epoch())

@@ -6,6 +6,7 @@ import ./budget { Budget, Stretch, Timetable }
 import ./days { Span }
 import ./ledger { Ledger }
 import ./rotation { Brief, Rotation, Stint }
+import ./slots { Slots }
 import ./units { Item, Lux, Name, Opening }
 
 // The search stops trying again after this many attempts, or this much work.
@@ -20,7 +21,12 @@ type Candidate { object: Size, pages: List<Page>, lamps: List<Lux> }
 
 type Placement { days: Stretch, candidate: Size, page: Size }
 
-type CasePlan { candidates: List<Candidate>, effort_per_run: Int, placements: List<Placement> = [] }
+type CasePlan {
+  slots: Slots,
+  candidates: List<Candidate>,
+  effort_per_run: Int,
+  placements: List<Placement> = [],
+}
 
 type Board {
   timetable: Timetable,
@@ -75,7 +81,11 @@ fn Board.new(brief: Brief) -> Board {
 
     limits =
       candidates.sum(candidate => candidate.pages.sum(page => board.budgets[page.budget].size()))
-    board.cases.push(CasePlan { candidates, effort_per_run: 1 + limits })
+    board.cases.push(CasePlan {
+      slots: Slots(brief.rules, brief.span),
+      candidates,
+      effort_per_run: 1 + limits,
+    })
   }
 
   board
@@ -102,6 +112,7 @@ fn Board.search(edit self) {
     @replace_placements(nothing)
     for (case, stretch) in urgent { @fill(case, stretch) }
     for case in 0..@cases.size { @fill(case, @whole) }
+    for case in 0..@cases.size { @prolong(case) }
 
     gaps = @all_gaps()
     if gaps.is_empty() { return }
@@ -204,12 +215,13 @@ fn Board.choose_stays(self, stays: [Stay]) -> List<List<Placement>>? {
 
 // ## Filling
 
-// Fills what it can of the case's empty days in the stretch. Each time, it takes the object that
-// can stay longest, or the first such in the list.
+// Fills what it can of the case's empty days in the stretch, and any around it that the rules call
+// for. Each time, it takes the object that can stay longest, or the first such in the list.
 fn Board.fill(edit self, case: Size, stretch: Stretch) {
   @effort += @cases[case].placements.size
   for gap in @gaps(case) {
-    var rest = gap.within(stretch) else continue
+    part = gap.within(stretch) else continue
+    var rest = @cases[case].slots.widen(part, gap)
     while rest.size() > 0 {
       run = @longest_run(case, rest)
       @effort += @cases[case].effort_per_run
@@ -254,23 +266,51 @@ fn Board.run(self, case: Size, candidate: Size, wanted: Stretch) -> List<Placeme
   Candidate { object, pages, lamps } = @cases[case].candidates[candidate]
 
   // A spent object could stand in while the museum is closed, but it isn't worth installing.
-  least = @timetable.through_first_open_day(wanted)
+  slots = @cases[case].slots
+  least_end = max(@timetable.through_first_open_day(wanted).end, slots.least(wanted).end)
+  least = Stretch { ..wanted, end: least_end }
   can_start = not @is_taken[object][least.first..least.end].has(true)
     and pages.any(page => @budgets[page.budget].can_afford(@timetable, least, lamps[0]))
+    and slots.allows(wanted)
   if not can_start { return [] }
 
-  free_days = @is_taken[object][wanted.first..wanted.end].find(true) else wanted.size()
-  var rest = Stretch { first: wanted.first, end: wanted.first + free_days }
+  var rest = @while_free(object, wanted)
   ends = pages.map(page => @budgets[page.budget].affordable(@timetable, rest, lamps[0]).end)
   var run = List<Placement>()
   for page in List.filled_by(pages.size, i => i).sorted_by(i => -ends[i]) {
-    shown = @budgets[pages[page].budget].affordable(@timetable, rest, lamps[0])
-    if shown.size() > 0 { run.push(Placement { days: shown, candidate, page }) }
+    affordable = @budgets[pages[page].budget].affordable(@timetable, rest, lamps[0])
+    shown = slots.hand_over(affordable, wanted.end) else {
+      // If no opening lasts until a changeover, a gap has to follow.
+      if run.is_empty() { return [Placement { days: affordable, candidate, page }] }
+      continue
+    }
+
+    run.push(Placement { days: shown, candidate, page })
     rest.first = shown.end
     if rest.size() == 0 { break }
   }
 
   run
+}
+
+// A placement may have been cut short for a changeover that didn't come, so this lets it stay on.
+fn Board.prolong(edit self, case: Size) {
+  if not @cases[case].slots.is_restricted { return }
+
+  for at, placement in copy @cases[case].placements {
+    Candidate { object, pages, lamps } = @cases[case].candidates[placement.candidate]
+    end = @cases[case].placements.get(at + 1)?.days.first else @whole.end
+    free = @while_free(object, Stretch { first: placement.days.end, end })
+    extra = @budgets[pages[placement.page].budget].affordable(@timetable, free, lamps[0])
+    @reserve(case, Placement { ..placement, days: extra })
+    @cases[case].placements[at].days.end = extra.end
+  }
+}
+
+// Returns the longest start of the stretch in which the object is nowhere else.
+fn Board.while_free(self, object: Size, wanted: Stretch) -> Stretch {
+  free_days = @is_taken[object][wanted.first..wanted.end].find(true) else wanted.size()
+  Stretch { ..wanted, end: wanted.first + free_days }
 }
 
 fn Board.reserve(edit self, case: Size, placement: Placement) {

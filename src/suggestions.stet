@@ -1,4 +1,5 @@
 // The PLAN command. Its search runs on a snapshot, outside any change, so that it holds nobody up.
+import ./changeovers { Changeovers }
 import ./planner
 import ./printouts
 import ./reply { Refusal }
@@ -19,7 +20,8 @@ pub fn Suggestion.shortfall(self) -> Text? {
   empty_days = @rotations.sum(rotation => rotation.gaps(@brief.span).sum(gap => gap.size()))
   if empty_days == 0 { return none }
 
-  detail = "found nothing for {empty_days.with_noun("day", "days")}, so list more objects or change the dates"
+  var detail = "found nothing for {empty_days.with_noun("day", "days")}, so list more objects or change the dates"
+  if @brief.rules != Changeovers {} { detail.add(", or ease the rules or pins") }
   printouts.suggestion(@brief, @rotations, Refusal { reason: :gaps, detail }.reply())
 }
 

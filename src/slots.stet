@@ -1,0 +1,57 @@
+// Where the changeover rules let one case's stints begin and end. Days are counted from the
+// exhibition's first.
+import ./budget { Stretch }
+import ./changeovers { Changeovers, Shortest }
+import ./days { Span }
+
+pub type Slots {
+  pub readonly stretches: List<Stretch>,  // The days to fill, in order.
+  pub readonly is_restricted: Bool,
+  shortest: Shortest,
+  starts: List<Int>,  // The days on which a stint may begin, in order. The first is 0.
+}
+
+pub fn Slots.new(rules: Changeovers, span: Span) -> Slots {
+  starts = List
+    .filled_by(span.size(), day => day)
+    .filter(day => day == 0 or rules.allows(span.first + day))
+  Slots {
+    stretches: [Stretch { first: 0, end: span.size() }],
+    is_restricted: rules.shortest > 1 or starts.size < span.size(),
+    shortest: rules.shortest,
+    starts,
+  }
+}
+
+// Whether one stint may have just these days.
+pub fn Slots.allows(self, days: Stretch) -> Bool {
+  @latest_start(days.first) == days.first and (days.size() >= @shortest or @stretches.has(days))
+}
+
+fn Slots.latest_start(self, day: Int) -> Int? {
+  @starts.get(@starts.partition_point(start => start <= day) - 1)
+}
+
+// Returns the days that any stint at the start of `wanted` has to have.
+pub fn Slots.least(self, wanted: Stretch) -> Stretch {
+  Stretch { ..wanted, end: min(wanted.first + @shortest, wanted.end) }
+}
+
+// Returns the longest start of `shown` that reaches `end`, or lets another stint have the rest.
+pub fn Slots.hand_over(self, shown: Stretch, end: Int) -> Stretch? {
+  next = if shown.end == end { end } else { try @latest_start(min(shown.end, end - @shortest)) }
+  days = Stretch { ..shown, end: next }
+  if @allows(days) { days } else { none }
+}
+
+// Widens a part of a gap until it could be a stint, and so could what it leaves on each side.
+pub fn Slots.widen(self, part: Stretch, gap: Stretch) -> Stretch {
+  start = @latest_start(min(part.first, @earliest_end(part.end, gap) - @shortest))
+  first = if start is some(day) and day >= gap.first + @shortest { day } else { gap.first }
+  Stretch { first, end: @earliest_end(max(part.end, first + @shortest), gap) }
+}
+
+fn Slots.earliest_end(self, day: Int, gap: Stretch) -> Int {
+  next = @starts.get(@starts.partition_point(start => start < day))
+  if next is some(start) and start <= gap.end - @shortest { start } else { gap.end }
+}
