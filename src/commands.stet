@@ -54,6 +54,8 @@ pub fn run(edit state: State, command: Command, by_clock: Int) -> Text {
     :list(name, case, picks) => state.list(name, case, picks)
     :unlist(name, case) => state.unlist(name, case)
     :set_changeovers(name, rules) => state.set_changeovers(name, rules)
+    :pin(name, case, stint) => state.pin(name, case, stint)
+    :unpin(name, case, first) => state.unpin(name, case, first)
     :drop(name) => state.drop_proposal(name)
     :confirm(name, plan) => {
       state.confirm(name, plan)

@@ -25,6 +25,8 @@ pub fn Span.size(self) -> Size { @last - @first + 1 }
 
 pub fn Span.has(self, day: Int) -> Bool { @first <= day <= @last }
 
+pub fn Span.covers(self, other: Span) -> Bool { @first <= other.first and other.last <= @last }
+
 pub fn Span.overlaps(self, other: Span) -> Bool {
   claim result == any day in @first..@last + 1 { other.first <= day <= other.last }
 

@@ -170,11 +170,13 @@ table saving_line(verb: Verb) -> Str? {
   :list        => "LIST spring north lily"
   :unlist      => "UNLIST spring south"
   :changeovers => "CHANGEOVERS spring 7 mon"
+  :pin         => "PIN summer north lily 2027-08-02 2027-08-02 50"
+  :unpin       => "UNPIN summer north 2027-08-01"
   :plan        => "PLAN spring"
   :confirm     => "CONFIRM spring 1"
   :cancel      => "CANCEL autumn"
   :drop        => "DROP spring"
-  :cases or :objects or :diary or :light or :lists => none
+  :cases or :objects or :diary or :light or :lists or :pins => none
   :calendar or :exhibitions or :today or :help or :quit => none
 }
 
@@ -186,6 +188,9 @@ fn prepare_for_saving_lines() {
     "OBJECT lily 5000 1 50",
     "SHOWN lily 2026-01-01 2026-01-01 0 0 hall",
     "LOAN lily 2027-06-01 2027-06-01 0 0 tate",
+    "PROPOSE summer 2027-08-01 2027-08-02",
+    "LIST summer north lily",
+    "PIN summer north lily 2027-08-01 2027-08-01 50",
   ] {
     expect is_ok(send("setup", setup))
   }

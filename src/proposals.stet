@@ -5,8 +5,8 @@ const max_exhibition_days = 3_653  // Ten years.
 const max_cases_per_exhibition = 100
 const max_listed_openings = 10_000
 
-// The objects that are acceptable in one case.
-pub data CaseList { case: Name, choices: List<Choice> }
+// The objects that are acceptable in one case, and its pins, in order.
+pub data CaseList { case: Name, choices: List<Choice>, pins: List<Stint> = [] }
 
 fn CaseList.accepts(self, item: Item) -> Bool {
   @choices.any(choice => choice.object == item.object and choice.openings.has(item.opening else 1))
@@ -61,9 +61,10 @@ pub fn State.propose(edit self, name: Name, span: Span) {
 pub fn State.move_proposal(edit self, name: Name, span: Span) {
   claim if succeeds and (old self).is_valid() { @is_valid() }
 
-  proposal = @proposal(name)
+  moved = Exhibition { ..@proposal(name), span }
   check_dates(span, @tomorrow)
-  @exhibitions.put(name, Exhibition { ..proposal, span })
+  moved.check_pins_fit()
+  @exhibitions.put(name, moved)
 }
 
 pub fn State.set_changeovers(edit self, name: Name, rules: Changeovers) {
@@ -94,12 +95,12 @@ pub fn State.list(edit self, name: Name, case: Name, picks: [Pick]) {
   claim if succeeds and (old self).is_valid() { @is_valid() }
 
   proposal = @proposal(name)
-  list = CaseList { case, choices: @choices(case, picks) }
+  choices = @choices(case, picks)
   var changed = proposal.lists
   if changed.find_where(other => other.case == case) is some(at) {
-    changed[at] = list
+    changed[at].choices = choices
   } else {
-    changed.push(list)
+    changed.push(CaseList { case, choices })
   }
 
   if changed.size > max_cases_per_exhibition {
@@ -110,7 +111,9 @@ pub fn State.list(edit self, name: Name, case: Name, picks: [Pick]) {
     refuse(:full, "an exhibition lists {max_listed_openings} objects and openings at most")
   }
 
-  @exhibitions.put(name, Exhibition { ..proposal, lists: changed })
+  edited = Exhibition { ..proposal, lists: changed }
+  edited.check_pins_fit()
+  @exhibitions.put(name, edited)
 }
 
 pub fn State.unlist(edit self, name: Name, case: Name) {
@@ -154,7 +157,7 @@ pub fn State.brief(self, name: Name, by_clock: Int) -> Brief {
 
   var brief = Brief { span, rules, minutes: @minutes_each_day(span), cases: [], ledgers: Map() }
   holders = @case_holders(span)
-  for CaseList { case, choices } in lists {
+  for CaseList { case, choices, .. } in lists {
     @check_case_is_free(case, holders)
     brief.cases.push(CaseBrief { case, lamps: @case(case).lamps, choices })
     for choice in choices {

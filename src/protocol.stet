@@ -4,6 +4,7 @@ import ./changeovers { Changeovers, max_shortest, weekday_names }
 import ./days { Day, Span }
 import ./ledger { Terms }
 import ./reply { refuse }
+import ./rotation { Stint }
 import ./units { Item, Lux, Minutes, Name, Opening, Pick, Week }
 
 const max_lamp_levels = 100
@@ -21,6 +22,7 @@ pub type Query =
   | exhibitions
   | lists(exhibition: Name)
   | changeovers(exhibition: Name)
+  | pins(exhibition: Name)
   | calendar(exhibition: Name)
 
 pub type Display = Booking where it.purpose is :display(_)
@@ -41,6 +43,8 @@ pub type Command =
   | list(exhibition: Name, case: Name, picks: List<Pick>)
   | unlist(exhibition: Name, case: Name)
   | set_changeovers(exhibition: Name, rules: Changeovers)
+  | pin(exhibition: Name, case: Name, stint: Stint)
+  | unpin(exhibition: Name, case: Name, first: Day)
   | drop(exhibition: Name)
   | confirm(exhibition: Name, plan: Int)
   | cancel(exhibition: Name)
@@ -65,6 +69,9 @@ pub table Verb | arguments: Str                          | purpose: Str {
   unlist       | "exhibition case"                       | "take a case out of a proposal"
   lists        | "exhibition"                            | "show what each case may show"
   changeovers  | "exhibition [shortest day...]"          | "set or show when objects may be changed"
+  pin          | "exhibition case item first last lux"   | "fix a stint of your own"
+  unpin        | "exhibition case first"                 | "remove a pin"
+  pins         | "exhibition"                            | "list the pins"
   plan         | "exhibition"                            | "suggest how to keep the cases filled"
   confirm      | "exhibition plan"                       | "reserve a plan, and print its calendar"
   calendar     | "exhibition"                            | "print the changeover days again"
@@ -121,6 +128,14 @@ pub fn parse(line: [u8]) -> Request {
     (:changeovers, [name]) => :query(:changeovers(parse_name(name)))
     (:changeovers, [name, shortest, _, ..]) =>
       :command(:set_changeovers(parse_name(name), parse_changeovers(shortest, words[3..])))
+    (:pin, [name, case, item, first, last, lux]) => {
+      level = parse_number(lux, "a light level", 0, units.max_lux)
+      stint = Stint { span: parse_span(first, last), item: parse_item(item), lux: level }
+      :command(:pin(parse_name(name), parse_name(case), stint))
+    }
+    (:unpin, [name, case, first]) =>
+      :command(:unpin(parse_name(name), parse_name(case), parse_day(first)))
+    (:pins, [name]) => :query(:pins(parse_name(name)))
     (:plan, [name]) => :plan(parse_name(name))
     (:confirm, [name, plan]) => :command(
       :confirm(

@@ -20,6 +20,7 @@ pub fn run(state: State, query: Query, by_clock: Int) -> Text {
     :exhibitions => exhibitions(state)
     :lists(name) => lists(state, name)
     :changeovers(name) => "OK {state.exhibition(name).rules}"
+    :pins(name) => pins(state, name)
     :calendar(name) => calendar(state, name)
   }
 }
@@ -152,6 +153,23 @@ fn lists(state: State, name: Name) -> Text {
   }
 
   listing(["case", "object", "openings"], rows, "OK {exhibition.span}")
+}
+
+fn pins(state: State, name: Name) -> Text {
+  var rows = List<List<Text>>()
+  for list in state.exhibition(name).lists.sorted_by(list => list.case[..]) {
+    for pin in list.pins {
+      rows.push([
+        list.case,
+        "{date(pin.span.first)}",
+        "{date(pin.span.last)}",
+        "{pin.item}",
+        "{pin.lux}",
+      ])
+    }
+  }
+
+  listing(["case", "first", "last", "item", "lux"], rows, "OK {rows.size.with_noun("pin", "pins")}")
 }
 
 pub fn calendar(state: State, name: Name) -> Text {

@@ -94,7 +94,7 @@ pub fn State.cancel(edit self, name: Name) {
     rotations = plan.rotations.map(rotation => rotation.before(@tomorrow))
     @exhibitions.put(name, Exhibition {
       span: shown,
-      lists,
+      lists: lists.map(list => list.before(@tomorrow)),
       rules,
       stage: :confirmed(Plan { ..plan, rotations }),
     })

@@ -44,7 +44,12 @@ test "a plan isn't kept if its proposal was edited during the search" {
   desk.accept(["LIST spring north rose"])
   found = search(desk.state, "spring", desk.today + 1)
   desk.accept([
-    each("LIST spring north iris", "MOVE spring 2027-03-01 2027-04-30", "CHANGEOVERS spring 1 mon"),
+    each(
+      "LIST spring north iris",
+      "MOVE spring 2027-03-01 2027-04-30",
+      "CHANGEOVERS spring 1 mon",
+      "PIN spring north rose 2027-03-01 2027-03-02 30",
+    ),
   ])
   expect found.offer(edit desk.state, "spring", desk.today + 1) fails Refusal { reason: :stale, .. }
 }

@@ -1,0 +1,90 @@
+// Stints that the registrar has fixed in a proposal. They reserve nothing.
+part of state
+
+const max_pins = 1_000
+
+pub fn State.pin(edit self, name: Name, case: Name, pin: Stint) {
+  claim if succeeds and (old self).is_valid() { @is_valid() }
+
+  var proposal = @proposal(name)
+  at = proposal.lists.find_where(list => list.case == case)
+    else refuse(:missing, "{name} doesn't use case {case}")
+  found = @listed_ledger(proposal.lists[at], pin.item)
+  if not proposal.span.covers(pin.span) { refuse(:date, "{name} runs from {proposal.span}") }
+
+  @check_pinned_level(case, pin, found.terms)
+  proposal.check_is_unpinned(case, pin)
+  if proposal.lists.sum(list => list.pins.size) >= max_pins {
+    refuse(:full, "an exhibition has {max_pins} pins at most")
+  }
+
+  edit pins = proposal.lists[at].pins
+  pins.push(pin)
+  pins.sort_by(each => each.span.first)
+  @exhibitions.put(name, proposal)
+}
+
+pub fn State.unpin(edit self, name: Name, case: Name, first: Day) {
+  claim if succeeds and (old self).is_valid() { @is_valid() }
+
+  var proposal = @proposal(name)
+  at = proposal.lists.find_where(
+    list => list.case == case and list.pins.any(pin => pin.span.first == first)
+  ) else refuse(:missing, "no pin in case {case} begins on {days.date(first)}")
+  proposal.lists[at].pins.retain(pin => pin.span.first != first)
+  @exhibitions.put(name, proposal)
+}
+
+// Like `ledger_for`, but the item has to be one object or opening from the list.
+fn State.listed_ledger(self, list: CaseList, item: Item) -> Ledger {
+  found = @ledger_for(item)
+  is_whole_book = found.is_book() and item.opening is none
+  if is_whole_book and list.choices.any(choice => choice.object == item.object) {
+    refuse(:bad, "{item} is a book, so give an opening, as in {item}/1")
+  }
+
+  if not list.accepts(item) { refuse(:missing, "case {list.case} doesn't list {item}") }
+  found
+}
+
+fn State.check_pinned_level(self, case: Name, pin: Stint, terms: Terms) {
+  Stint { item, lux, .. } = pin
+  if not @case(case).lamps.has(lux) {
+    refuse(:light, "{case} has no level of {lux} lux for {item}")
+  }
+
+  if not terms.suits(lux) {
+    refuse(:light, "{item} needs {terms.dimmest}-{terms.brightest} lux, and its pin has {lux}")
+  }
+}
+
+// Neither the case nor the object may have a pin on any of the new one's days.
+fn Exhibition.check_is_unpinned(self, case: Name, new: Stint) {
+  for list in @lists {
+    for Stint { span, item, .. } in list.pins {
+      if span.overlaps(new.span) and (list.case == case or item.object == new.item.object) {
+        refuse_to_disturb(list.case, item, span)
+      }
+    }
+  }
+}
+
+// An edit mustn't leave a pin outside the run, or off its case's list.
+fn Exhibition.check_pins_fit(self) {
+  for list in @lists {
+    for Stint { span, item, .. } in list.pins {
+      if not @span.covers(span) or not list.accepts(item) {
+        refuse_to_disturb(list.case, item, span)
+      }
+    }
+  }
+}
+
+fn refuse_to_disturb(case: Name, item: Item, span: Span) -> never {
+  refuse(:clash, "{item} is pinned in case {case} from {span}")
+}
+
+// Cuts the pins short, as CANCEL does the stints.
+fn CaseList.before(self, day: Day) -> CaseList {
+  CaseList { ..self, pins: Rotation { case: @case, stints: @pins }.before(day).stints }
+}
