@@ -109,3 +109,85 @@ test "when CANCEL closes an exhibition, its pins are cut short" {
   expect desk.rows("PINS spring")
     == "north 03-04 03-06 iris 50\nnorth 03-11 03-11 rose 30\nOK 2 pins"
 }
+
+test "a run that's all pinned is planned as it was given, whatever the rules" {
+  var desk = eight_weeks()
+  desk.accept([
+    "CHANGEOVERS spring 28 mon",
+    "PIN spring north rose 2030-03-04 2030-03-20 30",
+    "PIN spring north rose 2030-03-21 2030-04-10 30",
+    "PIN spring north iris 2030-04-11 2030-04-28 30",
+  ])
+  expect desk.rows("PLAN spring") == """
+    north 03-04 03-20 rose 30 4200 install, dim from 50, pinned
+    north 03-21 04-10 rose 30 5400 leave in place, dim from 50, pinned
+    north 04-11 04-28 iris 30 4800 change the object, dim from 50, pinned
+    OK to reserve this, send CONFIRM spring 1
+    """
+  expect desk.rows("CONFIRM spring 1") == """
+    03-04 Mon north install rose at 30 lux
+    04-11 Thu north replace rose with iris at 30 lux
+    04-29 Mon north remove iris
+    OK spring is confirmed, with 3 changeover days
+    """
+}
+
+test "a stint may begin on the day after a pin, and be short if it fills the days between two" {
+  var desk = with_iris_pinned()
+  desk.accept([
+    "CHANGEOVERS spring 14 mon",
+    "MOVE spring 2030-03-02 2030-03-15",
+    "LIST spring north psalter iris",
+    "PIN spring north psalter/1 2030-03-09 2030-03-13 30",
+  ])
+  expect desk.rows("PLAN spring") == """
+    north 03-02 03-03 psalter/1 50 1000 install
+    north 03-04 03-06 iris 50 1000 change the object, pinned
+    north 03-07 03-08 psalter/1 50 1000 change the object
+    north 03-09 03-13 psalter/1 30 1200 leave in place, dim from 50, pinned
+    north 03-14 03-15 psalter/1 30 600 leave in place, dim from 50
+    OK to reserve this, send CONFIRM spring 1
+    """
+}
+
+test "a pin's light is counted, even against an earlier stint in another case" {
+  var desk = eight_weeks()
+  desk.accept([
+    "LIST spring north iris",
+    "CASE east 30,50",
+    "LIST spring east psalter iris",
+    "PIN spring east iris 2030-04-22 2030-04-28 50",
+  ])
+  rows = desk.rows("PLAN spring").lines().map(row => "{row}")
+  expect rows
+      .filter(row => row.contains(" iris "))
+      .sum(row => row.words().get(5)?.to_int() else panic("no light"))
+    == 6_000
+  expect rows[rows.size - 1].ends_with("change the dates, or ease the rules or pins")
+}
+
+test "a pin reserves nothing, and PLAN names its object if it can no longer be kept" {
+  var desk = with_iris_pinned()
+  expect desk.rows("LIGHT iris").starts_with("iris 0 0 ")
+  desk.accept(["PLAN spring", "LOAN iris 2030-03-05 2030-03-05 0 0 away"])
+  for line in ["PLAN spring", "CONFIRM spring 1"] {
+    expect desk.send(line).starts_with("ERR clash: iris would be in two places on 2030-03-05")
+  }
+
+  desk.accept(["RECALL iris 2030-03-05", "LOAN iris 2031-06-01 2031-06-11 50 10 tate"])
+  for line in ["PLAN spring", "CONFIRM spring 1"] {
+    expect desk.send(line).starts_with("ERR light: iris would get ")
+  }
+}
+
+test "PLAN refuses a pin whose level or light no longer suits" {
+  (change, refusal) = each(
+    ("CASE north 30,40", "north has no level of 50 lux for iris"),
+    ("REVISE iris 6000 3 30-49", "iris needs 30-49 lux, and its pin has 50"),
+    ("REVISE iris 6000 3 51-60", "iris needs 51-60 lux, and its pin has 50"),
+    ("REVISE iris 999 3 30-50", "iris would get 1000 lux-hours"),
+  )
+  var desk = with_iris_pinned()
+  desk.accept([change])
+  expect desk.send("PLAN spring").starts_with("ERR light: {refusal}")
+}

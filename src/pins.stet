@@ -84,6 +84,21 @@ fn refuse_to_disturb(case: Name, item: Item, span: Span) -> never {
   refuse(:clash, "{item} is pinned in case {case} from {span}")
 }
 
+// Books the pins in the brief's copies of the ledgers, which refuse any that can't be kept.
+fn State.book_pins(self, name: Name, edit brief: Brief, tomorrow: Day) {
+  pinned = brief.cases.map(case => Rotation { case: case.case, stints: case.pins })
+  for Rotation { case, stints } in pinned {
+    for pin in stints {
+      @check_pinned_level(case, pin, brief.ledgers[pin.item.object].terms)
+    }
+  }
+
+  for object, added in @bookings_for(name, pinned) {
+    edit found = brief.ledgers[object]
+    found.book(added, tomorrow) catch fault { explain(fault, object, found) }
+  }
+}
+
 // Cuts the pins short, as CANCEL does the stints.
 fn CaseList.before(self, day: Day) -> CaseList {
   CaseList { ..self, pins: Rotation { case: @case, stints: @pins }.before(day).stints }

@@ -47,7 +47,8 @@ pub fn plan(brief: Brief) -> List<Rotation> {
 
   var rotations = List<Rotation>()
   for case, wanted in brief.cases {
-    rotations.push(Rotation { case: wanted.case, stints: board.brighten(case, brief.span) })
+    stints = (wanted.pins + board.brighten(case, brief.span)).sorted_by(stint => stint.span.first)
+    rotations.push(Rotation { case: wanted.case, stints })
   }
 
   rotations
@@ -81,8 +82,9 @@ fn Board.new(brief: Brief) -> Board {
 
     limits =
       candidates.sum(candidate => candidate.pages.sum(page => board.budgets[page.budget].size()))
+    unpinned = Rotation { case: case.case, stints: case.pins }.gaps(brief.span)
     board.cases.push(CasePlan {
-      slots: Slots(brief.rules, brief.span),
+      slots: Slots(brief.rules, brief.span, unpinned),
       candidates,
       effort_per_run: 1 + limits,
     })
@@ -154,7 +156,7 @@ fn Board.days_filled(self) -> Int {
 
 // ## Matching
 
-// One object's placements, which fill a case from the first day to the last.
+// One object's placements, which fill all of a case's days that aren't pinned.
 type Stay { case: Size, candidate: Size, placements: List<Placement> }
 
 // Gives each case an object of its own for the whole run, if that can be done, and otherwise leaves
@@ -175,16 +177,20 @@ fn Board.match_objects(edit self) {
 
 // A book may need several runs, since an opening can come back once it has rested.
 fn Board.stay(edit self, case: Size, candidate: Size) -> Stay? {
-  var placements = List<Placement>(), rest = copy @whole
-  while rest.size() > 0 {
+  var placements = List<Placement>(), day = 0
+  while @cases[case].slots.rest_from(day) is some(rest) {
     run = @run(case, candidate, rest)
-    rest.first = run.last()?.days.end else break
+    day = run.last()?.days.end else break
     for placement in run { @reserve(case, placement) }
     placements.append(run)
   }
 
   for placement in placements { @unreserve(case, placement) }
-  if rest.size() == 0 { Stay { case, candidate, placements } } else { none }
+  if @cases[case].slots.rest_from(day) is none {
+    Stay { case, candidate, placements }
+  } else {
+    none
+  }
 }
 
 // Returns the placements of one stay for each case, with no object in two of them. It's a flow from
@@ -197,6 +203,10 @@ fn Board.choose_stays(self, stays: [Stay]) -> List<List<Placement>>? {
     stay => (stay.case, first_object + @cases[stay.case].candidates[stay.candidate].object)
   )
   for case in 0..first_object { edges.push((source, case)) }
+  for at, case in @cases {
+    if case.slots.stretches.is_empty() { edges.push((at, sink)) }  // Its pins fill it.
+  }
+
   for object in first_object..source { edges.push((object, sink)) }
 
   var costs = stays.map(stay => u32(stay.candidate))
@@ -238,13 +248,17 @@ fn Board.fill(edit self, case: Size, stretch: Stretch) {
 }
 
 fn Board.gaps(self, case: Size) -> List<Stretch> {
-  var found = List<Stretch>(), first = 0
-  for placement in @cases[case].placements {
-    if first < placement.days.first { found.push(Stretch { first, end: placement.days.first }) }
-    first = placement.days.end
+  var found = List<Stretch>(), next = 0
+  for stretch in @cases[case].slots.stretches {
+    var first = stretch.first
+    while @cases[case].placements.get(next)?.days is some(days) and days.first < stretch.end {
+      if first < days.first { found.push(Stretch { first, end: days.first }) }
+      (first, next) = (days.end, next + 1)
+    }
+
+    if first < stretch.end { found.push(Stretch { first, end: stretch.end }) }
   }
 
-  if first < @whole.end { found.push(Stretch { first, end: @whole.end }) }
   found
 }
 
@@ -297,10 +311,13 @@ fn Board.run(self, case: Size, candidate: Size, wanted: Stretch) -> List<Placeme
 fn Board.prolong(edit self, case: Size) {
   if not @cases[case].slots.is_restricted { return }
 
-  for at, placement in copy @cases[case].placements {
+  for gap in @gaps(case) {
+    at = @cases[case].placements.partition_point(earlier => earlier.days.first < gap.first) - 1
+    placement = @cases[case].placements.get(at) else continue
+    if placement.days.end != gap.first { continue }
+
     Candidate { object, pages, lamps } = @cases[case].candidates[placement.candidate]
-    end = @cases[case].placements.get(at + 1)?.days.first else @whole.end
-    free = @while_free(object, Stretch { first: placement.days.end, end })
+    free = @while_free(object, gap)
     extra = @budgets[pages[placement.page].budget].affordable(@timetable, free, lamps[0])
     @reserve(case, Placement { ..placement, days: extra })
     @cases[case].placements[at].days.end = extra.end

@@ -1,8 +1,8 @@
 // A plan, written out for people.
 import ./days { Span, date }
 import ./reply { listing }
-import ./rotation { Brief, Rotation, Stint }
-import ./units { Lux, Name, lux_hours }
+import ./rotation { Brief, CaseBrief, Rotation, Stint }
+import ./units { Name, lux_hours }
 
 const weekdays: [Str; 7] = ["Mon", "Tue", "Wed", "Thu", "Fri", "Sat", "Sun"]
 
@@ -16,7 +16,7 @@ pub fn suggestion(brief: Brief, rotations: [Rotation], last_line: Str) -> Text {
       minutes =
         brief.minutes[stint.span.first - brief.span.first..=stint.span.last - brief.span.first]
       light = lux_hours(stint.lux * minutes.sum(each => Int(each)))
-      advice = advice_for(stint, rotation.stints.get(at - 1), brief.cases[index].lamps)
+      advice = advice_for(stint, rotation.stints.get(at - 1), brief.cases[index])
       case_rows.push(row_for(rotation, stint.span, [
         "{stint.item}",
         "{stint.lux}",
@@ -36,18 +36,18 @@ fn row_for(rotation: Rotation, span: Span, rest: List<Text>) -> List<Text> {
   start + rest
 }
 
-fn advice_for(stint: Stint, previous: Stint?, lamps: [Lux]) -> Text {
-  action: Text = match previous {
-    some(earlier) if earlier.span.last + 1 == stint.span.first => if earlier.item.object
-        == stint.item.object {
-      "turn the page"
-    } else {
-      "change the object"
-    }
-    else => "install"
-  }
+fn advice_for(stint: Stint, previous: Stint?, case: CaseBrief) -> Text {
+  var advice = action_for(stint, previous)
+  if case.lamps.last() is some(full) and full > stint.lux { advice.add(", dim from {full}") }
+  if case.pins.has(stint) { advice.add(", pinned") }
+  advice
+}
 
-  if lamps.last() is some(full) and full > stint.lux { "{action}, dim from {full}" } else { action }
+fn action_for(stint: Stint, previous: Stint?) -> Text {
+  earlier = previous else return "install"
+  if earlier.span.last + 1 < stint.span.first { return "install" }
+  if earlier.item == stint.item { return "leave in place" }
+  if earlier.item.object == stint.item.object { "turn the page" } else { "change the object" }
 }
 
 // The work to do before opening on each changeover day, for rotations that have no gaps.
@@ -55,7 +55,8 @@ pub fn calendar(name: Name, rotations: [Rotation]) -> Text {
   var jobs = List<(Int, Name, Text)>()
   for Rotation { case, stints } in rotations {
     for at, stint in stints {
-      jobs.push((stint.span.first, case, job_for(stint, stints.get(at - 1))))
+      job = job_for(stint, stints.get(at - 1)) else continue
+      jobs.push((stint.span.first, case, job))
     }
 
     if stints.last() is some(last) {
@@ -73,12 +74,14 @@ pub fn calendar(name: Name, rotations: [Rotation]) -> Text {
   )
 }
 
-fn job_for(stint: Stint, previous: Stint?) -> Text {
+fn job_for(stint: Stint, previous: Stint?) -> Text? {
   Stint { item, lux, .. } = stint
-  outgoing = previous?.item.object else return "install {item} at {lux} lux"
-  if outgoing == item.object {
+  outgoing = previous else return "install {item} at {lux} lux"
+  if outgoing.item == item {
+    if outgoing.lux == lux { none } else { "set {item} to {lux} lux" }
+  } else if outgoing.item.object == item.object {
     "turn to {item} at {lux} lux"
   } else {
-    "replace {outgoing} with {item} at {lux} lux"
+    "replace {outgoing.item.object} with {item} at {lux} lux"
   }
 }

@@ -157,9 +157,9 @@ pub fn State.brief(self, name: Name, by_clock: Int) -> Brief {
 
   var brief = Brief { span, rules, minutes: @minutes_each_day(span), cases: [], ledgers: Map() }
   holders = @case_holders(span)
-  for CaseList { case, choices, .. } in lists {
+  for CaseList { case, choices, pins } in lists {
     @check_case_is_free(case, holders)
-    brief.cases.push(CaseBrief { case, lamps: @case(case).lamps, choices })
+    brief.cases.push(CaseBrief { case, lamps: @case(case).lamps, choices, pins })
     for choice in choices {
       if not brief.ledgers.has(choice.object) {
         brief.ledgers[choice.object] = @ledger(choice.object)
@@ -167,6 +167,7 @@ pub fn State.brief(self, name: Name, by_clock: Int) -> Brief {
     }
   }
 
+  @book_pins(name, edit brief, tomorrow)
   brief
 }
 

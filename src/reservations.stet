@@ -47,7 +47,7 @@ pub fn State.confirm(edit self, name: Name, number: Int) {
     }
   }
 
-  @book_all(@bookings_for(name, plan))
+  @book_all(@bookings_for(name, plan.rotations))
   @exhibitions.put(name, Exhibition { ..exhibition, stage: :confirmed(plan) })
 }
 
@@ -191,9 +191,9 @@ fn State.check_lamps(self, rotation: Rotation) {
 }
 
 // Returns each object's bookings, at the current opening hours.
-fn State.bookings_for(self, name: Name, plan: Plan) -> Map<Name, List<Booking>> {
+fn State.bookings_for(self, name: Name, rotations: [Rotation]) -> Map<Name, List<Booking>> {
   claim if succeeds {
-    every rotation in plan.rotations {
+    every rotation in rotations {
       every stint in rotation.stints {
         result.get(stint.item.object) is some(added) and any booking in added {
           is_booking_of(booking, stint.item.object, name, rotation.case, stint)
@@ -205,13 +205,13 @@ fn State.bookings_for(self, name: Name, plan: Plan) -> Map<Name, List<Booking>> 
   claim if succeeds {
     every object, added in result {
       every booking in added {
-        is_in(plan.rotations, name, object, booking) and @has_opening_hours(booking)
+        is_in(rotations, name, object, booking) and @has_opening_hours(booking)
       }
     }
   }
 
   var by_object = Map<Name, List<Booking>>()
-  for rotation in plan.rotations {
+  for rotation in rotations {
     for Stint { span, item, lux } in rotation.stints {
       by_object.get_or_insert(item.object, []).push(Booking {
         span,

@@ -7,14 +7,14 @@ import ./units { Item, Lux, Minutes, Name, Opening }
 // An object that's acceptable in a case, and which of its openings are.
 pub data Choice { object: Name, openings: List<Opening> }
 
-pub data CaseBrief { case: Name, lamps: List<Lux>, choices: List<Choice> }
+pub data CaseBrief { case: Name, lamps: List<Lux>, choices: List<Choice>, pins: List<Stint> = [] }
 
 pub data Brief {
   span: Span,
   rules: Changeovers = Changeovers {},
   minutes: List<Minutes>,  // One for each day.
   cases: List<CaseBrief>,
-  ledgers: Map<Name, Ledger>,
+  ledgers: Map<Name, Ledger>,  // These have the pins booked.
 }
 
 // The days between two changeovers.

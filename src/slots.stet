@@ -1,5 +1,5 @@
-// Where the changeover rules let one case's stints begin and end. Days are counted from the
-// exhibition's first.
+// Where the changeover rules and the pins let one case's stints begin and end. Days are counted
+// from the exhibition's first.
 import ./budget { Stretch }
 import ./changeovers { Changeovers, Shortest }
 import ./days { Span }
@@ -8,25 +8,36 @@ pub type Slots {
   pub readonly stretches: List<Stretch>,  // The days to fill, in order.
   pub readonly is_restricted: Bool,
   shortest: Shortest,
-  starts: List<Int>,  // The days on which a stint may begin, in order. The first is 0.
+  starts: List<Int>,  // The days on which a stint may begin, in order.
 }
 
-pub fn Slots.new(rules: Changeovers, span: Span) -> Slots {
-  starts = List
-    .filled_by(span.size(), day => day)
-    .filter(day => day == 0 or rules.allows(span.first + day))
-  Slots {
-    stretches: [Stretch { first: 0, end: span.size() }],
-    is_restricted: rules.shortest > 1 or starts.size < span.size(),
-    shortest: rules.shortest,
-    starts,
+// `unpinned` has the parts of the run that the case's pins leave, in order.
+pub fn Slots.new(rules: Changeovers, run: Span, unpinned: [Span]) -> Slots {
+  stretches =
+    unpinned.map(span => Stretch { first: span.first - run.first, end: span.last + 1 - run.first })
+  var starts = List<Int>()
+  for Stretch { first, end } in stretches {
+    for day in first..end {
+      if day == first or rules.allows(run.first + day) { starts.push(day) }
+    }
   }
+
+  is_restricted = rules.shortest > 1 or starts.size < run.size()
+  Slots { stretches, is_restricted, shortest: rules.shortest, starts }
+}
+
+// Returns the next days to fill, from this one up to a pin or the end of the run.
+pub fn Slots.rest_from(self, day: Int) -> Stretch? {
+  stretch = try @stretches.get(@stretches.partition_point(earlier => earlier.end <= day))
+  Stretch { ..stretch, first: max(stretch.first, day) }
 }
 
 // Whether one stint may have just these days.
 pub fn Slots.allows(self, days: Stretch) -> Bool {
-  @latest_start(days.first) == days.first and (days.size() >= @shortest or @stretches.has(days))
+  @latest_start(days.first) == days.first and (days.size() >= @shortest or @is_whole(days))
 }
+
+fn Slots.is_whole(self, days: Stretch) -> Bool { @rest_from(days.first - 1) == days }
 
 fn Slots.latest_start(self, day: Int) -> Int? {
   @starts.get(@starts.partition_point(start => start <= day) - 1)

@@ -21,7 +21,10 @@ pub fn Suggestion.shortfall(self) -> Text? {
   if empty_days == 0 { return none }
 
   var detail = "found nothing for {empty_days.with_noun("day", "days")}, so list more objects or change the dates"
-  if @brief.rules != Changeovers {} { detail.add(", or ease the rules or pins") }
+  if @brief.rules != Changeovers {} or @lists.any(list => not list.pins.is_empty()) {
+    detail.add(", or ease the rules or pins")
+  }
+
   printouts.suggestion(@brief, @rotations, Refusal { reason: :gaps, detail }.reply())
 }
 
