@@ -115,3 +115,12 @@ pub proof fn no_case_is_empty(state: State, name: Name, exhibition: Exhibition, 
     }
   }
 }
+
+// A confirmed exhibition shows each pin as it was given, so all of the above holds of pins too.
+pub proof fn pins_are_shown(state: State, name: Name, exhibition: Exhibition, day: Day) {
+  require state.is_valid(), state.exhibitions.row(name) == some(exhibition)
+  require exhibition.stage is :confirmed(_)
+  claim every list in exhibition.lists {
+    every pin in list.pins { state.shows(name, list.case, pin, day) == pin.span.has(day) }
+  }
+}

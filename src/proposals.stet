@@ -201,6 +201,7 @@ pub fn State.keep_plan(
   @plans_made += 1
   planned = Exhibition { ..current, stage: :planned(Plan { number: @plans_made, rotations }) }
   if not planned.is_filled_if_planned() { panic("a plan doesn't fill its cases as listed") }
+  if not planned.is_obeyed_if_planned(@tomorrow) { panic("a plan breaks its rules or its pins") }
   @exhibitions.put(name, planned)
   @plans_made
 }
@@ -222,6 +223,33 @@ fn Exhibition.is_filled_if_planned(self) -> Bool {
   }
 
   true
+}
+
+fn Exhibition.is_obeyed_if_planned(self, tomorrow: Day) -> Bool {
+  claim result == @keeps_pins_and_rules(tomorrow)
+
+  plan = @plan() else return true
+  if plan.rotations.size != @lists.size { return false }
+
+  for at, rotation in plan.rotations {
+    pins = @lists[at].pins
+    is_obeyed = pins.all(pin => rotation.stints.has(pin))
+      and rotation.stints.all(stint => pins.has(stint) or @allows(stint.span, pins, tomorrow))
+    if not is_obeyed { return false }
+  }
+
+  true
+}
+
+// Whether an unpinned stint may have these days, in a case with these pins.
+fn Exhibition.allows(self, stint: Span, pins: [Stint], tomorrow: Day) -> Bool {
+  claim result == @keeps_rules(stint, pins, tomorrow)
+
+  begins_stretch = stint.first == @span.first or pins.any(pin => pin.span.last + 1 == stint.first)
+  ends_stretch = stint.last == @span.last or pins.any(pin => pin.span.first - 1 == stint.last)
+  may_be_cut = @stage is :confirmed(_) and stint.last == @span.last and stint.last < tomorrow
+  (begins_stretch or @rules.allows(stint.first))
+    and (stint.size() >= @rules.shortest or (begins_stretch and ends_stretch) or may_be_cut)
 }
 
 // Whether its plan is a new one with a new number, or the one that `was` had for the same proposal.

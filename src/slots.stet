@@ -37,6 +37,7 @@ pub fn Slots.allows(self, days: Stretch) -> Bool {
   @latest_start(days.first) == days.first and (days.size() >= @shortest or @is_whole(days))
 }
 
+// Whether it's one of the stretches, none of which has the day before another.
 fn Slots.is_whole(self, days: Stretch) -> Bool { @rest_from(days.first - 1) == days }
 
 fn Slots.latest_start(self, day: Int) -> Int? {

@@ -47,6 +47,12 @@ pub State is saved_state.Stored {
     )
     tx.guard_rule("a plan has one listed object in each case every day", are_filled)
 
+    are_obeyed = after.exhibitions.all_changes(
+      before.exhibitions,
+      (_, _, exhibition) => exhibition?.is_obeyed_if_planned(after.tomorrow) else true,
+    )
+    tx.guard_rule("a plan keeps its pins and its changeover rules", are_obeyed)
+
     kept_date = tx.keeps_rule("the date never goes back", after.tomorrow >= before.tomorrow)
     proved require kept_date
 

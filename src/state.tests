@@ -295,6 +295,29 @@ test "an exhibition isn't saved unless it has one listed object in each case eve
     == "a plan has one listed object in each case every day"
 }
 
+// Its stints in the north case last 20 days, and begin on a Monday, a Sunday and a Saturday.
+test "an exhibition isn't saved if its plan lacks a pin or breaks a changeover rule" {
+  var desk = planned_spring()
+  desk.accept(["CONFIRM spring 1"])
+  desk.wait_until(each("2027-01-08", "2027-05-01"))
+  var spring = desk.state.exhibition("spring")
+  :confirmed(reserved) = copy spring.stage else panic("it was just confirmed")
+  stint = reserved.rotations[0].stints[0]
+  match each(0..6) {
+    0 => spring.rules.shortest = 21
+    1 => spring.rules.weekdays[6] = false
+    2 => spring.rules.ruled_out = [on("2027-04-10")]
+    3 => spring.lists[0].pins = [Stint { ..stint, lux: 40 }]
+    4 => spring.lists[0].pins = [
+      Stint { ..stint, span: Span { ..stint.span, last: stint.span.first } },
+    ]
+    else => spring.lists[1].pins = [stint]
+  }
+
+  expect rule_broken_by(desk, state => state.exhibitions.put("spring", spring))
+    == "a plan keeps its pins and its changeover rules"
+}
+
 test "a plan can't be altered under its number, or confirmed without being shown" {
   desk = planned_spring()
   var spring = desk.state.exhibition("spring"), name: Name = "spring", plans_made = 1

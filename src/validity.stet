@@ -4,6 +4,7 @@ part of state
 pub spec fn State.is_valid(self) -> Bool {
   @is_all_light_checked()
     and @are_cases_filled()
+    and @are_pins_and_rules_kept()
     and @are_cases_unshared()
     and @are_stints_booked()
     and @are_bookings_planned()
@@ -37,6 +38,36 @@ spec fn Exhibition.is_well_filled(self) -> Bool {
       and (every earlier in 0..at { @lists[earlier].case != rotation.case })
       and are_exact(rotation.stints, @span.first, @span.last + 1)
       and every stint in rotation.stints { @lists[at].accepts(stint.item) }
+  }
+}
+
+spec fn State.are_pins_and_rules_kept(self) -> Bool {
+  every name: Name {
+    if @exhibitions.row(name) is some(exhibition) { exhibition.keeps_pins_and_rules(@tomorrow) }
+  }
+}
+
+// If it has a plan, that has every pin, and its other stints keep the changeover rules.
+spec fn Exhibition.keeps_pins_and_rules(self, tomorrow: Day) -> Bool {
+  plan = @plan() else return true
+  plan.rotations.size == @lists.size and every at, rotation in plan.rotations {
+    pins = @lists[at].pins
+    (every pin in pins { rotation.stints.has(pin) }) and every stint in rotation.stints {
+      pins.has(stint) or @keeps_rules(stint.span, pins, tomorrow)
+    }
+  }
+}
+
+// CANCEL may have cut short the last stint of an exhibition that has closed.
+spec fn Exhibition.keeps_rules(self, stint: Span, pins: [Stint], tomorrow: Day) -> Bool {
+  is_last_of_closed = @stage is :confirmed(_) and @span.last < tomorrow and stint.last == @span.last
+  is_long_enough = stint.last - stint.first + 1 >= @rules.shortest or is_last_of_closed
+  if stint.first == @span.first or any pin in pins { pin.span.last == stint.first - 1 } {
+    is_long_enough
+      or stint.last == @span.last
+      or any pin in pins { pin.span.first == stint.last + 1 }
+  } else {
+    is_long_enough and @rules.allows(stint.first)
   }
 }
 
