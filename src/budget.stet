@@ -67,6 +67,16 @@ pub fn Budget.new(ledger: Ledger, opening: Opening, span: Span) -> Budget {
 // The most work that one of the other methods can be.
 pub fn Budget.size(self) -> Size { @limits.size }
 
+// No choice of days can give the opening more lux-minutes than this.
+pub fn Budget.most_light(self) -> Int {
+  var light = 0, day = 0
+  loop {
+    limit = @limits[@limits.partition_point(earlier => earlier.days.first <= day) - 1]
+    if limit.days.end == day { return light }
+    (light, day) = (light + limit.spare, limit.days.end)
+  }
+}
+
 // Returns the longest start of the stretch for which the opening can be lit at this level.
 pub fn Budget.affordable(self, timetable: Timetable, wanted: Stretch, lux: Int) -> Stretch {
   var end = wanted.end

@@ -28,6 +28,7 @@ test "a budget affords just the days that the ledger accepts" {
 
   timetable = Timetable(span.minutes_each_day(week))
   var budget = Budget(ledger, 1, span), first = rng.below(20)
+  var light_left = budget.most_light()
   while first < span.size() {
     lux = 1 + rng.below(50)
     found = budget.affordable(timetable, Stretch { first, end: span.size() }, lux)
@@ -40,6 +41,8 @@ test "a budget affords just the days that the ledger accepts" {
     if found.size() > 0 {
       ledger.book([lit(tomorrow + first, found.size(), lux)], tomorrow)
       budget.spend(timetable, found, lux)
+      light_left -= lux * timetable.minutes(found)
+      expect light_left >= 0
     }
 
     first = found.end + 1 + rng.below(200)

@@ -1,6 +1,9 @@
 // Suggests what each case should show. It first fills the days with the lamps as dim as each object
 // allows, since that needs the fewest changeovers, and then turns them up where there's light to
 // spare. Nothing here is trusted: the ledgers check a plan when it's confirmed.
+part backtracking
+
+import bitset { BitSet }
 import graph
 import ./budget { Budget, Stretch, Timetable }
 import ./days { Span }
@@ -38,11 +41,13 @@ type Board {
 }
 
 // Returns a rotation for each of the brief's cases. It has gaps where nothing was found to show,
-// but never if each case can have an object of its own for the whole run.
+// but never if each case can have an object of its own for the whole run. Nor has a case that a few
+// objects of its own can fill, with a stint each.
 pub fn plan(brief: Brief) -> List<Rotation> {
   var board = Board(brief)
   board.search()
   if not board.all_gaps().is_empty() { board.match_objects() }
+  for case in 0..board.cases.size { board.refill(case) }
   for case in 0..board.cases.size { board.tidy(case) }
 
   var rotations = List<Rotation>()
@@ -110,10 +115,20 @@ fn days_booked(ledger: Ledger, span: Span) -> List<Bool> {
 fn Board.search(edit self) {
   nothing = @cases.map(_ => List<Placement>())
   var best = copy nothing, most_filled = 0, urgent = List<(Size, Stretch)>()
+  var may_refill = @cases.map(case => case.slots.is_restricted)
   for _ in 0..max_attempts {
     @replace_placements(nothing)
     for (case, stretch) in urgent { @fill(case, stretch) }
-    for case in 0..@cases.size { @fill(case, @whole) }
+    for case in 0..@cases.size {
+      @fill(case, @whole)
+
+      // Under rules, a gap usually calls for earlier changeovers, and not for another order.
+      if may_refill[case] {
+        @refill(case)
+        may_refill[case] = @gaps(case).is_empty()
+      }
+    }
+
     for case in 0..@cases.size { @prolong(case) }
 
     gaps = @all_gaps()

@@ -179,3 +179,15 @@ test "a rotation is found where one is known to exist" {
   brief = solvable_brief(each(0..300), each(0, 10))
   expect plan(brief).all(rotation => rotation.gaps(brief.span).is_empty())
 }
+
+test "several changeovers are brought forward, each no further than it need be" {
+  var brief = brief_for(52)
+  brief.rules.shortest = 14
+  for (name, lasts) in [("b", 20), ("a", 30), ("c", 20), ("spent", 0)] {
+    brief.add_object(name, lasts)
+  }
+
+  brief.add_case(["b", "a", "c"])
+  if each(false, true) { brief.add_case(["spent"]) }
+  expect planned(brief)[0] == "a@30 0..24, b@40 24..38, c@40 38..52"
+}
