@@ -5,15 +5,32 @@ part of planner
 // Up to this many openings are tried in every order, however long that takes.
 const max_exhaustive = 5
 
-// An opening that the case may show, and the most minutes that it could be lit for.
-type Runner { candidate: Size, page: Size, minutes: Int }
+// With more, a pass gives up after ranking this many runners in vain, and one plan's backtracking
+// stops after this much work.
+const max_wasted = 50_000
+const max_backtracking_effort = 6_000_000_000
+const effort_per_dead_end = 200
+
+// The ways of searching, in the order that they're tried. The last saves the sturdiest openings for
+// the stints that have to be long.
+table Pass       | may_come_back: Bool {
+  once_each      | false
+  longest_first  | true
+  frailest_first | true
+}
+
+// An opening that the case may show, and the most minutes that it could be lit for. Its twin is the
+// nearest one before it that's of the same book and has the same light.
+type Runner { candidate: Size, page: Size, minutes: Int, twin: Size? }
 
 type Search {
   case: Size,
+  pass: Pass,
   runners: List<Runner>,
   ends: Ends,
+  wasted: Int = 0,
   stints: List<Int>,  // How many each runner has had so far.
-  // What can follow depends only on which runners have had a stint, and on where the last one ends.
+  // By `stints`. If no runner comes back, what can follow depends only on that and the latest end.
   untried: Map<List<Int>, Ends> = Map(),
   rankings: Map<Int, List<(Size, Int)>> = Map(),  // By day.
 }
@@ -29,46 +46,75 @@ fn Board.refill(edit self, case: Size) {
 
   for placement in copy @cases[case].placements { @unreserve(case, placement) }
   candidates = List<Size>.filled_by(@cases[case].candidates.size, at => at)
-  if @backtrack(case, candidates) is some(found) { @cases[case].placements = found }
+  effort_before = @backtracking_effort
+  if @backtrack(case, candidates) is some(found) {
+    @cases[case].placements = found
+    @effort += @backtracking_effort - effort_before  // The next attempt would do it all again.
+  }
+
   for placement in copy @cases[case].placements { @reserve(case, placement) }
 }
 
 // Returns placements of these candidates that would fill the case, and reserves none of them.
 fn Board.backtrack(edit self, case: Size, candidates: [Size]) -> List<Placement>? {
   count = candidates.sum(candidate => @cases[case].candidates[candidate].pages.size)
-  if count > max_exhaustive { return none }
+  if count > max_exhaustive and not @may_search_harder(case) { return none }
 
-  runners = candidates.flat_map(candidate => @runners(case, candidate))
+  runners = @runners(case, candidates)
   needed = @cases[case].slots.stretches.sum(stretch => @timetable.minutes(stretch))
   spare = runners.sum(runner => runner.minutes) - needed
   if spare < 0 { return none }
 
   ends = try @hopeful_ends(case, runners)
-  var search = Search { case, runners, ends, stints: List.filled(count, 0) }
-  @fill_from(edit search, 0, spare).map(found => found.reversed())
+  for pass in Pass.all {
+    var search = Search { case, pass, runners, ends, stints: List.filled(count, 0) }
+    if @fill_from(edit search, 0, spare) is some(found) { return found.reversed() }
+  }
+
+  none
 }
 
-fn Board.runners(self, case: Size, candidate: Size) -> List<Runner> {
-  Candidate { pages, lamps, .. } = @cases[case].candidates[candidate]
-  List.filled_by(pages.size, page => {
-    budget = @budgets[pages[page].budget]
-    Runner { candidate, page, minutes: budget.most_light() / lamps[0] }
-  })
+// Without rules or pins, `search` and `stay` do well enough.
+fn Board.may_search_harder(self, case: Size) -> Bool {
+  @cases[case].slots.is_restricted and @backtracking_effort <= max_backtracking_effort
+}
+
+fn Board.gives_up(self, search: Search) -> Bool {
+  if not search.pass.may_come_back and search.runners.size <= max_exhaustive { return false }
+  search.wasted > max_wasted or not @may_search_harder(search.case)
+}
+
+fn Board.runners(self, case: Size, candidates: [Size]) -> List<Runner> {
+  var runners = List<Runner>()
+  for candidate in candidates {
+    Candidate { pages, lamps, .. } = @cases[case].candidates[candidate]
+    offset = runners.size
+    for page in 0..pages.size {
+      budget = @budgets[pages[page].budget]
+      twin = pages[..page].find_last_where(other => @budgets[other.budget] == budget)
+      minutes = budget.most_light() / lamps[0]
+      runners.push(Runner { candidate, page, minutes, twin: twin.map(at => offset + at) })
+    }
+  }
+
+  runners
 }
 
 // Returns the ends after which the case could be filled if no stint used up any light, or none if
 // it couldn't be even then.
 fn Board.hopeful_ends(edit self, case: Size, runners: [Runner]) -> Ends? {
   slots = copy @cases[case].slots
+  distinct = runners.filter(runner => runner.twin is none)
   var hopeful = Ends { last: @whole.end }
   for stretch in slots.stretches {
     var ends: List<Int> = [stretch.end]  // Latest first.
     for first in reverse stretch.first..stretch.end {
       rest = Stretch { ..stretch, first }
       if not slots.allows(rest) { continue }
+      if runners.size > max_exhaustive and not @may_search_harder(case) { return none }
 
       end = ends[ends.partition_point(later => later >= slots.least(rest).end) - 1]
-      if runners.any(runner => @reach(case, runner, Stretch { first, end }) == end) {
+      if distinct.any(runner => @reach(case, runner, Stretch { first, end }) == end) {
         ends.push(first)
       } else if ends.last() == end {
         return none  // Beginning earlier won't help.
@@ -86,30 +132,41 @@ fn Board.hopeful_ends(edit self, case: Size, runners: [Runner]) -> Ends? {
 fn Board.reach(edit self, case: Size, runner: Runner, wanted: Stretch) -> Int {
   Candidate { object, pages, lamps } = @cases[case].candidates[runner.candidate]
   budget = @budgets[pages[runner.page].budget]
-  budget.affordable(@timetable, @while_free(object, wanted), lamps[0]).end
+  shown = budget.affordable(@timetable, @while_free(object, wanted), lamps[0])
+  @backtracking_effort += budget.effort(shown)
+  shown.end
 }
 
 // Returns the placements from this day on, latest first. The runners may leave `spare` minutes
 // unused.
 fn Board.fill_from(edit self, edit search: Search, day: Int, spare: Int) -> List<Placement>? {
   rest = @cases[search.case].slots.rest_from(day) else return []
-  least = @cases[search.case].slots.least(rest)
-  for (at, reach) in @ranking(edit search, rest) {
-    if search.stints[at] > 0 { continue }
+  if @gives_up(search) { return none }
 
-    Runner { candidate, page, minutes } = search.runners[at]
+  least = @cases[search.case].slots.least(rest)
+  may_come_back = search.pass.may_come_back
+  for (at, reach) in @ranking(edit search, rest) {
+    if not search.may_try(at) { continue }
+
+    Runner { candidate, page, minutes, .. } = search.runners[at]
     search.stints[at] += 1
     while search.take_end(least.end, reach) is some(end) {
       placement = Placement { days: Stretch { ..rest, end }, candidate, page }
-      unused = minutes - @timetable.minutes(placement.days)
+      unused = if may_come_back { 0 } else { minutes - @timetable.minutes(placement.days) }
       if unused > spare { break }
 
-      if @fill_from(edit search, end, spare - unused) is some(later) { return later + [placement] }
+      if may_come_back { @reserve(search.case, placement) }
+      later = @fill_from(edit search, end, spare - unused)
+      if may_come_back { @unreserve(search.case, placement) }
+      if later is some(found) { return found + [placement] }
+      if @gives_up(search) { return none }
     }
 
     search.stints[at] -= 1
   }
 
+  search.wasted += search.runners.size
+  @backtracking_effort += effort_per_dead_end
   none
 }
 
@@ -123,9 +180,21 @@ fn Board.ranking(edit self, edit search: Search, rest: Stretch) -> List<(Size, I
     if end > rest.first { ranking.push((at, end)) }
   }
 
-  ranking.sort_by(((_, end)) => -end)
-  search.rankings[rest.first] = ranking
+  ranking.sort_by(
+    ((at, end)) => (
+      if search.pass is :frailest_first { search.runners[at].minutes } else { 0 },
+      -end,
+    )
+  )
+  if not search.pass.may_come_back { search.rankings[rest.first] = ranking }
   ranking
+}
+
+// Of twins that haven't been shown, only the first is worth trying.
+fn Search.may_try(self, at: Size) -> Bool {
+  if @stints[at] > 0 { return @pass.may_come_back }
+  twin = @runners[at].twin else return true
+  @stints[twin] > 0
 }
 
 // Returns the latest end in the range that hasn't been tried after these stints, and marks it

@@ -67,6 +67,14 @@ pub fn Budget.new(ledger: Ledger, opening: Opening, span: Span) -> Budget {
 // The most work that one of the other methods can be.
 pub fn Budget.size(self) -> Size { @limits.size }
 
+// Roughly, the work of finding that this stretch is what's affordable.
+pub fn Budget.effort(self, shown: Stretch) -> Int {
+  searches = 50
+  searches
+    + @limits.partition_point(limit => limit.days.first <= shown.end)
+    - @first_limit_in(shown)
+}
+
 // No choice of days can give the opening more lux-minutes than this.
 pub fn Budget.most_light(self) -> Int {
   var light = 0, day = 0

@@ -38,6 +38,7 @@ type Board {
   budgets: List<Budget> = [],
   is_taken: List<List<Bool>> = [],  // For each object, on each day.
   effort: Int = 0,                  // Roughly, the steps that the search has taken.
+  backtracking_effort: Int = 0,
 }
 
 // Returns a rotation for each of the brief's cases. It has gaps where nothing was found to show,
@@ -201,11 +202,14 @@ fn Board.stay(edit self, case: Size, candidate: Size) -> Stay? {
   }
 
   for placement in placements { @unreserve(case, placement) }
-  if @cases[case].slots.rest_from(day) is none {
-    Stay { case, candidate, placements }
-  } else {
-    none
+  if @cases[case].slots.rest_from(day) is none { return Stay { case, candidate, placements } }
+
+  // The rules may call for earlier page turns, or another order.
+  if @cases[case].candidates[candidate].pages.size == 1 or not @may_search_harder(case) {
+    return none
   }
+
+  Stay { case, candidate, placements: try @backtrack(case, [candidate]) }
 }
 
 // Returns the placements of one stay for each case, with no object in two of them. It's a flow from

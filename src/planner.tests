@@ -191,3 +191,35 @@ test "several changeovers are brought forward, each no further than it need be" 
   if each(false, true) { brief.add_case(["spent"]) }
   expect planned(brief)[0] == "a@30 0..24, b@40 24..38, c@40 38..52"
 }
+
+test "a book's page turns are all brought forward, even where cases compete for the books" {
+  var brief = brief_for(127)
+  brief.rules.shortest = 18
+  brief.add_row(20, openings: 40)
+  expect planned(brief) == List.filled_by(30, n => {
+    later = List.filled_by(6, turn => "o{n}/{turn + 2}@30 {19 + 18 * turn}..{37 + 18 * turn}")
+    "o{n}/1@30 0..19, {later.join(", ")}"
+  })
+}
+
+test "so are those of a book whose openings have to rest and come back" {
+  var brief = brief_for(950)
+  brief.rules.shortest = 188
+  brief.add_object("book", 200, openings: 2)
+  brief.add_case(["book"])
+  expect planned(brief) == [
+    "book/1@30 0..198, book/2@30 198..386, book/1@30 386..574, book/2@30 574..762, book/1@30 762..950",
+  ]
+}
+
+test "a case that's all pinned takes no object from those that need one of their own" {
+  var brief = brief_for(90)
+  brief.add_object("a", 90)
+  brief.lend("a", 0, 90)
+  brief.add_case(["a"])
+  brief.cases[0].pins = [
+    Stint { span: brief.span, item: Item { object: "a", opening: none }, lux: 30 },
+  ]
+  brief.add_row(90)
+  expect planned(brief) == ["a@30 0..90"] + List.filled_by(30, n => "o{n}@30 0..90")
+}

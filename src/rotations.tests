@@ -115,3 +115,62 @@ test "PLAN fills an ordinary case whenever one stint for each object can" {
 
   expect 300 <= solvable <= 700
 }
+
+// Adds a book whose openings have the light of the puzzle's exhibits.
+fn Puzzle.add_book(self, edit desk: Desk) {
+  desk.accept(["BOOK book 3000 10 30-50 {@exhibits.size}"])
+  for at, exhibit in @exhibits {
+    day = days.date(on("2026-01-01") + at)
+    desk.accept(["SHOWN {exhibit.item} {day} {day} {3_000 - 30 * exhibit.lasts} 1 hall"])
+  }
+
+  // North would rather have the only object that south can show.
+  desk.accept([
+    "OBJECT vase 1000000 1 30-50",
+    "CASE south 30",
+    "LIST show north vase book",
+    "LIST show south vase",
+  ])
+}
+
+test "a case has a book of its own whenever one stint for each opening can fill it" {
+  set_time_limit(240s)
+  var solvable = 0
+  for seed in 0..500 {
+    var rng = random.new(seed)
+    (size, count) = (10 + rng.below(20), 2 + rng.below(5))
+    var puzzle = Puzzle(edit rng, size), desk = puzzle.desk()
+    for n in 1..=count {
+      puzzle.exhibits.push(Exhibit { item: "book/{n}", lasts: 1 + rng.below(2 * size / count) })
+    }
+
+    if not puzzle.can_fill(0, puzzle.exhibits) { continue }
+
+    solvable += 1
+    puzzle.add_book(edit desk)
+    desk.accept(["PLAN show", "CONFIRM show 1"])
+  }
+
+  expect solvable >= 200
+}
+
+// Each opening has a day's more light than one of the stints between these dates needs, at most.
+test "a book of many worn openings lasts when it can be turned on only a few uneven dates" {
+  set_time_limit(240s)
+  var rng = random.new(each(0..60)), is_allowed = List<Bool>(), exhibits = List<Exhibit>()
+  var numbers = List.filled_by(8 + rng.below(20), at => at + 1)
+  rng.shuffle(edit numbers)
+  for n in numbers {
+    first = is_allowed.size
+    is_allowed.append(List.filled_by(7 + rng.below(14), day => day == 0))
+    exhibits.push(Exhibit {
+      item: "book/{n}",
+      lasts: open_days(first, is_allowed.size) + rng.below(2),
+    })
+  }
+
+  puzzle = Puzzle { shortest: 7, is_allowed, is_pinned: is_allowed.map(_ => false), exhibits }
+  var desk = puzzle.desk()
+  puzzle.add_book(edit desk)
+  desk.accept(["PLAN show", "CONFIRM show 1"])
+}
