@@ -143,6 +143,14 @@ pub fn Model.calendar(self, exhibition: Str) -> List<Text> {
     if not shown.has((day + 1, case)) { jobs.push((day + 1, "{case} remove {object}")) }
     if entry.start != day { continue }
 
+    if shown.get((day - 1, case)) is some(earlier) and earlier.item == entry.item {
+      if earlier.lux != entry.lux {
+        jobs.push((day, "{case} set {entry.item} to {entry.lux} lux"))
+      }
+
+      continue
+    }
+
     verb: Text = match shown.get((day - 1, case)).map(earlier => object_of(earlier.item)) {
       none => "install"
       some(outgoing) => if outgoing == object { "turn to" } else { "replace {outgoing} with" }

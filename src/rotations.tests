@@ -172,5 +172,5 @@ test "a book of many worn openings lasts when it can be turned on only a few une
   puzzle = Puzzle { shortest: 7, is_allowed, is_pinned: is_allowed.map(_ => false), exhibits }
   var desk = puzzle.desk()
   puzzle.add_book(edit desk)
-  desk.accept(["PLAN show", "CONFIRM show 1"])
+  for line in ["PLAN show", "CONFIRM show 1"] { expect is_ok(desk.send(line)) }
 }

@@ -8,6 +8,11 @@ import ./model {
 // What one PLAN printed.
 type Offer { name: Text, number: Text, entries: List<Entry> }
 
+// A stint, as PINS and PLAN print it.
+type Row { case: Text, first: Int, last: Int, item: Text, lux: Int }
+
+fn Row.text(self) -> Text { "{@case} {date(@first)} {date(@last)} {@item} {@lux}" }
+
 // `plan` is the number of the only offer that can be confirmed, or of the one that was.
 type Show {
   first: Int,
@@ -15,6 +20,25 @@ type Show {
   lists: Map<Text, List<Text>> = Map(),
   plan: Text? = none,
   is_confirmed: Bool = false,
+  shortest: Int = 1,
+  changeover_days: List<Text> = ["any"],  // As they were typed.
+  pins: List<Row> = [],
+}
+
+const weekdays: [Str; 7] = ["mon", "tue", "wed", "thu", "fri", "sat", "sun"]
+
+fn Show.allows(self, row: Row) -> Bool {
+  is_named = ["any", "{weekdays[row.first % 7]}", "{date(row.first)}"].any(
+    word => @changeover_days.has(word)
+  )
+  is_allowed = is_named and not @changeover_days.has("-{date(row.first)}")
+  (is_first, is_last) =
+    (not @is_unpinned(row.case, row.first - 1), not @is_unpinned(row.case, row.last + 1))
+  (is_first or is_allowed) and (row.last - row.first + 1 >= @shortest or (is_first and is_last))
+}
+
+fn Show.is_unpinned(self, case: Str, day: Int) -> Bool {
+  @first <= day <= @last and not @pins.any(pin => pin.case == case and pin.first <= day <= pin.last)
 }
 
 type Session {
@@ -205,6 +229,7 @@ fn Session.propose(edit self, name: Text) {
   if not @shows.has(name) { return }
 
   for _ in 0..2 { @list(name) }
+  for _ in 0..@rng.below(3) { @constrain(name) }
   @plan(name)
 }
 
@@ -219,7 +244,64 @@ fn Session.list(edit self, name: Text) {
   var edited = copy @shows[name]
   edited.lists[case] = listed.map(item => "{item}")
   is_fair = listed.all(item => @lamps[case].any(lux => @suits(item, case, lux)))
+    and edited.pins.all(pin => pin.case != case or listed.has(pin.item))
   @attempt_edit(name, "LIST {name} {case} {words}", edited, is_fair)
+}
+
+fn Session.constrain(edit self, name: Text) {
+  match @rng.below(6) {
+    0 | 1 => @set_changeovers(name)
+    2 => @unpin(name)
+    else => @pin(name)
+  }
+}
+
+fn Session.set_changeovers(edit self, name: Text) {
+  var show = copy @shows[name]
+  (show.shortest, show.changeover_days) = (1 + @rng.below(20), [])
+  for _ in 0..1 + @rng.below(6) {
+    day = date(show.first + @rng.below(60))
+    show.changeover_days.push(match @rng.below(8) {
+      0 => "any"
+      1 | 2 => "{day}"
+      3 | 4 => "-{day}"
+      else => weekdays[@rng.below(7)]
+    })
+  }
+
+  @attempt_edit(
+    name,
+    "CHANGEOVERS {name} {show.shortest} {show.changeover_days.join(" ")}",
+    show,
+    true,
+  )
+}
+
+fn Session.pin(edit self, name: Text) {
+  var show = copy @shows[name]
+  (case, item, lux) = (@any_case(), @any_item(), [30, 30, 40, 50][@rng.below(4)])
+  first = show.first - 1 + @rng.below(show.last - show.first + 2)
+  last = min(first + @rng.below(15), show.last + @rng.below(2))
+  clashes = show.pins.any(pin => {
+    is_rival = pin.case == case or object_of(pin.item) == object_of(item)
+    is_rival and pin.first <= last and first <= pin.last
+  })
+
+  is_listed = show.lists.get(case) is some(listed) and listed.has(item)
+  is_fair = is_listed
+    and show.first <= first
+    and last <= show.last
+    and @suits(item, case, lux)
+    and not clashes
+  show.pins.push(Row { case, first, last, item, lux })
+  @attempt_edit(name, "PIN {name} {case} {item} {date(first)} {date(last)} {lux}", show, is_fair)
+}
+
+fn Session.unpin(edit self, name: Text) {
+  var show = copy @shows[name]
+  (case, first) = (@any_case(), @rng.choice(show.pins)?.first else show.first)
+  show.pins.retain(pin => pin.case != case or pin.first != first)
+  @attempt_edit(name, "UNPIN {name} {case} {date(first)}", show, show.pins != @shows[name].pins)
 }
 
 fn Session.suits(self, item: Str, case: Str, lux: Int) -> Bool {
@@ -235,12 +317,14 @@ fn Session.edit_proposal(edit self) {
       first = @any_day(@model.today, @model.today + 300)
       (show.first, show.last) = (first, first + @rng.below(60))
       line = "MOVE {name} {date(first)} {date(show.last)}"
-      @attempt_edit(name, line, show, first > @model.today)
+      keeps_pins = show.pins.all(pin => first <= pin.first and pin.last <= show.last)
+      @attempt_edit(name, line, show, first > @model.today and keeps_pins)
     }
     1 => @list(name)
     2 => {
       case = @any_case()
       was_listed = show.lists.swap_remove(case) is not none
+      show.pins.retain(pin => pin.case != case)
       @attempt_edit(name, "UNLIST {name} {case}", show, was_listed)
     }
     3 => if @attempt("DROP {name}", copy @model, not show.is_confirmed) {
@@ -251,9 +335,19 @@ fn Session.edit_proposal(edit self) {
   }
 }
 
-// An offer has to fill each case with what's listed for it, and keep the rules.
+fn Row.entries(self, name: Text) -> List<Entry> {
+  List.filled_by(@last - @first + 1, n => Entry {
+    item: @item,
+    day: @first + n,
+    start: @first,
+    lux: @lux,
+    use: :exhibition(name, @case),
+  })
+}
+
+// An offer has to fill each case with what's listed for it, and keep the pins and the rules.
 fn Session.plan(edit self, name: Text) {
-  Show { first, last, lists, is_confirmed, .. } = @shows[name]
+  Show { first, last, lists, is_confirmed, pins, .. } = @shows[name]
   is_taken =
     @model.entries.any(e => e.case() is some(case) and lists.has(case) and first <= e.day <= last)
   can_search = not is_confirmed and not is_taken and first > @model.today and not lists.is_empty()
@@ -264,19 +358,29 @@ fn Session.plan(edit self, name: Text) {
     return
   }
 
-  expect (is_ok(reply) or reply.contains("ERR gaps")) == can_search
+  pinned = pins.flat_map(pin => pin.entries(name))
+  can_keep_pins = pins.all(pin => @suits(pin.item, pin.case, pin.lux))
+    and Model { ..@model, entries: @model.entries + pinned }.keeps_the_rules()
+  expect (is_ok(reply) or reply.contains("ERR gaps")) == (can_search and can_keep_pins)
+  if can_search and not can_keep_pins {
+    @outcomes.push("PLAN {reply.cut(':').0.trim_prefix("ERR ")}")
+  }
 
   number = reply.cut_text("send CONFIRM {name} ").1 else return
-  var entries = List<Entry>()
+  var stints = List<Row>()
   for row in rows_of(reply) {
     [case, from, to, item, level, ..] = row[..] else panic("a short row")
     (start, lux) = (day_of(from), level.to_int() else panic("not a level"))
     expect lists[case].has(item) and @suits(item, case, lux)
-    for day in start..=day_of(to) {
-      entries.push(Entry { item, day, start, lux, use: :exhibition(name, case) })
-    }
+    stints.push(Row { case, first: start, last: day_of(to), item, lux })
   }
 
+  expect pins.all(pin => stints.has(pin))
+  expect stints.all(stint => pins.has(stint) or @shows[name].allows(stint))
+  expect rows_of(reply).map(row => row.last() == "pinned") == stints.map(stint => pins.has(stint))
+  if not pins.is_empty() { @outcomes.push("PLAN pinned") }
+
+  entries = stints.flat_map(stint => stint.entries(name))
   expect entries.size == lists.size * (last - first + 1)
   expect entries.all(entry => first <= entry.day <= last)
   expect Model { ..@model, entries: @model.entries + entries }.keeps_the_rules()
@@ -313,6 +417,8 @@ fn Session.cancel(edit self) {
   edit show = @shows[name]
   if show.first <= @model.today {
     show.last = @model.today
+    show.pins.retain(pin => pin.first <= @model.today)
+    for edit pin in show.pins { pin.last = min(pin.last, @model.today) }
     @outcomes.push("CANCEL closed")
   } else {
     (show.plan, show.is_confirmed) = (none, false)
@@ -356,7 +462,10 @@ fn Session.report(edit self, line: Str) -> List<Text> {
 fn Session.compare_reports(edit self) {
   expect @desk.send("TODAY") == "OK desk {date(@model.today)}, clock {date(@clock())}"
   for object, _ in copy @model.terms { expect @report("DIARY {object}") == @model.diary(object) }
-  if @any_show() is some(name) { expect @report("CALENDAR {name}") == @model.calendar(name) }
+  if @any_show() is some(name) {
+    expect @report("CALENDAR {name}") == @model.calendar(name)
+    expect @report("PINS {name}") == @shows[name].pins.map(pin => pin.text()).sorted()
+  }
 
   asked = @any_item()
   expect @report("LIGHT {asked}")
@@ -367,9 +476,9 @@ fn Session.compare_reports(edit self) {
 
 fn outcomes_of_session(seed: Int) -> List<Text> {
   var session = Session(seed)
-  for step in 0..77 {
+  for step in 0..84 {
     if session.is_clock_far_ahead() and session.rng.below(3) == 0 { session.vouch() }
-    match session.rng.below(21) {
+    match session.rng.below(23) {
       0..=2 => session.show_or_lend()
       3 => session.erase_or_recall()
       4 | 5 => session.set_hours()
@@ -380,6 +489,7 @@ fn outcomes_of_session(seed: Int) -> List<Text> {
       14..=16 => session.confirm()
       17 => session.cancel()
       18 => if session.rng.below(2) == 0 { session.vouch() } else { session.set_clock_ahead() }
+      19 | 20 => if session.any_show() is some(name) { session.constrain(name) }
       else => session.wait()
     }
 
@@ -393,20 +503,23 @@ fn outcomes_of_session(seed: Int) -> List<Text> {
 const wanted_outcomes = """
   CANCEL OK ahead closed date missing
   CASE OK ahead
+  CHANGEOVERS OK ahead confirmed
   CONFIRM OK ahead clash confirmed date light missing reserved stale
   DROP OK ahead confirmed
   ERASE OK ahead missing
   HOURS OK ahead date light
-  LIST OK ahead confirmed light
+  LIST OK ahead clash confirmed light
   LOAN OK ahead clash date light
-  MOVE OK ahead confirmed date
-  PLAN ahead
+  MOVE OK ahead clash confirmed date
+  PIN OK ahead bad clash confirmed date light missing
+  PLAN ahead clash light pinned
   PROPOSE OK ahead
   RECALL OK ahead date missing
   REVISE OK ahead light
   SHOWN OK ahead clash date light
   TODAY OK date
   UNLIST OK ahead confirmed missing
+  UNPIN OK ahead confirmed missing
   """
 
 test "the desk accepts just what the rules allow, and its reports match the model's" {
