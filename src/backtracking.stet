@@ -12,11 +12,11 @@ const max_backtracking_effort = 6_000_000_000
 const effort_per_dead_end = 200
 
 // The ways of searching, in the order that they're tried. The last saves the sturdiest openings for
-// the stints that have to be long.
-table Pass       | may_come_back: Bool {
-  once_each      | false
-  longest_first  | true
-  frailest_first | true
+// the stints that have to be long, and would try everything if it never gave up.
+table Pass       | may_come_back: Bool | skips_tried_ends: Bool {
+  once_each      | false               | true
+  longest_first  | true                | true
+  frailest_first | true                | false
 }
 
 // An opening that the case may show, and the most minutes that it could be lit for. Its twin is the
@@ -150,7 +150,9 @@ fn Board.fill_from(edit self, edit search: Search, day: Int, spare: Int) -> List
 
     Runner { candidate, page, minutes, .. } = search.runners[at]
     search.stints[at] += 1
-    while search.take_end(least.end, reach) is some(end) {
+    var latest = reach
+    while search.take_end(least.end, latest) is some(end) {
+      latest = end - 1
       placement = Placement { days: Stretch { ..rest, end }, candidate, page }
       unused = if may_come_back { 0 } else { minutes - @timetable.minutes(placement.days) }
       if unused > spare { break }
@@ -200,6 +202,11 @@ fn Search.may_try(self, at: Size) -> Bool {
 // Returns the latest end in the range that hasn't been tried after these stints, and marks it
 // tried.
 fn Search.take_end(edit self, earliest: Int, latest: Int) -> Int? {
+  if not @pass.skips_tried_ends {
+    end = try @ends.latest(latest)
+    return if end < earliest { none } else { end }
+  }
+
   edit untried = @untried.get_or_insert_by(@stints, () => copy @ends)
   end = try untried.latest(latest)
   if end < earliest { return none }

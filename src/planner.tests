@@ -223,3 +223,11 @@ test "a case that's all pinned takes no object from those that need one of their
   brief.add_row(90)
   expect planned(brief) == ["a@30 0..90"] + List.filled_by(30, n => "o{n}@30 0..90")
 }
+
+test "a book lasts if its stints can be shared out between its openings in just one way" {
+  var brief = brief_for(120)
+  brief.rules.weekdays = [false; 7]
+  brief.rules.dates = [11, 24, 41, 60, 83].map(day => days.Day(opening_day + day))
+  brief.add_row(60, openings: 2)
+  expect plan(brief).all(rotation => rotation.gaps(brief.span).is_empty())
+}
