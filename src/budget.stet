@@ -100,9 +100,14 @@ pub fn Budget.affordable(self, timetable: Timetable, wanted: Stretch, lux: Int) 
 }
 
 pub fn Budget.can_afford(self, timetable: Timetable, wanted: Stretch, lux: Int) -> Bool {
-  for limit in @limits[@first_limit_in(wanted)..] {
-    lit = limit.days.within(wanted) else break
-    if lux * timetable.minutes(lit) > limit.spare { return false }
+  start = @first_limit_in(wanted)
+
+  // Neighboring limits are alike, so a sample of them usually finds any that's broken.
+  for step in [64, 1] {
+    for at in start..@limits.size by step {
+      lit = @limits[at].days.within(wanted) else break
+      if lux * timetable.minutes(lit) > @limits[at].spare { return false }
+    }
   }
 
   true
