@@ -79,7 +79,8 @@ pub fn State.cancel(edit self, name: Name) {
   claim if succeeds { @keeps_past_of(old self) }
   claim if succeeds and (old self).is_valid() { @is_valid() }
 
-  Exhibition { span, lists, stage, rules } = @exhibition(name)
+  exhibition = @exhibition(name)
+  Exhibition { span, lists, stage, rules } = exhibition
   :confirmed(plan) = stage else refuse(:missing, "{name} isn't confirmed")
   if span.last < @tomorrow { refuse(:date, "{name} has no days left") }
 
@@ -92,12 +93,15 @@ pub fn State.cancel(edit self, name: Name) {
 
   if span.before(@tomorrow) is some(shown) {
     rotations = plan.rotations.map(rotation => rotation.before(@tomorrow))
-    @exhibitions.put(name, Exhibition {
+    closed = Exhibition {
       span: shown,
       lists: lists.map(list => list.before(@tomorrow)),
       rules,
       stage: :confirmed(Plan { ..plan, rotations }),
-    })
+    }
+
+    proof closing_keeps_pins_and_rules(closed, exhibition, @tomorrow)
+    @exhibitions.put(name, closed)
   } else {
     @exhibitions.put(name, Exhibition { span, lists, rules })
   }

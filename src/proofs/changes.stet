@@ -74,6 +74,34 @@ proof fn cancel_keeps_agreement(state: State, was: State, canceled: Name) {
   }
 }
 
+spec fn are_cut(kept: [Stint], earlier: [Stint], tomorrow: Day) -> Bool {
+  (every stint in kept {
+    any whole in earlier { stint.is_part_before(whole, tomorrow) }
+  })
+    and every whole in earlier {
+      whole.span.first >= tomorrow or any stint in kept { stint.is_part_before(whole, tomorrow) }
+    }
+}
+
+spec fn Exhibition.is_closing_of(self, was: Exhibition, tomorrow: Day) -> Bool {
+  :confirmed(plan) = @stage else return false
+  :confirmed(whole) = was.stage else return false
+  was.span.before(tomorrow) == some(@span)
+    and was.span.last >= tomorrow
+    and @rules == was.rules
+    and @lists.size == was.lists.size
+    and plan.rotations.size == whole.rotations.size
+    and (every at, list in @lists { are_cut(list.pins, was.lists[at].pins, tomorrow) })
+    and every at, rotation in plan.rotations {
+      are_cut(rotation.stints, whole.rotations[at].stints, tomorrow)
+    }
+}
+
+proof fn closing_keeps_pins_and_rules(closed: Exhibition, was: Exhibition, tomorrow: Day) {
+  require closed.is_closing_of(was, tomorrow)
+  claim if was.keeps_pins_and_rules(tomorrow) { closed.keeps_pins_and_rules(tomorrow) }
+}
+
 // Whether `objects` has every one that the rotations show during the span.
 spec fn are_all_among(rotations: [Rotation], span: Span, objects: Set<Name>) -> Bool {
   every rotation in rotations {
