@@ -108,16 +108,19 @@ fn Board.hopeful_ends(edit self, case: Size, runners: [Runner]) -> Ends? {
   var hopeful = Ends { last: @whole.end }
   for stretch in slots.stretches {
     var ends: List<Int> = [stretch.end]  // Latest first.
+    var too_far: Int? = none
     for first in reverse stretch.first..stretch.end {
       rest = Stretch { ..stretch, first }
       if not slots.allows(rest) { continue }
       if runners.size > max_exhaustive and not @may_search_harder(case) { return none }
 
       end = ends[ends.partition_point(later => later >= slots.least(rest).end) - 1]
+      if too_far == end { continue }  // Beginning earlier won't help.
+
       if distinct.any(runner => @reach(case, runner, Stretch { first, end }) == end) {
         ends.push(first)
-      } else if ends.last() == end {
-        return none  // Beginning earlier won't help.
+      } else {
+        too_far = end
       }
     }
 
@@ -158,6 +161,8 @@ fn Board.fill_from(edit self, edit search: Search, day: Int, spare: Int) -> List
       if unused > spare { break }
 
       if may_come_back { @reserve(search.case, placement) }
+
+      // allow(may-not-terminate): each call is for a later day of the run.
       later = @fill_from(edit search, end, spare - unused)
       if may_come_back { @unreserve(search.case, placement) }
       if later is some(found) { return found + [placement] }
