@@ -18,6 +18,8 @@ def largest_hopeless_exhibition(desk):
         desk.send(f"CASE case-{n} 30,40,50")
         desk.send(f"LIST hopeless case-{n} " + " ".join(names))
     desk.send("PLAN hopeless", "ERR gaps")
+    desk.send("CHANGEOVERS hopeless 80 any")
+    desk.send("PLAN hopeless", "ERR gaps")
 
 
 def largest_matching(desk, name, first, hours):
@@ -36,6 +38,35 @@ def largest_matching(desk, name, first, hours):
         desk.send(f"LIST {name} case-{n} {name}-{n + 50} {name}-{n}")
         desk.send(f"LIST {name} case-{n + 50} {' '.join(others)} {name}-{n + 50}")
     desk.plan_and_confirm(name)
+
+
+def longest_backtracking(desk):
+    """Ten years and 100 ordinary cases, in which every order fails, but only in the last days."""
+    desk.send(f"PROPOSE orders {day(0)} {day(3652)}")
+    desk.send("CHANGEOVERS orders 2 any")
+    for n in range(100):
+        names = [f"order-{n}-{place}" for place in range(5)]
+        desk.send(f"OBJECT {names[0]} 600 1 30-50")
+        for name in names[1:]:
+            desk.send(f"OBJECT {name} 100000000 1 30-50")
+            for first in range(3620, 3650, 6):
+                desk.send(f"LOAN {name} {day(first)} {day(first)} 0 0 tate")
+        desk.send(f"LIST orders case-{n} " + " ".join(names))
+    desk.send("PLAN orders", "ERR gaps")
+
+
+def most_books_under_rules(desk):
+    """Ten years and 5,000 books, each of which lasts only if its pages are turned early."""
+    desk.send(f"PROPOSE pairs {day(0)} {day(3652)}")
+    desk.send("CHANGEOVERS pairs 900 any")
+    for n in range(100):
+        names = [f"pair-{n}-{place}" for place in range(50)]
+        for name in names:
+            desk.send(f"BOOK {name} 168000 5 30-50 2")
+        desk.send(f"LIST pairs case-{n} " + " ".join(names))
+    desk.send("PLAN pairs")
+    desk.send("LIST pairs case-0 print-0")
+    desk.send("PLAN pairs", "ERR gaps")
 
 
 def largest_book(desk):
@@ -63,6 +94,8 @@ def costliest_ledgers(desk):
 
 with Desk() as desk:
     largest_hopeless_exhibition(desk)
+    longest_backtracking(desk)
+    most_books_under_rules(desk)
     largest_matching(desk, "lit", first=4000, hours=7)
     largest_matching(desk, "dark", first=8000, hours=0)
     largest_book(desk)

@@ -54,6 +54,18 @@ def largest_exhibition(desk):
     return desk.plan_and_confirm("decade")
 
 
+def most_rules_and_pins(desk):
+    """Gives the largest exhibition 1,000 pins, and as many dates as fit on a line."""
+    ruled_out = " ".join(f"-{day(5 * n)}" for n in range(680))
+    desk.send(f"CHANGEOVERS decade 3 any {ruled_out}")
+    for n in range(1000):
+        first = 7 * (n // 2)
+        item = f"book-{n % 100}/{1 + n // 100}"
+        desk.send(f"PIN decade case-{n % 100} {item} {day(first)} {day(first + 1)} 50")
+    desk.send(f"PIN decade case-0 book-0/1 {day(3652)} {day(3652)} 50", "ERR full")
+    return desk.plan_and_confirm("decade")
+
+
 if __name__ == "__main__":
     with Desk() as desk:
         desk.send(f"HOURS {day(0)} 2299-12-31 0,7,7,7,9h30,7,5")
@@ -67,5 +79,12 @@ if __name__ == "__main__":
         assert desk.send("CALENDAR decade") == calendar, "the calendar didn't survive a kill"
         desk.send("CANCEL decade")
         desk.send("DIARY book-0", "OK 0 bookings")
+        calendar = most_rules_and_pins(desk)
+        rules = desk.send("CHANGEOVERS decade", "OK shortest 3, on any -")
+
+    with Desk() as desk:
+        assert desk.send("CALENDAR decade") == calendar, "the pinned calendar didn't survive a kill"
+        assert desk.send("CHANGEOVERS decade") == rules, "the rules didn't survive a kill"
+        desk.send("PINS decade", "OK 1,000 pins")
         desk.server.terminate()
         assert desk.server.wait(30) == 0, "it didn't stop cleanly"
