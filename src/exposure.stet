@@ -47,11 +47,7 @@ pub fn daily_light(bookings: [Booking], opening: Opening, first: Int, end: Int) 
   claim every i in 0..result.size { result[i] == light_on(bookings, opening, first + i) }
 
   var light = List.filled(end - first, 0)
-  for done, booking in bookings {
-    invariant every i in 0..light.size {
-      light[i] == light_on(bookings[..done], opening, first + i)
-    }
-
+  for booking in bookings {
     if booking.lights(opening) { add_doses(edit light, first, booking, opening) }
   }
 

@@ -148,6 +148,5 @@ proof fn moving_up_loses_nothing(
   (end, later_end) = (period_end(first, years), period_end(later, years))
   adds_up(bookings, opening, first, max(first, from), end)
   if end <= later { adds_up(bookings, opening, first, end, later) }
-  adds_up(bookings, opening, first, later, end)
   adds_up(bookings, opening, later, end, later_end)
 }
