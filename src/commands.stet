@@ -61,6 +61,10 @@ pub fn run(edit state: State, command: Command, by_clock: Int) -> Text {
       state.confirm(name, plan)
       return reports.calendar(state, name)
     }
+    :relight(name, case, day, lux) => {
+      state.relight(name, case, day, lux, by_clock)
+      return reports.calendar(state, name)
+    }
     :cancel(name) => {
       state.cancel(name)
       state.check_clock(by_clock)

@@ -103,3 +103,17 @@ pub const eight_weeks_lines: [Str; 7] = [
 ]
 
 pub fn eight_weeks() -> Desk { desk_after(eight_weeks_lines) }
+
+// Its plan shows the rose at 30 lux and then the iris at 50 from 11 April, and on the lectern,
+// psalter/1 at 30 and then psalter/2 at 40 from 6 April.
+pub const two_cases_lines: [Str; 9] = [
+  "HOURS 2030-01-01 2030-12-31 0,10,10,10,10,10,10",
+  "CASE north 20,30,40,50",
+  "CASE lectern 30,40,50",
+  "OBJECT rose 9600 3 30-50",
+  "OBJECT iris 9000 3 30-50",
+  "BOOK psalter 8400 3 30-50 2",
+  "PROPOSE spring 2030-03-04 2030-04-28",
+  "LIST spring north rose iris",
+  "LIST spring lectern psalter",
+]

@@ -191,24 +191,24 @@ pub spec fn are_retimed(bookings: [Booking], earlier: [Booking], span: Span, wee
   }
 }
 
-// Gives up the days from tomorrow on in the bookings that `is_chosen` picks.
-pub fn Ledger.release(edit self, tomorrow: Day, is_chosen: pure fn(Booking) -> Bool) {
+// Gives up the days from `from` on in the bookings that `is_chosen` picks.
+pub fn Ledger.release(edit self, from: Day, is_chosen: pure fn(Booking) -> Bool) {
   claim @has_terms_of(old self)
-  claim has_same_past(@bookings, old @bookings, tomorrow)
+  claim has_same_past(@bookings, old @bookings, from)
 
-  // The other bookings are kept whole, and a chosen one keeps its days up to today.
+  // The other bookings are kept whole, and a chosen one keeps its earlier days.
   claim every was in old @bookings {
     if not is_chosen(was) {
       @bookings.has(was)
-    } else if was.span.first < tomorrow {
-      any booking in @bookings { booking.is_part_before(was, tomorrow) }
+    } else if was.span.first < from {
+      any booking in @bookings { booking.is_part_before(was, from) }
     }
   }
 
   // Nothing else is left, so the chosen days are free again.
   claim every booking in @bookings {
     any was in old @bookings {
-      if is_chosen(was) { booking.is_part_before(was, tomorrow) } else { booking == was }
+      if is_chosen(was) { booking.is_part_before(was, from) } else { booking == was }
     }
   }
 
@@ -216,7 +216,7 @@ pub fn Ledger.release(edit self, tomorrow: Day, is_chosen: pure fn(Booking) -> B
   for booking in @bookings {
     if not is_chosen(booking) {
       kept.push(booking)
-    } else if booking.before(tomorrow) is some(past) {
+    } else if booking.before(from) is some(past) {
       kept.push(past)
     }
   }

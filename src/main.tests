@@ -174,6 +174,7 @@ table saving_line(verb: Verb) -> Str? {
   :unpin       => "UNPIN summer north 2027-08-01"
   :plan        => "PLAN spring"
   :confirm     => "CONFIRM spring 1"
+  :relight     => "RELIGHT autumn south 2027-10-05 40"
   :cancel      => "CANCEL autumn"
   :drop        => "DROP spring"
   :cases or :objects or :diary or :light or :lists or :pins => none
@@ -183,7 +184,8 @@ table saving_line(verb: Verb) -> Str? {
 fn prepare_for_saving_lines() {
   plan_two_exhibitions()
   for setup in [
-    "REVISE rose 10000 1 50",
+    "REVISE rose 10000 1 40-50",
+    "CASE south 40,50",
     "CONFIRM autumn 2",
     "OBJECT lily 5000 1 50",
     "SHOWN lily 2026-01-01 2026-01-01 0 0 hall",

@@ -12,7 +12,7 @@ pub fn State.pin(edit self, name: Name, case: Name, pin: Stint) {
   found = @listed_ledger(proposal.lists[at], pin.item)
   if not proposal.span.covers(pin.span) { refuse(:date, "{name} runs from {proposal.span}") }
 
-  @check_pinned_level(case, pin, found.terms)
+  @check_level(case, pin, found.terms, "its pin")
   proposal.check_is_unpinned(case, pin)
   if proposal.lists.sum(list => list.pins.size) >= max_pins {
     refuse(:full, "an exhibition has {max_pins} pins at most")
@@ -47,14 +47,15 @@ fn State.listed_ledger(self, list: CaseList, item: Item) -> Ledger {
   found
 }
 
-fn State.check_pinned_level(self, case: Name, pin: Stint, terms: Terms) {
-  Stint { item, lux, .. } = pin
+// `source` is what a refusal calls the level's origin.
+fn State.check_level(self, case: Name, stint: Stint, terms: Terms, source: Str) {
+  Stint { item, lux, .. } = stint
   if not @case(case).lamps.has(lux) {
     refuse(:light, "{case} has no level of {lux} lux for {item}")
   }
 
   if not terms.suits(lux) {
-    refuse(:light, "{item} needs {terms.dimmest}-{terms.brightest} lux, and its pin has {lux}")
+    refuse(:light, "{item} needs {terms.dimmest}-{terms.brightest} lux, and {source} has {lux}")
   }
 }
 
@@ -89,7 +90,7 @@ fn State.book_pins(self, name: Name, edit brief: Brief, tomorrow: Day) {
   pinned = brief.cases.map(case => Rotation { case: case.case, stints: case.pins })
   for Rotation { case, stints } in pinned {
     for pin in stints {
-      @check_pinned_level(case, pin, brief.ledgers[pin.item.object].terms)
+      @check_level(case, pin, brief.ledgers[pin.item.object].terms, "its pin")
     }
   }
 

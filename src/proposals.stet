@@ -253,7 +253,7 @@ fn Exhibition.allows(self, stint: Span, pins: [Stint], tomorrow: Day) -> Bool {
 }
 
 // Whether its plan is a new one with a new number, or the one that `was` had for the same proposal.
-// CANCEL may cut a confirmed plan short, so for that only the number is compared.
+// CANCEL and RELIGHT may alter a confirmed plan, so for that only the number is compared.
 fn Exhibition.has_plan_as_shown(self, was: Exhibition?, made_before: Int, made_now: Int) -> Bool {
   plan = @plan() else return true
   if @stage is :planned(_) and made_before < plan.number <= made_now { return true }

@@ -47,6 +47,7 @@ pub type Command =
   | unpin(exhibition: Name, case: Name, first: Day)
   | drop(exhibition: Name)
   | confirm(exhibition: Name, plan: Int)
+  | relight(exhibition: Name, case: Name, day: Day, lux: Lux)
   | cancel(exhibition: Name)
 
 pub table Verb | arguments: Str                          | purpose: Str {
@@ -75,6 +76,7 @@ pub table Verb | arguments: Str                          | purpose: Str {
   plan         | "exhibition"                            | "suggest how to keep the cases filled"
   confirm      | "exhibition plan"                       | "reserve a plan, and print its calendar"
   calendar     | "exhibition"                            | "print the changeover days again"
+  relight      | "exhibition case day lux"               | "set a confirmed stint's level from that day on"
   cancel       | "exhibition"                            | "give up a confirmed exhibition's days after today"
   drop         | "exhibition"                            | "delete a proposal"
   exhibitions  | ""                                      | "list the exhibitions"
@@ -144,6 +146,10 @@ pub fn parse(line: [u8]) -> Request {
       )
     )
     (:calendar, [name]) => :query(:calendar(parse_name(name)))
+    (:relight, [name, case, day, lux]) => {
+      level = parse_number(lux, "a light level", 0, units.max_lux)
+      :command(:relight(parse_name(name), parse_name(case), parse_day(day), level))
+    }
     (:cancel, [name]) => :command(:cancel(parse_name(name)))
     (:drop, [name]) => :command(:drop(parse_name(name)))
     (:exhibitions, []) => :query(:exhibitions)

@@ -27,6 +27,14 @@ pub spec fn Stint.is_part_before(self, whole: Stint, day: Day) -> Bool {
     and @span.last == min(whole.span.last, day - 1)
 }
 
+// Returns the one or two stints that this becomes if it has a new level from `day` on.
+pub fn Stint.relit(self, day: Day, lux: Lux) -> List<Stint> {
+  require @span.has(day)
+
+  rest = Stint { span: Span { first: day, last: @span.last }, item: @item, lux }
+  if @span.before(day) is some(span) { [Stint { ..self, span }, rest] } else { [rest] }
+}
+
 // What one case shows, in order.
 pub data Rotation { case: Name, stints: List<Stint> }
 

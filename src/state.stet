@@ -1,5 +1,5 @@
 // The saved records.
-part proposals, pins, reservations, validity, guarantees, proofs/changes
+part proposals, pins, reservations, relighting, validity, guarantees, proofs/changes
 
 import server/saved_state
 import server/store
