@@ -280,7 +280,13 @@ fn Session.set_changeovers(edit self, name: Text) {
 fn Session.pin(edit self, name: Text) {
   var show = copy @shows[name]
   (case, item, lux) = (@any_case(), @any_item(), [30, 30, 40, 50][@rng.below(4)])
-  first = show.first - 1 + @rng.below(show.last - show.first + 2)
+  var first = show.first - 1 + @rng.below(show.last - show.first + 2)
+
+  // It's often on a day when the item is booked already, so that PLAN has to refuse it.
+  booked =
+    @model.entries.filter(entry => entry.item == item and show.first <= entry.day <= show.last)
+  if @rng.below(2) == 0 and @rng.choice(booked) is some(entry) { first = entry.day }
+
   last = min(first + @rng.below(15), show.last + @rng.below(2))
   clashes = show.pins.any(pin => {
     is_rival = pin.case == case or object_of(pin.item) == object_of(item)
@@ -407,6 +413,47 @@ fn Session.confirm(edit self) {
   }
 }
 
+// It's mostly aimed at a day that an exhibition has, and often at a stint's first.
+fn Session.relight(edit self) {
+  booked = @model.entries.filter(entry => entry.case() is not none)
+  to_come = booked.filter(entry => entry.day >= @model.today)
+  target = @rng.choice(if @rng.below(4) == 0 { booked } else { to_come }) else return
+  :exhibition(holder, _) = target.use else panic("it has a case")
+  name = if @rng.below(8) == 0 { @any_show() else holder } else { holder }
+  (case, lux) = (@any_case(), 20 + 10 * @rng.below(5))
+  day = if @rng.below(3) == 0 { target.start - @rng.below(2) } else { target.day }
+  line = "RELIGHT {name} {case} {date(day)} {lux}"
+  shown = booked.filter(entry => entry.is_in(name) and entry.case() == case)
+  Entry { item, start, lux: was, use, .. } = shown.first_where(entry => entry.day == day) else {
+    _ = @attempt(line, copy @model, false)
+    return
+  }
+
+  if lux == was {
+    if @attempt(line, copy @model, @suits(item, case, lux)) { @outcomes.push("RELIGHT same") }
+    return
+  }
+
+  var next = copy @model
+  for edit entry in next.entries {
+    if entry.use == use and entry.start == start and entry.day >= day {
+      (entry.start, entry.lux) = (day, lux)
+    }
+  }
+
+  last = start + shown.count(entry => entry.start == start) - 1
+  (whole, show) = (Row { case, first: start, last, item, lux: was }, copy @shows[name])
+  keeps_rules = show.allows(Row { ..whole, first: day })
+    and (day == start or show.allows(Row { ..whole, last: day - 1 }))
+  is_to_come = day > @model.today and @is_clock_right()
+  is_fair = @suits(item, case, lux) and is_to_come and keeps_rules and not show.pins.has(whole)
+  if @attempt(line, next, is_fair) {
+    expect @report("CALENDAR {name}") == @model.calendar(name)
+    @outcomes.push(if day == start { "RELIGHT whole" } else { "RELIGHT split" })
+    if lux > was { @outcomes.push("RELIGHT brighter") }
+  }
+}
+
 fn Session.cancel(edit self) {
   name = @rng.choice(@shows.keys()) else return
   var next = copy @model
@@ -434,8 +481,12 @@ fn Session.wait(edit self) {
   @desk.wait_until("{date(@model.today)}")
 }
 
-// The desk keeps to its date until the clock catches up.
-fn Session.set_clock_back(edit self) { @desk.today -= @rng.below(100) }
+// The desk keeps to its date until the clock catches up. A clock that was far ahead may come back
+// to within a week of it, and is then believed.
+fn Session.set_clock_back(edit self) {
+  @desk.today -= @rng.below(100)
+  if not @is_clock_far_ahead() { @model.today = max(@model.today, @clock()) }
+}
 
 fn Session.set_clock_ahead(edit self) {
   step = 5 + @rng.below(8)
@@ -493,6 +544,8 @@ fn outcomes_of_session(seed: Int) -> List<Text> {
       else => session.wait()
     }
 
+    if session.rng.below(4) == 0 { session.relight() }
+
     session.compare_reports()
   }
 
@@ -515,6 +568,7 @@ const wanted_outcomes = """
   PLAN ahead clash light pinned
   PROPOSE OK ahead
   RECALL OK ahead date missing
+  RELIGHT OK ahead brighter clash date light missing same split whole
   REVISE OK ahead light
   SHOWN OK ahead clash date light
   TODAY OK date
