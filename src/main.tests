@@ -5,7 +5,7 @@ import server/scenarios {
   checkpoint, move_clock, power_loss, send_sigterm, set_disk_fault, start, wait, write_bytes,
 }
 import ./days
-import ./helpers { eight_weeks_lines, is_ok, last_line, on }
+import ./helpers { eight_weeks_lines, is_ok, last_line, on, two_cases_lines }
 import ./protocol { Verb }
 
 with scenarios
@@ -555,5 +555,78 @@ test "a PIN or new rules that race with PLAN and CONFIRM are refused, or are in 
     } else {
       expect replies[0].contains("ERR stale:") and is_ok(replies[1]) and not is_ok(calendar)
     }
+  })
+}
+
+// ## RELIGHT
+
+// The iris has 8000 of its 9000 lux-hours reserved, at 50 lux from 11 April.
+fn confirm_two_cases() {
+  for line in two_cases_lines { expect ask(line) == "OK" }
+  for line in ["PLAN spring", "CONFIRM spring 1"] { expect is_ok(ask(line)) }
+}
+
+test "a new level survives a crash, and repeating CONFIRM prints it" {
+  with_server(() => {
+    confirm_two_cases()
+    expect ask("HELP").contains("\n  RELIGHT exhibition case day lux ")
+    calendar = ask("RELIGHT spring north 2030-04-22 30")
+    expect calendar.contains("2030-04-22  Mon  north    set iris to 30 lux\n")
+
+    power_loss()
+    start([])
+    expect ask("CONFIRM spring 1") == calendar
+    expect light_of("iris") == (0, 6_800)
+  })
+}
+
+test "a RELIGHT that's refused for its light leaves the saved records as they were" {
+  with_server(() => {
+    confirm_two_cases()
+    saved = scenarios.stored_rows()
+    expect ask("RELIGHT spring north 2030-04-01 40").starts_with("ERR light: rose")
+    expect scenarios.stored_rows() == saved
+    expect light_of("rose") == (0, 9_600)
+  })
+}
+
+test "whatever fails, a new level is in both the calendar and the ledger, or in neither" {
+  with_server(() => {
+    confirm_two_cases()
+    reply = simulate(() => send("ann", "RELIGHT spring north 2030-04-22 30"))
+
+    was_saved = ask("CALENDAR spring").contains("set iris to 30 lux")
+    expect was_saved or not reply.contains("OK spring is confirmed")
+    expect not was_saved or not reply.contains("wasn't saved")
+    expect light_of("iris") == (0, if was_saved { 6_800 } else { 8_000 })
+  })
+}
+
+test "when a brighter lamp, a loan and longer hours want the same light at once, just one gets it" {
+  with_server(() => {
+    confirm_two_cases()
+    lines = [
+      "RELIGHT spring lectern 2030-04-25 50",
+      "LOAN psalter/2 2030-06-01 2030-06-01 40 10 tate",
+      "HOURS 2030-04-27 2030-04-27 20",
+    ]
+    replies = simulate(only: [], () => tasks.map(lines, line => send(line, line)))
+    expect replies.count(reply => is_ok(reply)) == 1
+    expect replies.count(reply => reply.starts_with("ERR light: psalter/2")) == 2
+    expect light_of("psalter/2") == (0, 8_400)
+  })
+}
+
+test "RELIGHTs that race with CANCEL leave nothing booked" {
+  with_server(() => {
+    confirm_two_cases()
+    lines = [
+      "RELIGHT spring north 2030-04-22 30",
+      "RELIGHT spring north 2030-04-15 40",
+      "CANCEL spring",
+    ]
+    replies = simulate(only: [], () => tasks.map(lines, line => send(line, line)))
+    expect replies.all(reply => is_ok(reply) or reply == "ERR missing: spring isn't confirmed")
+    expect ask("DIARY iris") == "OK 0 bookings"
   })
 }
