@@ -1,9 +1,13 @@
-// Changes the level of a stint that's already confirmed, in its calendar and in its object's
-// ledger.
+// Changes a confirmed stint's level, in its calendar and in its object's ledger.
 part of state
 
 // Sets the level of the stint that the case shows on `day`, from that day to the stint's end.
 pub fn State.relight(edit self, name: Name, case: Name, day: Day, lux: Lux, by_clock: Int) {
+  claim if fails or by_clock < @tomorrow { identical(self, old self) }
+  claim if succeeds and (old self).is_valid() { @is_relit(old self, name, case, day, lux) }
+  claim if succeeds { @keeps_past_of(old self) }
+  claim if succeeds and (old self).is_valid() { @is_valid() }
+
   exhibition = @exhibition(name)
   :confirmed(plan) = exhibition.stage else refuse(:missing, "{name} isn't confirmed")
   at = plan.rotations.find_where(rotation => rotation.case == case)
@@ -25,22 +29,56 @@ pub fn State.relight(edit self, name: Name, case: Name, day: Day, lux: Lux, by_c
   pins = exhibition.lists[at].pins
   if pins.has(stint) { refuse_to_disturb(case, stint.item, stint.span) }
 
-  parts = stint.relit(day, lux)
-  for Stint { span, item, .. } in parts {
+  for Stint { span, item, .. } in stint.relit(day, lux) {
     if not exhibition.allows(span, pins, @tomorrow) {
       refuse(:clash, "a stint of {item} from {span} would break {name}'s changeover rules")
     }
   }
 
   @rebook(name, case, stint, day, lux)
+  spec was = exhibition
   var rotations = plan.rotations
-  rotations[at].stints.replace_range(index, index + 1, parts)
-  @exhibitions.put(name, Exhibition { ..exhibition, stage: :confirmed(Plan { ..plan, rotations }) })
+  rotations[at].relight(index, day, lux)
+  relit = Exhibition { ..exhibition, stage: :confirmed(Plan { ..plan, rotations }) }
+  prove if was.is_well_filled() { relit.is_well_filled() }
+  prove if was.is_well_filled() and was.keeps_pins_and_rules(@tomorrow) {
+    relit.keeps_pins_and_rules(@tomorrow)
+  }
+
+  @exhibitions.put(name, relit)
+  proof if (old self).is_valid() {
+    relight_keeps_agreement(self, old self, name, at, stint, day, lux)
+  }
+}
+
+// Whether all is as it was, but for the level from `day` on of the stint that the case shows then.
+spec fn State.is_relit(self, was: State, name: Name, case: Name, day: Day, lux: Lux) -> Bool {
+  are_others_kept = (every other: Name { other == name or @calendar(other) == was.calendar(other) })
+    and every object: Name {
+      every booking in was.bookings(object) {
+        @bookings(object).has(booking)
+          or (booking.purpose == :exhibition(name, case) and booking.span.has(day))
+      }
+    }
+
+  are_others_kept
+    and @calendar(name).size == was.calendar(name).size
+    and every at, earlier in was.calendar(name) {
+      now = @calendar(name)[at]
+      if earlier.case == case { now.is_relit(earlier, day, lux) } else { now == earlier }
+    }
 }
 
 // Gives up the stint's days from `day` on and books them at the new level, if the object can bear
 // it.
 fn State.rebook(edit self, name: Name, case: Name, stint: Stint, day: Day, lux: Lux) {
+  require stint.span.has(day)
+  claim if fails { identical(self, old self) }
+  claim if succeeds { @differs_in_bookings_of(old self, stint.item.object) }
+  claim if succeeds { @is_rebooked(old self, name, case, stint, day, lux) }
+  claim if succeeds and day >= @tomorrow { @keeps_past_of(old self) }
+  claim if succeeds and (old self).are_hours_followed() { @are_hours_followed() }
+
   span = Span { first: day, last: stint.span.last }
   rest = Booking {
     span,
@@ -51,6 +89,7 @@ fn State.rebook(edit self, name: Name, case: Name, stint: Stint, day: Day, lux: 
   }
 
   @edit_ledger(stint.item.object, (found, tomorrow) => {
+    check_opening(stint.item, found)
     found.release(day, booking => booking.span == stint.span)
     found.book([rest], tomorrow)
   })

@@ -27,9 +27,16 @@ pub spec fn Stint.is_part_before(self, whole: Stint, day: Day) -> Bool {
     and @span.last == min(whole.span.last, day - 1)
 }
 
+pub spec fn Stint.is_rest_of(self, whole: Stint, day: Day, lux: Lux) -> Bool {
+  @item == whole.item and @lux == lux and @span.first == day and @span.last == whole.span.last
+}
+
 // Returns the one or two stints that this becomes if it has a new level from `day` on.
 pub fn Stint.relit(self, day: Day, lux: Lux) -> List<Stint> {
   require @span.has(day)
+  claim result.size == if @span.first < day { 2 } else { 1 }
+  claim result[result.size - 1].is_rest_of(self, day, lux)
+  claim result.size == 1 or result[0].is_part_before(self, day)
 
   rest = Stint { span: Span { first: day, last: @span.last }, item: @item, lux }
   if @span.before(day) is some(span) { [Stint { ..self, span }, rest] } else { [rest] }
@@ -58,6 +65,46 @@ pub fn Rotation.before(self, day: Day) -> Rotation {
     ..self,
     stints: @stints.filter_map(stint => Stint { ..stint, span: try stint.span.before(day) }),
   }
+}
+
+// Gives one stint a new level from `day` on.
+pub fn Rotation.relight(edit self, index: Size, day: Day, lux: Lux) {
+  require index < @stints.size, @stints[index].span.has(day)
+  claim @case == old @case
+  claim every span: Span {
+    if are_exact(old @stints, span.first, span.last + 1) {
+      are_exact(@stints, span.first, span.last + 1)
+        and are_split(@stints, old @stints, (old @stints)[index], day, lux)
+        and @is_relit(old self, day, lux)
+    }
+  }
+
+  @stints.replace_range(index, index + 1, @stints[index].relit(day, lux))
+}
+
+// Whether each day has the item and the level that it had, except that the stint which has `day` is
+// at `lux` from then on.
+pub spec fn Rotation.is_relit(self, earlier: Rotation, day: Day, lux: Lux) -> Bool {
+  @case == earlier.case and every was in earlier.stints {
+    every shown in was.span.first..was.span.last + 1 {
+      level = if was.span.has(day) and shown >= day { lux } else { was.lux }
+      any stint in @stints {
+        stint.span.has(shown) and stint.item == was.item and stint.lux == level
+      }
+    }
+  }
+}
+
+// Whether `stints` is `earlier`, with `whole` replaced by its parts before `day` and from then on.
+pub spec fn are_split(stints: [Stint], earlier: [Stint], whole: Stint, day: Day, lux: Lux) -> Bool {
+  (every was in earlier { was == whole or stints.has(was) })
+    and (whole.span.first == day or any stint in stints { stint.is_part_before(whole, day) })
+    and (any stint in stints { stint.is_rest_of(whole, day, lux) })
+    and every stint in stints {
+      stint.is_part_before(whole, day)
+        or stint.is_rest_of(whole, day, lux)
+        or (earlier.has(stint) and stint != whole)
+    }
 }
 
 // Whether the stints are in order, with one on each day from `first` up to `end` and none outside.

@@ -9,7 +9,7 @@ import ./days { Day, Span, period_end }
 import ./exposure { light_in, light_on }
 import ./ledger { Fault, Ledger, Terms, are_retimed }
 import ./reply { Refusal, refuse }
-import ./rotation { Brief, CaseBrief, Choice, Rotation, Stint, are_exact }
+import ./rotation { Brief, CaseBrief, Choice, Rotation, Stint, are_exact, are_split }
 import ./units { Item, Lux, Minutes, Name, Opening, Pick, Week }
 
 const max_cases = 10_000
