@@ -80,6 +80,20 @@ def largest_book(desk):
     assert len(desk.send("LIGHT atlas")) == 1002
 
 
+def costliest_relight(desk):
+    """Ten years and 60,000 stints, one of a book whose 1,000 openings are then lent until 2299."""
+    desk.send(f"HOURS {day(12000)} {day(15652)} 1")
+    desk.send(f"PROPOSE turns {day(12000)} {day(15652)}")
+    for n in range(100):
+        desk.send(f"BOOK turns-{n} 200 1 30-50 {1000 if n == 0 else 90}")
+        desk.send(f"CASE turns-{n} 30,50")
+        desk.send(f"LIST turns turns-{n} turns-{n}")
+    desk.plan_and_confirm("turns")
+    desk.send("REVISE turns-0 1000000000 100 30-50")
+    desk.send(f"LOAN turns-0 {day(16000)} 2299-12-31 50 7 tate")
+    desk.send(f"RELIGHT turns turns-0 {day(12001)} 50")
+
+
 def costliest_ledgers(desk):
     """The store checks all of these in one go when it compacts, as part of someone's command."""
     for n in range(3):
@@ -99,6 +113,7 @@ with Desk() as desk:
     largest_matching(desk, "lit", first=4000, hours=7)
     largest_matching(desk, "dark", first=8000, hours=0)
     largest_book(desk)
+    costliest_relight(desk)
     costliest_ledgers(desk)
 
 with Desk() as desk:

@@ -54,6 +54,16 @@ def largest_exhibition(desk):
     return desk.plan_and_confirm("decade")
 
 
+def dim_one_day(desk, calendar):
+    """Splits a stint of the largest exhibition, and returns its new calendar."""
+    desk.send(f"RELIGHT decade case-99 {day(3652)} 51", "ERR light")
+    stints = [row.split() for row in desk.send("DIARY book-99")[1:-1]]
+    last = next(last for first, last, _, lux, *_ in reversed(stints) if first != last and lux != "30")
+    relit = desk.send(f"RELIGHT decade case-99 {last} 30")
+    assert len(relit) == len(calendar) + 1, "the calendar didn't gain just one line"
+    return relit
+
+
 def most_rules_and_pins(desk):
     """Gives the largest exhibition 1,000 pins, and as many dates as fit on a line."""
     ruled_out = " ".join(f"-{day(5 * n)}" for n in range(680))
@@ -70,7 +80,7 @@ if __name__ == "__main__":
     with Desk() as desk:
         desk.send(f"HOURS {day(0)} 2299-12-31 0,7,7,7,9h30,7,5")
         desk.send("HOURS 1800-01-01 2299-12-31")
-        calendar = largest_exhibition(desk)
+        calendar = dim_one_day(desk, largest_exhibition(desk))
         desk.send(f"HOURS {day(0)} {day(3652)} 0,7,7,7,9,7,5")
         desk.send(f"HOURS {day(0)} {day(3652)} 24", "ERR light")
         assert subprocess.run(COMMAND, timeout=60).returncode == 3, "a second copy opened the data"
