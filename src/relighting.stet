@@ -69,8 +69,7 @@ spec fn State.is_relit(self, was: State, name: Name, case: Name, day: Day, lux: 
     }
 }
 
-// Gives up the stint's days from `day` on and books them at the new level, if the object can bear
-// it.
+// Books the stint's days from `day` on at the new level, if the object can bear that.
 fn State.rebook(edit self, name: Name, case: Name, stint: Stint, day: Day, lux: Lux) {
   require stint.span.has(day)
   claim if fails { identical(self, old self) }
