@@ -42,8 +42,9 @@ type Board {
 }
 
 // Returns a rotation for each of the brief's cases. It has gaps where nothing was found to show,
-// but never if each case can have an object of its own for the whole run. Nor has a case that a few
-// objects of its own can fill, with a stint each.
+// but never if each case can have an object of its own for the whole run, except that under
+// changeover rules it may miss the page turns for an unevenly worn book with almost no light to
+// spare. Nor has a case that a few objects of its own can fill, with a stint each.
 pub fn plan(brief: Brief) -> List<Rotation> {
   var board = Board(brief)
   board.search()
