@@ -11,6 +11,7 @@ pub fn run(edit state: State, command: Command, by_clock: Int) -> Text {
   claim if succeeds and (old state).is_valid() { state.is_valid() }
   claim if succeeds { state.keeps_all_but_displays_of(old state) }
   claim if succeeds and command is not :erase_display(_, _) { state.keeps_past_of(old state) }
+  claim if succeeds and command is :erase_display(_, _) { state.keeps_promises_of(old state) }
   claim if succeeds { state.tomorrow == max((old state).tomorrow, by_clock) }
   claim state.is_within_a_week_of(old state)
     or (command is :vouch(today) and state.tomorrow == today + 1)

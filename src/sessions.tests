@@ -161,11 +161,14 @@ fn Session.erase_or_recall(edit self) {
   object = object_of(target.item)
   first = if @rng.below(8) == 0 { target.day } else { target.start }
   is_recall = @rng.below(2) == 0
+  has_ended = @model.entries.all(
+    entry => object_of(entry.item) != object or entry.start != first or entry.day <= @model.today
+  )
   var next = copy @model
   next.entries.retain(entry => {
     can_go = match entry.use {
       :display(_) => not is_recall
-      :loan(_) => is_recall and entry.day > @model.today
+      :loan(_) => if is_recall { entry.day > @model.today } else { has_ended }
       :exhibition(_, _) => false
     }
 
@@ -174,7 +177,9 @@ fn Session.erase_or_recall(edit self) {
 
   verb = if is_recall { "RECALL" } else { "ERASE" }
   is_fair = next.entries.size < @model.entries.size and (not is_recall or @is_clock_right())
-  _ = @attempt("{verb} {object} {date(first)}", next, is_fair)
+  if @attempt("{verb} {object} {date(first)}", next, is_fair) and target.use is :loan(_) {
+    @outcomes.push("{verb} loan")
+  }
 }
 
 fn Session.set_lamps(edit self) {
@@ -559,7 +564,7 @@ const wanted_outcomes = """
   CHANGEOVERS OK ahead confirmed
   CONFIRM OK ahead clash confirmed date light missing reserved stale
   DROP OK ahead confirmed
-  ERASE OK ahead missing
+  ERASE OK ahead loan missing
   HOURS OK ahead date light
   LIST OK ahead clash confirmed light
   LOAN OK ahead clash date light
@@ -567,7 +572,7 @@ const wanted_outcomes = """
   PIN OK ahead bad clash confirmed date light missing
   PLAN ahead clash light pinned
   PROPOSE OK ahead
-  RECALL OK ahead date missing
+  RECALL OK ahead date loan missing
   RELIGHT OK ahead brighter clash date light missing same split whole
   REVISE OK ahead light
   SHOWN OK ahead clash date light

@@ -301,6 +301,18 @@ pub fn State.revise(edit self, name: Name, terms: Terms) {
 
 // Only a display that was recorded by hand can be erased, since it may have been mistyped.
 pub fn State.erase_display(edit self, name: Name, first: Day) {
+  claim succeeds == any was in (old self).bookings(name) {
+    was.span.first == first and is_erasable(was, @tomorrow)
+  }
+
+  claim if succeeds { @differs_in_bookings_of(old self, name) }
+  claim if succeeds {
+    (every was in (old self).bookings(name) { was.span.first == first or @bookings(name).has(was) })
+      and every booking in @bookings(name) {
+        booking.span.first != first and (old self).bookings(name).has(booking)
+      }
+  }
+
   claim if succeeds { @keeps_all_but_displays_of(old self) }
   claim if succeeds and (old self).is_valid() { @is_valid() }
 

@@ -171,10 +171,26 @@ pub spec fn State.keeps_past_of(self, was: State) -> Bool { @keeps_days_of(was, 
 // A display that was recorded by hand may have been mistyped, so ERASE can remove one.
 pub spec fn State.keeps_all_but_displays_of(self, was: State) -> Bool { @keeps_days_of(was, true) }
 
+// Only the registrar can know what light a past display or an ended loan really gave.
+spec fn is_erasable(booking: Booking, tomorrow: Day) -> Bool {
+  booking.purpose is :display(_) | :loan(_) and booking.span.last < tomorrow
+}
+
 // Whether every booking is still there, with all of its days.
 pub spec fn State.keeps_bookings_of(self, was: State) -> Bool {
   every object: Name {
     every earlier in was.bookings(object) { @bookings(object).has(earlier) }
+  }
+}
+
+// Whether every exhibition's booking, and every other with a day still to come, is there whole.
+pub spec fn State.keeps_promises_of(self, was: State) -> Bool {
+  every object: Name {
+    every earlier in was.bookings(object) {
+      if earlier.purpose is :exhibition(_, _) or earlier.span.last >= @tomorrow {
+        @bookings(object).has(earlier)
+      }
+    }
   }
 }
 
