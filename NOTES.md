@@ -11,7 +11,7 @@
 4. A confirmed exhibition has one listed object in each of its cases on every day, and no other exhibition has that case.
 5. What I confirm is the plan that I was shown. It's reserved whole or not at all, and survives a crash.
 6. Canceling never erases light that an object has already received.
-7. The desk's date never goes back, and light received up to it is never lost, except by ERASE.
+7. The desk's date never goes back, and light received up to it is never lost, except by ERASE of a past display or an ended loan. ERASE never touches light that's still to come, or an exhibition's.
 8. The desk's date never jumps by more than 7 days unless I vouch for it.
 9. Without pins, if every case can have an object of its own for the whole run, with page turns obeying the changeover rules, PLAN fills them all, except that under changeover rules it may miss the page turns for an unevenly worn book with almost no light to spare.
 10. Every unpinned stint of a confirmed exhibition keeps its changeover rules, except that CANCEL may cut it short.

@@ -9,15 +9,15 @@ import ./units { Name }
 // Returns the reply. `by_clock` is tomorrow's date, going by the machine's clock.
 pub fn run(edit state: State, command: Command, by_clock: Int) -> Text {
   claim if succeeds and (old state).is_valid() { state.is_valid() }
-  claim if succeeds { state.keeps_all_but_displays_of(old state) }
-  claim if succeeds and command is not :erase_display(_, _) { state.keeps_past_of(old state) }
-  claim if succeeds and command is :erase_display(_, _) { state.keeps_promises_of(old state) }
+  claim if succeeds { state.keeps_all_but_erasable_of(old state) }
+  claim if succeeds and command is not :erase(_, _) { state.keeps_past_of(old state) }
+  claim if succeeds and command is :erase(_, _) { state.keeps_promises_of(old state) }
   claim if succeeds { state.tomorrow == max((old state).tomorrow, by_clock) }
   claim state.is_within_a_week_of(old state)
     or (command is :vouch(today) and state.tomorrow == today + 1)
 
   // If the clock has gone back, any booked day may already have passed.
-  claim if succeeds and by_clock < (old state).tomorrow and command is not :erase_display(_, _) {
+  claim if succeeds and by_clock < (old state).tomorrow and command is not :erase(_, _) {
     state.keeps_bookings_of(old state)
   }
 
@@ -38,7 +38,7 @@ pub fn run(edit state: State, command: Command, by_clock: Int) -> Text {
 
       return add_booking(edit state, object, booking)
     }
-    :erase_display(object, first) => state.erase_display(object, first)
+    :erase(object, first) => state.erase(object, first)
     :promise_loan(object, booking) => {
       if booking.span.first < state.tomorrow {
         refuse(:date, "a loan starts tomorrow at the earliest, so record its past days with SHOWN")

@@ -49,7 +49,7 @@ test "an allowance can't be revised to less than what's promised" {
   desk.accept(["REVISE iris 0 100 1"])
 }
 
-test "recalling a loan keeps its days up to today, and only a display can be erased" {
+test "recalling a loan keeps its days up to today, and a loan that's running can't be erased" {
   var desk = desk_after([
     "OBJECT iris 9000 1 30-50",
     "SHOWN iris 2026-06-01 2026-06-01 50 10 hall",

@@ -35,7 +35,7 @@ pub type Command =
   | add_object(name: Name, terms: Terms, openings: Opening)
   | revise(name: Name, terms: Terms)
   | record_display(object: Name, booking: Display)
-  | erase_display(object: Name, first: Day)
+  | erase(object: Name, first: Day)
   | promise_loan(object: Name, booking: Loan)
   | recall_loan(object: Name, first: Day)
   | propose(exhibition: Name, span: Span)
@@ -60,7 +60,7 @@ pub table Verb | arguments: Str                          | purpose: Str {
   objects      | ""                                      | "list the objects"
   shown        | "item first last lux hours place"       | "record a past display"
   loan         | "item first last lux hours borrower"    | "promise a loan"
-  erase        | "object first"                          | "remove a mistaken past display"
+  erase        | "object first"                          | "remove a mistaken past display or ended loan"
   recall       | "object first"                          | "give up a loan's days after today"
   diary        | "object"                                | "list an object's bookings"
   light        | "item"                                  | "total an object's light, for each opening"
@@ -117,7 +117,7 @@ pub fn parse(line: [u8]) -> Request {
         parse_booking(item, parse_span(first, last), lux, hours, :loan(parse_name(borrower)))
       :command(:promise_loan(object, booking))
     }
-    (:erase, [object, first]) => :command(:erase_display(parse_name(object), parse_day(first)))
+    (:erase, [object, first]) => :command(:erase(parse_name(object), parse_day(first)))
     (:recall, [object, first]) => :command(:recall_loan(parse_name(object), parse_day(first)))
     (:diary, [object]) => :query(:diary(parse_name(object)))
     (:light, [item]) => :query(:light(parse_item(item)))

@@ -65,7 +65,7 @@ pub State is saved_state.Stored {
     proved require kept_plans
 
     // These are only proved, since they're about every row.
-    proved require tx.skips_proof or after.keeps_all_but_displays_of(before)
+    proved require tx.skips_proof or after.keeps_all_but_erasable_of(before)
     proved require tx.skips_proof or if before.is_valid() { after.is_valid() }
   }
 }
@@ -299,8 +299,8 @@ pub fn State.revise(edit self, name: Name, terms: Terms) {
   @edit_ledger(name, (found, tomorrow) => found.revise(terms, tomorrow))
 }
 
-// Only a display that was recorded by hand can be erased, since it may have been mistyped.
-pub fn State.erase_display(edit self, name: Name, first: Day) {
+// Removes a past display or an ended loan, so that SHOWN can record what really happened.
+pub fn State.erase(edit self, name: Name, first: Day) {
   claim succeeds == any was in (old self).bookings(name) {
     was.span.first == first and is_erasable(was, @tomorrow)
   }
@@ -313,12 +313,14 @@ pub fn State.erase_display(edit self, name: Name, first: Day) {
       }
   }
 
-  claim if succeeds { @keeps_all_but_displays_of(old self) }
+  claim if succeeds { @keeps_all_but_erasable_of(old self) }
   claim if succeeds and (old self).is_valid() { @is_valid() }
 
-  index = @ledger(name).bookings
-      .find_where(booking => booking.purpose is :display(_) and booking.span.first == first)
-    else refuse(:missing, "no past display of {name} begins on {days.date(first)}")
+  index = @ledger(name).bookings.find_where(
+    booking => booking.span.first == first
+      and booking.span.last < @tomorrow
+      and booking.purpose is not :exhibition(_, _)
+  ) else refuse(:missing, "no past display or ended loan of {name} begins on {days.date(first)}")
   @edit_ledger(name, (found, _) => found.erase(index))
 }
 

@@ -168,8 +168,8 @@ pub spec fn State.is_within_a_week_of(self, was: State) -> Bool {
 // Whether each day that an object has had, up to today, is still on record with the same light.
 pub spec fn State.keeps_past_of(self, was: State) -> Bool { @keeps_days_of(was, false) }
 
-// A display that was recorded by hand may have been mistyped, so ERASE can remove one.
-pub spec fn State.keeps_all_but_displays_of(self, was: State) -> Bool { @keeps_days_of(was, true) }
+// The same, except for what ERASE may remove.
+pub spec fn State.keeps_all_but_erasable_of(self, was: State) -> Bool { @keeps_days_of(was, true) }
 
 // Only the registrar can know what light a past display or an ended loan really gave.
 spec fn is_erasable(booking: Booking, tomorrow: Day) -> Bool {
@@ -194,11 +194,11 @@ pub spec fn State.keeps_promises_of(self, was: State) -> Bool {
   }
 }
 
-spec fn State.keeps_days_of(self, was: State, may_erase_displays: Bool) -> Bool {
+spec fn State.keeps_days_of(self, was: State, may_erase: Bool) -> Bool {
   every object: Name {
     every earlier in was.bookings(object) {
       earlier.span.first >= @tomorrow
-        or (may_erase_displays and earlier.purpose is :display(_))
+        or (may_erase and is_erasable(earlier, @tomorrow))
         or any booking in @bookings(object) { has_past_of(booking, earlier, @tomorrow) }
     }
   }
