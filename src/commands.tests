@@ -32,6 +32,46 @@ test "a booking that would do harm is refused, with the reason" {
   desk.accept(["SHOWN psalter/2 2026-03-02 2026-03-02 50 10 hall"])
 }
 
+test "a late SHOWN that's refused says that it isn't on record, and which booking is next" {
+  var desk = desk_after([
+    "HOURS 2030-01-01 2030-12-31 10",
+    "CASE north 30,50",
+    "OBJECT iris 12000 5 30-50",
+    "PROPOSE e 2030-03-04 2030-03-21",
+    "LIST e north iris",
+    "PLAN e",
+    "CONFIRM e 1",
+    "LOAN iris 2030-02-01 2030-02-10 0 0 carrier",
+    "LOAN iris 2030-06-01 2030-06-06 50 10 tate",
+  ])
+  late = "SHOWN iris 2026-09-01 2026-09-12 50 10 hall"
+  refusal = "ERR light: iris would get 18000 lux-hours from 2026-09-01 to 2031-08-31, and is allowed 12000, so this display isn't on record; the next light to come is exhibition e, case north, from 2030-03-04"
+  expect desk.send(late) == refusal
+  expect desk.rows("LIGHT iris").starts_with("iris 0 12000 ")
+
+  desk.accept(["RELIGHT e north 2030-03-04 30"])
+  expect desk.send(late) == refusal.replace("18000", "14400")
+
+  desk.accept(["RECALL iris 2030-06-01"])
+  expect desk.send(late) == "OK 6000 lux-hours"
+  expect desk.rows("LIGHT iris").lines()[0].ends_with(" 600")
+  expect desk.send("LOAN iris 2030-07-01 2030-07-02 50 10 tate")
+    == "ERR light: iris would get 12400 lux-hours from 2026-09-01 to 2031-08-31, and is allowed 12000"
+}
+
+test "the warning passes over bookings that give that opening no more light" {
+  var desk = desk_after([
+    "BOOK psalter 2000 1 30-50 2",
+    "LOAN psalter/2 2027-01-09 2027-01-11 50 0,0,0,0,0,10,0 tate",  // It's lit only on the 9th.
+    "LOAN psalter/1 2027-02-01 2027-02-01 50 10 met",
+    "LOAN psalter/2 2027-02-02 2027-02-02 0 10 carrier",
+    "LOAN psalter 2027-03-01 2027-03-02 50 10 prado",
+  ])
+  desk.wait_until(each("2027-01-09", "2027-03-01"))
+  expect desk.send("SHOWN psalter/2 2026-12-01 2026-12-02 50 10 hall")
+    == "ERR light: psalter/2 would get 2500 lux-hours from 2026-12-01 to 2027-11-30, and is allowed 2000, so this display isn't on record; the next light to come is loan to prado, from 2027-03-01"
+}
+
 test "an allowance can't be revised to less than what's promised" {
   var desk = desk_after([
     "OBJECT iris 2000 1 30-50",
