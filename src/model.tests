@@ -112,6 +112,25 @@ pub fn Model.light_row(self, item: Str) -> Text {
   "{item} {rounded_up(received)} {rounded_up(reserved)} {period} {used} {terms.allowance - used}"
 }
 
+// Names the booking that first lights the item after today, on any of these days.
+pub fn Model.next_light(self, item: Str, first: Int, last: Int) -> Text? {
+  lit = @entries.filter(entry => {
+    is_shown = entry.item == item or entry.item == object_of(item)
+    is_shown and max(first, @today + 1) <= entry.day <= last and @light(entry) > 0
+  })
+
+  next = try lit.min_by(entry => entry.day)
+  "{next.use.purpose()}, from {date(next.start)}"
+}
+
+fn Use.purpose(self) -> Text {
+  match self {
+    :display(_) => "display in hall"
+    :loan(_) => "loan to tate"
+    :exhibition(name, case) => "exhibition {name}, case {case}"
+  }
+}
+
 // The rows that DIARY has to print.
 pub fn Model.diary(self, object: Str) -> List<Text> {
   entries = @entries.filter(entry => object_of(entry.item) == object).sorted_by(entry => entry.day)
@@ -120,14 +139,8 @@ pub fn Model.diary(self, object: Str) -> List<Text> {
     Entry { item, day, lux, use, .. } = days[0]
     minutes = days.sum(entry => @minutes_of(entry))
     hours = "{minutes / 60}h{(minutes % 60).zero_pad(2)}".trim_suffix("h00")
-    purpose: Text = match use {
-      :display(_) => "display in hall"
-      :loan(_) => "loan to tate"
-      :exhibition(name, case) => "exhibition {name}, case {case}"
-    }
-
     dates = "{date(day)} {date(days[days.size - 1].day)}"
-    rows.push("{dates} {item} {lux} {hours} {rounded_up(lux * minutes)} {purpose}")
+    rows.push("{dates} {item} {lux} {hours} {rounded_up(lux * minutes)} {use.purpose()}")
   }
 
   rows

@@ -77,10 +77,25 @@ fn Session.attempt(edit self, line: Str, next: Model, is_fair: Bool = true) -> B
 
   if is_ok(reply) != (is_fair and next.keeps_the_rules()) { panic("{line} gave {reply}") }
   if is_ok(reply) { @model = next }
+  if verb == "SHOWN" and reply.starts_with("ERR light:") {
+    @expect_warning(reply)
+  } else {
+    expect not reply.contains("on record")
+  }
 
   outcome: Text = if is_ok(reply) { "OK" } else { reply.cut(':').0.trim_prefix("ERR ") }
   @outcomes.push("{verb} {outcome}")
   is_ok(reply)
+}
+
+fn Session.expect_warning(self, reply: Str) {
+  [_, _, item, _, _, _, _, _, first, _, last, ..] = reply.words().list() else panic("a short reply")
+  next = @model.next_light(item, day_of(first), day_of(last.trim_suffix(",")))
+    else panic("no light is to come, yet SHOWN gave {reply}")
+  allowance = @model.terms[object_of(item)].allowance
+  expect reply.ends_with(
+    "allowed {allowance}, so this display isn't on record; the next light to come is {next}"
+  )
 }
 
 fn Session.expect_both_dates(self, reply: Str) {
