@@ -32,7 +32,7 @@
 - The opening hours are the same for every case, and a case is dark outside them. A day with no hours set can't be planned.
 - Confirmed exhibitions follow a change of opening hours, and a loan keeps the hours that it was promised with.
 - HOURS, REVISE, SHOWN, LOAN and RELIGHT are refused if they would put light that's still to come over an allowance. So is a REVISE or a LOAN that leaves a booking to come brighter than its object can bear.
-- A late SHOWN is recorded even if it shows that a finished exhibition went over, so rule 1 is about the light that's still to come. While it's refused for light to come, LIGHT leaves it out and the booking stands.
+- A late SHOWN is recorded even if it shows that a finished exhibition went over, so rule 1 is about the light that's still to come. While it's refused for light to come, LIGHT leaves it out and the booking stands. The refusal says so, and names the earliest booking that gives its item any light after today in its period, with that booking's first day, even if that's past.
 - Every object in a case's list is acceptable, and the list's order only breaks ties.
 - A proposal, a pin or a plan reserves nothing. CONFIRM takes only the latest plan of a proposal that hasn't been edited since, and checks it again. Repeating it only prints the calendar, with any RELIGHT since.
 - Changing a case's lamp levels or an object's dimmest level doesn't affect confirmed exhibitions.

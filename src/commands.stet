@@ -4,7 +4,7 @@ import ./protocol { Command }
 import ./reply { refuse }
 import ./reports
 import ./state { State }
-import ./units { Name }
+import ./units { lux_hours }
 
 // Returns the reply. `by_clock` is tomorrow's date, going by the machine's clock.
 pub fn run(edit state: State, command: Command, by_clock: Int) -> Text {
@@ -36,7 +36,8 @@ pub fn run(edit state: State, command: Command, by_clock: Int) -> Text {
         refuse(:date, "a past display ends today at the latest")
       }
 
-      return add_booking(edit state, object, booking)
+      state.record_display(object, booking)
+      return booked(booking)
     }
     :erase(object, first) => state.erase(object, first)
     :promise_loan(object, booking) => {
@@ -44,7 +45,8 @@ pub fn run(edit state: State, command: Command, by_clock: Int) -> Text {
         refuse(:date, "a loan starts tomorrow at the earliest, so record its past days with SHOWN")
       }
 
-      return add_booking(edit state, object, booking)
+      state.book(object, [booking])
+      return booked(booking)
     }
     :recall_loan(object, first) => {
       state.recall_loan(object, first)
@@ -77,7 +79,4 @@ pub fn run(edit state: State, command: Command, by_clock: Int) -> Text {
   "OK"
 }
 
-fn add_booking(edit state: State, object: Name, booking: Booking) -> Text {
-  state.book(object, [booking])
-  "OK {units.lux_hours(booking.light())} lux-hours"
-}
+fn booked(booking: Booking) -> Text { "OK {lux_hours(booking.light())} lux-hours" }

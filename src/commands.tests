@@ -28,7 +28,7 @@ test "a booking that would do harm is refused, with the reason" {
   expect desk.send("LOAN psalter/1 2027-04-01 2027-04-01 51 1 met")
     == "ERR light: psalter can take 50 lux, and loan to met has 51"
   expect desk.send("SHOWN psalter/2 2026-03-03 2026-03-03 1 0h01 hall")
-    == "ERR light: psalter/2 would get 1001 lux-hours from 2026-03-03 to 2027-03-02, and is allowed 1000"
+    == "ERR light: psalter/2 would get 1001 lux-hours from 2026-03-03 to 2027-03-02, and is allowed 1000, so this display isn't on record; the next light to come is loan to tate, from 2027-03-01"
   desk.accept(["SHOWN psalter/2 2026-03-02 2026-03-02 50 10 hall"])
 }
 

@@ -82,7 +82,7 @@ pub fn total_light(bookings: [Booking], opening: Opening, first: Int, end: Int) 
   total
 }
 
-fn total_dose(booking: Booking, opening: Opening, first: Int, end: Int) -> Int {
+pub fn total_dose(booking: Booking, opening: Opening, first: Int, end: Int) -> Int {
   require first <= end
   claim result == range_list(first, end).sum(day => dose(booking, opening, day))
 

@@ -114,6 +114,13 @@ fn Ledger.fullest_period(self, opening: Opening, tomorrow: Day) -> Period {
     else panic("a period begins tomorrow")
 }
 
+// Returns the earliest booking that gives the opening any light from `first` up to `end`.
+pub fn Ledger.first_to_light(self, opening: Opening, first: Int, end: Int) -> Booking? {
+  require first <= end
+
+  @bookings.first_where(booking => exposure.total_dose(booking, opening, first, end) > 0)
+}
+
 // ## Changes
 
 // Light that has been received stays on the record.

@@ -6,11 +6,11 @@ import server/store
 import ./bookings { Booking }
 import ./changeovers { Changeovers }
 import ./days { Day, Span, period_end }
-import ./exposure { light_in, light_on }
+import ./exposure { Period, light_in, light_on }
 import ./ledger { Fault, Ledger, Terms, are_retimed }
 import ./reply { Refusal, refuse }
 import ./rotation { Brief, CaseBrief, Choice, Rotation, Stint, are_exact, are_split }
-import ./units { Item, Lux, Minutes, Name, Opening, Pick, Week }
+import ./units { Item, Lux, LuxHours, Minutes, Name, Opening, Pick, Week }
 
 const max_cases = 10_000
 const max_objects = 100_000
@@ -291,6 +291,30 @@ pub fn State.book(edit self, name: Name, added: [Booking]) {
   })
 }
 
+// A refusal leaves out light that the object really had, so it warns of the booking that's at risk.
+pub fn State.record_display(edit self, name: Name, display: Booking) {
+  require display.purpose is :display(_)
+  claim if succeeds { @keeps_past_of(old self) and @keeps_bookings_of(old self) }
+  claim if succeeds {
+    is_joined(@bookings(name), (old self).bookings(name), [display])
+  }
+
+  claim if succeeds and (old self).is_valid() { @is_valid() }
+
+  @edit_ledger(name, (found, tomorrow) => {
+    check_opening(Item { object: name, opening: display.opening }, found)
+    found.book([display], tomorrow) catch :overexposed(opening, period, allowance) {
+      next = found.first_to_light(opening, max(period.first, tomorrow), period.end)
+        else panic("only a period with light to come is refused")
+      excess = excess_text(found.item(name, opening), period, allowance)
+      refuse(
+        :light,
+        "{excess}, so this display isn't on record; the next light to come is {next.purpose}, from {days.date(next.span.first)}",
+      )
+    }
+  })
+}
+
 pub fn State.revise(edit self, name: Name, terms: Terms) {
   claim if succeeds { @objects.row(name)?.terms == some(terms) }
   claim if succeeds { @keeps_past_of(old self) }
@@ -361,13 +385,12 @@ fn explain(fault: Fault, name: Name, found: Ledger) -> never {
     )
     :too_bright(booking, brightest) =>
       refuse(:light, "{name} can take {brightest} lux, and {booking.purpose} has {booking.lux}")
-    :overexposed(opening, period, allowance) => {
-      item = found.item(name, opening)
-      total = units.lux_hours(period.light)
-      refuse(
-        :light,
-        "{item} would get {total} lux-hours from {period.dates()}, and is allowed {allowance}",
-      )
-    }
+    :overexposed(opening, period, allowance) =>
+      refuse(:light, excess_text(found.item(name, opening), period, allowance))
   }
+}
+
+fn excess_text(item: Item, period: Period, allowance: LuxHours) -> Text {
+  total = units.lux_hours(period.light)
+  "{item} would get {total} lux-hours from {period.dates()}, and is allowed {allowance}"
 }
