@@ -22,12 +22,14 @@ data Options is cli.Cli {
   data: cli.File?,  // the folder that holds the records (data by default)
 }
 
-fn main() {
+fn main() { run_desk(saved_state.Options {}) }
+
+fn run_desk(saving: saved_state.Options) {
   system.private_file_modes()
   options = cli.read<Options>("light-desk")
   folder: Path = options.data?.path() else "data"
   local = zone.local(system.time_zone())
-  with saved_state.Store = database.open_in(folder) {
+  with saved_state.Store = database.open_in(folder, saving) {
     database.upkeep().run(() => listen(options.port, local))
   }
 }

@@ -631,6 +631,56 @@ test "RELIGHTs that race with CANCEL leave nothing booked" {
   })
 }
 
+// ## Changes that are too large
+
+// Every object has ten years of history, each proposal rules out 600 dates, and spring has plan 3.
+fn prepare_large_records() {
+  prepare_for_saving_lines()
+  for object in ["iris", "rose", "lily"] {
+    expect is_ok(ask("SHOWN {object} 2009-01-01 2018-12-31 50 7 hall"))
+  }
+
+  ruled_out = List.filled_by(600, n => "-{days.date(on("2040-01-01") + n)}").join(" ")
+  for name in ["spring", "summer"] { expect ask("CHANGEOVERS {name} 1 any {ruled_out}") == "OK" }
+  expect is_ok(ask("PLAN spring"))
+}
+
+fn run_with_limit_from_env() -> u8 {
+  most = Env.get("MOST_BYTES")?.to_int() else system.no_limit
+  run_desk(saved_state.Options { max_change_bytes: most }) catch _ { return 1 }
+  0
+}
+
+test "a change that's too large to save gets ERR full, changes nothing, and holds nothing up" {
+  verb = each(Verb.all)
+  line: Str = match verb {
+    :hours => "HOURS 2027-10-01 2027-10-01 7"
+    :confirm => "CONFIRM spring 3"
+    else => saving_line(verb) else return
+  }
+
+  scenarios.run(run_with_limit_from_env, autostart: false, settings: ["--port", "8090"], () => {
+    set_clock("2027-01-08")
+    start([])
+    prepare_large_records()
+    send_sigterm()
+    start(["MOST_BYTES=1024"])
+    if verb is :case | :object | :book | :propose | :drop | :changeovers {
+      expect ask(line) == "OK"  // These write little.
+      return
+    }
+
+    saved = scenarios.stored_rows()
+    expect ask(line).starts_with("ERR full: that change is too large to save")
+    expect scenarios.stored_rows() == saved
+    expect ask("CASE east 50") == "OK"
+
+    send_sigterm()
+    start([])
+    expect is_ok(ask(line))
+  })
+}
+
 // ## Correcting a loan
 
 test "an ended loan can be erased and recorded as it really was, which survives a crash" {

@@ -44,6 +44,25 @@ def change_everything(histories_come_first):
     shutil.rmtree("data")
 
 
+def run_short_of_memory():
+    """The records fit in 300 MB, but a change to all of them doesn't."""
+    with Desk() as desk:
+        plan(desk)
+        add_histories(desk)
+
+    with Desk(STET_MEMORY="300M") as desk:
+        desk.send("CONFIRM e 1", "ERR full: that change is too large to save")
+        desk.send("DIARY o1-1", "OK 1 booking")
+        desk.send("CASE spare 50")
+
+    with Desk() as desk:
+        desk.send("CALENDAR e", "ERR missing")
+        desk.send("CONFIRM e 1")
+
+    shutil.rmtree("data")
+
+
 if __name__ == "__main__":
     change_everything(histories_come_first=True)
     change_everything(histories_come_first=False)
+    run_short_of_memory()

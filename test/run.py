@@ -16,8 +16,11 @@ def day(offset):
 
 
 class Desk:
+    def __init__(self, **settings):
+        self.environment = {**os.environ, **settings}
+
     def __enter__(self):
-        self.server = subprocess.Popen(COMMAND, stdout=subprocess.PIPE)
+        self.server = subprocess.Popen(COMMAND, stdout=subprocess.PIPE, env=self.environment)
         assert self.server.stdout.readline().startswith(b"listening")
         self.stream = socket.create_connection(("127.0.0.1", PORT), timeout=120).makefile("rw")
         return self
