@@ -21,6 +21,7 @@
 14. RELIGHT changes only one stint's level, from the given day on. Every case shows the same item on every day as before.
 15. CALENDAR, DIARY and LIGHT agree on each day's level.
 16. A refused RELIGHT changes nothing.
+17. No change gets `ERR down` merely for its size. One that's too large to save gets `ERR full`, saying why.
 
 ## Other rules
 - Today is the desk's date, and counts as past. SHOWN may include it, and loans, exhibitions and new opening hours start tomorrow at the earliest.

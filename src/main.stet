@@ -22,7 +22,9 @@ data Options is cli.Cli {
   data: cli.File?,  // the folder that holds the records (data by default)
 }
 
-fn main() { run_desk(saved_state.Options {}) }
+fn main() {
+  run_desk(saved_state.Options { max_change_bytes: talk.max_change_gib << 30 })
+}
 
 fn run_desk(saving: saved_state.Options) {
   system.private_file_modes()

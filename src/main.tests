@@ -676,7 +676,7 @@ test "a change that's too large to save gets ERR full, changes nothing, and hold
     expect ask("CASE east 50") == "OK"
 
     send_sigterm()
-    start([])
+    start(["MOST_BYTES=unlimited"])
     expect is_ok(ask(line))
   })
 }

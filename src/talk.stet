@@ -18,6 +18,9 @@ import ./units { Name }
 const max_line_size = 8_192
 const max_thinking_time = 60s
 
+// A change saves every booking of each object that it touches.
+pub const max_change_gib = 1
+
 pub const options: listener.Options = listener.Options {
   idle_timeout: 30m,  // A person is typing, and may stop to think.
   // A command may have to compact the store's journal, which checks many ledgers without a pause.
@@ -44,6 +47,8 @@ pub fn send_goodbye(socket: net.Conn, reason: listener.EndReason) {
   }
 }
 
+const too_large = "ERR full: that change is too large to save"
+
 type Answer { text: Text, is_last: Bool = false }
 
 fn respond(line: [u8], local: Zone) -> Answer {
@@ -54,11 +59,20 @@ fn respond(line: [u8], local: Zone) -> Answer {
       Refusal(refusal) => Answer { text: refusal.reply(), is_last: refusal.reason is :unknown }
       error.Error(failure) => {
         Log.line("can't save a change: {failure}")
-        outcome = if failure.had_no_effect() { "wasn't" } else { "may not have been" }
-        Answer { text: "ERR down: the change {outcome} saved" }
+        Answer { text: explain_unsaved(failure) }
       }
     }
   }
+}
+
+fn explain_unsaved(failure: error.Error) -> Text {
+  if not failure.had_no_effect() { return "ERR down: the change may not have been saved" }
+  if failure.cause is :no_memory { return "{too_large} in the memory that the desk has left" }
+  if failure.status == 413 {
+    return "{too_large}: it would rewrite over {max_change_gib} GiB of bookings and plans"
+  }
+
+  "ERR down: the change wasn't saved"
 }
 
 fn carry_out(request: protocol.Request, local: Zone) -> Answer {
@@ -102,7 +116,18 @@ fn read<T: Copy + Owned>(
 }
 
 // Runs `apply` on a draft of the State, and returns its reply once its edits are on disk. A refusal
-// discards them.
+// discards them. It's isolated so that there's still a reply if it runs out of memory.
 fn change(local: Zone, apply: pure fn(edit State, Int) -> Text fails Refusal uses nothing) -> Text {
-  database.change(rules.no_caller(), (state, tx) => apply(edit state, day_after(tx.now, local)))
+  tasks.isolated(
+    () => database.change(
+      rules.no_caller(),
+      (state, tx) => apply(edit state, day_after(tx.now, local)),
+    )
+  ) catch tasks.StopReport(report) {
+    if report.reason is :panic { panic("a change panicked") }
+
+    cause: error.Cause = if report.reason is :memory { :no_memory } else { :stopped }
+    if report.had_side_effect { fail error.outcome_unknown("it was stopped", cause, :app) }
+    fail error.failed("it was stopped", cause, :app)
+  }
 }
