@@ -79,6 +79,27 @@ test "PLAN leaves a gap in the row on a day that has too few objects" {
   expect last_line(desk.send("PLAN row")).starts_with("ERR gaps:")
 }
 
+test "a book with a loan next year doesn't make PLAN leave another case empty" {
+  count = each(21, 99)
+  var desk = desk_after([
+    "HOURS 2030-01-01 2030-12-31 0,10,10,10,10,10,10",
+    "PROPOSE e 2030-03-04 2030-04-28",
+    "CASE lectern 50",
+    "BOOK psalter 20000 1 50 2",
+    "LOAN psalter/2 2031-03-04 2031-04-12 50 10 tate",
+    "LIST e lectern psalter",
+  ])
+  for n in 1..=count { desk.accept(["CASE c{n} 50", "OBJECT o{n} 50000 1 50"]) }
+  for n in 1..count { desk.accept(["LIST e c{n} o{n + 1} o{n}"]) }
+  desk.accept(["LIST e c{count} o{count}"])
+  rows = desk.rows("PLAN e")
+  for n in 1..=count {
+    expect rows.lines().has("c{n} 03-04 04-28 o{n} 50 24000 install")
+  }
+
+  desk.accept(["CONFIRM e 1"])
+}
+
 // The lines that add an object with just enough light for the weeks, at `weekly` lux-hours each.
 fn just_enough(edit rng: random.Rng, name: Str, weekly: Int, weeks: Int) -> List<Text> {
   needed = weekly * weeks
