@@ -17,11 +17,11 @@ fn Brief.add_object(edit self, name: Name, lasts: Int, openings: Opening = 1) {
   @ledgers[name] = Ledger(terms, openings)
 }
 
-fn Brief.lend(edit self, name: Name, first: Int, end: Int, lux: Lux = 0) {
+fn Brief.lend(edit self, name: Name, first: Int, end: Int, lux: Lux = 0, opening: Opening? = none) {
   span = Span { first: opening_day + first, last: opening_day + end - 1 }
   minutes = List<units.Minutes>.filled(span.size(), 60)
   @ledgers[name].book(
-    [Booking { span, purpose: :loan("tate"), opening: none, lux, minutes }],
+    [Booking { span, purpose: :loan("tate"), opening, lux, minutes }],
     opening_day,
   )
 }
@@ -229,5 +229,42 @@ test "a book lasts if its stints can be shared out between its openings in just 
   brief.rules.weekdays = [false; 7]
   brief.rules.dates = [11, 24, 41, 60, 83].map(day => days.Day(opening_day + day))
   brief.add_row(60, openings: 2)
+  expect plan(brief).all(rotation => rotation.gaps(brief.span).is_empty())
+}
+
+// Makes up page turns that keep the rules, and adds a book that has a tenth more light than they
+// need. It's turned the same way a year later, and perhaps a year earlier, so few others will do.
+fn Brief.add_worn_book(edit self, edit rng: random.Rng, name: Name) {
+  (openings, size, shortest) = (2 + rng.below(5), @span.size(), @rules.shortest)
+  var turns = List<(Opening, Int, Int)>(), shown = List.filled(openings, 0), first = 0
+  while first < size {
+    next = first + shortest + rng.below(size / openings / 2)
+    end = if next > size - shortest { size } else { next }
+    page = if rng.below(4) == 0 { rng.below(openings) } else { turns.size % openings }
+    turns.push((page + 1, first, end))
+    (shown[page], first) = (shown[page] + end - first, end)
+  }
+
+  @add_object(name, (11 * (shown.max() else 0)).ceil_div(10), openings)
+  for shift in [366, -366][..1 + rng.below(2)] {
+    for (opening, from, end) in turns { @lend(name, from + shift, end + shift, 30, opening) }
+  }
+}
+
+test "every case gets an object of its own, whatever books and loans are among them" {
+  set_time_limit(240s)
+  var rng = random.new(each(0..40)), brief = brief_for(40 + rng.below(120))
+  brief.rules.shortest = each(1, 3)
+  count = 1 + rng.below(4)
+  for n in 0..count { brief.add_worn_book(edit rng, "book-{n}") }
+
+  // Each lectern first lists another's book, of which it may show only two openings.
+  for n in 0..count {
+    brief.add_case(["book-{n}"])
+    rival = Choice { object: "book-{(n + 1) % count}", openings: [1, 2] }
+    if count > 1 { brief.cases[n].choices.insert(0, rival) }
+  }
+
+  brief.add_row(900)
   expect plan(brief).all(rotation => rotation.gaps(brief.span).is_empty())
 }
