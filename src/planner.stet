@@ -42,14 +42,21 @@ type Board {
 }
 
 // Returns a rotation for each of the brief's cases. It has gaps where nothing was found to show,
-// but never if each case can have an object of its own for the whole run, except that under
-// changeover rules it may miss the page turns for an unevenly worn book with almost no light to
-// spare. Nor has a case that a few objects of its own can fill, with a stint each.
+// but never if each case can have an object of its own for the whole run, except that it may miss
+// the page turns for a book with almost no light to spare. Nor has a case that a few objects of its
+// own can fill, with a stint each.
 pub fn plan(brief: Brief) -> List<Rotation> {
   var board = Board(brief)
   board.search()
-  if not board.all_gaps().is_empty() { board.match_objects() }
-  for case in 0..board.cases.size { board.refill(case) }
+  if not board.is_filled() {
+    stays = board.stays()
+    board.match_objects(stays.filter(stay => stay.is_found()))
+    for case in 0..board.cases.size { board.refill(case) }
+
+    // This can be the slowest step, so it comes last.
+    if not board.is_filled() { board.match_objects(stays) }
+  }
+
   for case in 0..board.cases.size { board.tidy(case) }
 
   var rotations = List<Rotation>()
@@ -167,33 +174,65 @@ fn Board.all_gaps(self) -> List<(Size, Stretch)> {
   found
 }
 
+fn Board.is_filled(self) -> Bool { @all_gaps().is_empty() }
+
 fn Board.days_filled(self) -> Int {
   @cases.sum(case => case.placements.sum(placement => placement.days.size()))
 }
 
 // ## Matching
 
-// One object's placements, which fill all of a case's days that aren't pinned.
-type Stay { case: Size, candidate: Size, placements: List<Placement> }
+// One object's placements, which fill all of a case's days that aren't pinned. A book has none
+// while it still needs a search of its own.
+type Stay { case: Size, candidate: Size, placements: List<Placement>? }
+
+fn Stay.is_found(self) -> Bool { @placements is not none }
 
 // Gives each case an object of its own for the whole run, if that can be done, and otherwise leaves
-// the board as it is. Different objects share no light, so any such choice will do.
-fn Board.match_objects(edit self) {
+// the board as it is. Different objects share no light, so any such choice will do. A book is only
+// searched once it's chosen, and if it doesn't last, the choice is made again without it.
+fn Board.match_objects(edit self, take stays: List<Stay>) {
+  var by_case = @cases.map(case => case.placements)
+  @replace_placements(@cases.map(_ => List<Placement>()))
+  while @choose_stays(stays) is some(chosen) {
+    if chosen.first_where(at => not stays[at].is_found()) is some(unsearched) {
+      edit stay = stays[unsearched]
+      stay.placements = @plan_alone(stay.case, stay.candidate)
+      if not stay.is_found() { _ = stays.remove(unsearched) }
+      continue
+    }
+
+    for at in chosen {
+      by_case[stays[at].case] = stays[at].placements else panic("all are found")
+    }
+
+    break
+  }
+
+  @replace_placements(by_case)
+}
+
+// Returns a stay for each object that may be able to fill a case by itself.
+fn Board.stays(edit self) -> List<Stay> {
   searched = @cases.map(case => case.placements)
   @replace_placements(@cases.map(_ => List<Placement>()))
 
   var stays = List<Stay>()
   for case in 0..@cases.size {
     for candidate in 0..@cases[case].candidates.size {
-      if @stay(case, candidate) is some(stay) { stays.push(stay) }
+      placements = @stay(case, candidate)
+      if placements is not none or @is_worth_searching(case, candidate) {
+        stays.push(Stay { case, candidate, placements })
+      }
     }
   }
 
-  @replace_placements(@choose_stays(stays) else searched)
+  @replace_placements(searched)
+  stays
 }
 
 // A book may need several runs, since an opening can come back once it has rested.
-fn Board.stay(edit self, case: Size, candidate: Size) -> Stay? {
+fn Board.stay(edit self, case: Size, candidate: Size) -> List<Placement>? {
   var placements = List<Placement>(), day = 0
   while @cases[case].slots.rest_from(day) is some(rest) {
     run = @run(case, candidate, rest)
@@ -203,19 +242,56 @@ fn Board.stay(edit self, case: Size, candidate: Size) -> Stay? {
   }
 
   for placement in placements { @unreserve(case, placement) }
-  if @cases[case].slots.rest_from(day) is none { return Stay { case, candidate, placements } }
+  if @cases[case].slots.rest_from(day) is none { return placements }
 
   // The rules may call for earlier page turns, or another order.
   if @cases[case].candidates[candidate].pages.size == 1 or not @may_search_harder(case) {
     return none
   }
 
-  Stay { case, candidate, placements: try @backtrack(case, [candidate]) }
+  @backtrack(case, [candidate])
 }
 
-// Returns the placements of one stay for each case, with no object in two of them. It's a flow from
-// the cases through their stays to the objects, in which a stay costs its place in the list.
-fn Board.choose_stays(self, stays: [Stay]) -> List<List<Placement>>? {
+// Whether it's a book that's free on all of the case's days, and may have enough light for them.
+fn Board.is_worth_searching(self, case: Size, candidate: Size) -> Bool {
+  Candidate { object, pages, lamps } = @cases[case].candidates[candidate]
+  stretches = @cases[case].slots.stretches
+  pages.size > 1
+    and stretches.all(stretch => @while_free(object, stretch) == stretch)
+    and pages.sum(page => @budgets[page.budget].most_light() / lamps[0])
+      >= stretches.sum(stretch => @timetable.minutes(stretch))
+}
+
+// Plans the case on a board of its own, with just this book, so that no other case or object can
+// get in its way or use up its effort.
+fn Board.plan_alone(self, case: Size, candidate: Size) -> List<Placement>? {
+  Candidate { object, pages, lamps } = @cases[case].candidates[candidate]
+  budgets = pages.map(page => @budgets[page.budget])
+  book = Candidate {
+    object: 0,
+    pages: List.filled_by(pages.size, budget => Page { ..pages[budget], budget }),
+    lamps,
+  }
+
+  effort_per_run = 1 + budgets.sum(budget => budget.size())
+  var alone = Board {
+    timetable: @timetable,
+    whole: @whole,
+    cases: [CasePlan { slots: @cases[case].slots, candidates: [book], effort_per_run }],
+    budgets,
+    is_taken: [@is_taken[object]],
+  }
+
+  alone.search()
+  alone.refill(0)
+  if not alone.is_filled() { return none }
+  alone.cases[0].placements.map(placement => Placement { ..placement, candidate })
+}
+
+// Returns the places of one stay for each case, with no object in two of them. It's a flow from the
+// cases through their stays to the objects, in which a stay costs its place in the list, and one
+// that needs a search comes after the rest.
+fn Board.choose_stays(self, stays: [Stay]) -> List<Size>? {
   first_object = @cases.size
   source = first_object + @is_taken.size
   sink = source + 1
@@ -229,18 +305,17 @@ fn Board.choose_stays(self, stays: [Stay]) -> List<List<Placement>>? {
 
   for object in first_object..source { edges.push((object, sink)) }
 
-  var costs = stays.map(stay => u32(stay.candidate))
+  var costs = stays.map(stay => {
+    offset = if stay.is_found() { 0 } else { @cases[stay.case].candidates.size }
+    u32(offset + stay.candidate)
+  })
+
   costs.grow_to(edges.size, 0)
   network = graph.Network.from_edges(sink + 1, edges) else panic("each edge joins two nodes")
   flow = network.min_cost_flow(source, sink, List.filled(edges.size, u32(1)), costs, @cases.size)
   if flow.total < @cases.size { return none }
 
-  var by_case = @cases.map(_ => List<Placement>())
-  for edge, stay in stays {
-    if flow.edge_flows[edge] > 0 { by_case[stay.case] = stay.placements }
-  }
-
-  by_case
+  List<Size>.filled_by(stays.size, at => at).filter(at => flow.edge_flows[at] > 0)
 }
 
 // ## Filling
