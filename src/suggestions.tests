@@ -100,6 +100,24 @@ test "a book with a loan next year doesn't make PLAN leave another case empty" {
   desk.accept(["CONFIRM e 1"])
 }
 
+test "without rules, PLAN finds the page turns for an unused book with little light to spare" {
+  (book, dates) =
+    each(("1550 1 50 2", "2030-03-06 2030-03-16"), ("1250 1 50 6", "2030-03-07 2030-04-03"))
+  var desk = lectern_with(book, dates)
+  expect last_line(desk.send("PLAN e")) == "OK to reserve this, send CONFIRM e 1"
+  desk.accept(["CONFIRM e 1"])
+}
+
+fn lectern_with(book: Str, dates: Str) -> Desk {
+  desk_after([
+    "HOURS 2030-01-01 2030-12-31 0,0,6,6,6,8,8",
+    "CASE lectern 50",
+    "BOOK psalter {book}",
+    "PROPOSE e {dates}",
+    "LIST e lectern psalter",
+  ])
+}
+
 // The lines that add an object with just enough light for the weeks, at `weekly` lux-hours each.
 fn just_enough(edit rng: random.Rng, name: Str, weekly: Int, weeks: Int) -> List<Text> {
   needed = weekly * weeks
