@@ -1,6 +1,6 @@
 import random
 import ./days
-import ./helpers { Desk, desk_after, gallery, last_line, on }
+import ./helpers { Desk, desk_after, gallery, is_ok, last_line, on }
 
 test "PLAN suggests dimmer lamps, page turns and changes of object, and reserves nothing" {
   var desk = gallery()
@@ -106,6 +106,30 @@ test "without rules, PLAN finds the page turns for an unused book with little li
   var desk = lectern_with(book, dates)
   expect last_line(desk.send("PLAN e")) == "OK to reserve this, send CONFIRM e 1"
   desk.accept(["CONFIRM e 1"])
+}
+
+// Each has up to 15% more light than its weeks need, at 1700 lux-hours a week.
+test "a book that PLAN can make last under rules for short stints also lasts without them" {
+  set_time_limit(480s)
+  var rng = random.new(0), filled = 0
+  for _ in 0..300 {
+    (openings, weeks, first) = (2 + rng.below(7), 2 + rng.below(7), on("2030-03-04") + rng.below(7))
+    book = "{17 * weeks * (100 + rng.below(16)) / openings} 1 50 {openings}"
+    dates = "{days.date(first)} {days.date(first + 7 * weeks - 1)}"
+    var desk = lectern_with(book, dates)
+    if is_ok(desk.send("PLAN e")) {
+      desk.accept(["CONFIRM e 1"])
+      filled += 1
+      continue
+    }
+
+    for rules in ["2 any", "3 any"] {
+      desk.accept(["CHANGEOVERS e {rules}"])
+      if is_ok(desk.send("PLAN e")) { panic("{book} lasts {dates} only under {rules}") }
+    }
+  }
+
+  expect filled >= 200
 }
 
 fn lectern_with(book: Str, dates: Str) -> Desk {
