@@ -74,9 +74,10 @@ fn Board.backtrack(edit self, case: Size, candidates: [Size]) -> List<Placement>
   none
 }
 
-// Without rules or pins, `search` and `stay` do well enough.
+// Without rules, pins or pages to turn, `search` does well enough.
 fn Board.may_search_harder(self, case: Size) -> Bool {
-  @cases[case].slots.is_restricted and @backtracking_effort <= max_backtracking_effort
+  (@cases[case].slots.is_restricted or @cases[case].lists_a_book)
+    and @backtracking_effort <= max_backtracking_effort
 }
 
 fn Board.gives_up(self, search: Search) -> Bool {

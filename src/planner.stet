@@ -22,11 +22,14 @@ type Page { item: Item, budget: Size }
 // An object that one case may show, with the lamp levels that suit both, dimmest first.
 type Candidate { object: Size, pages: List<Page>, lamps: List<Lux> }
 
+fn Candidate.has_pages_to_turn(self) -> Bool { @pages.size > 1 }
+
 type Placement { days: Stretch, candidate: Size, page: Size }
 
 type CasePlan {
   slots: Slots,
   candidates: List<Candidate>,
+  lists_a_book: Bool,
   effort_per_run: Int,
   placements: List<Placement> = [],
 }
@@ -100,6 +103,7 @@ fn Board.new(brief: Brief) -> Board {
     board.cases.push(CasePlan {
       slots: Slots(brief.rules, brief.span, unpinned),
       candidates,
+      lists_a_book: candidates.any(candidate => candidate.has_pages_to_turn()),
       effort_per_run: 1 + limits,
     })
   }
@@ -244,19 +248,18 @@ fn Board.stay(edit self, case: Size, candidate: Size) -> List<Placement>? {
   for placement in placements { @unreserve(case, placement) }
   if @cases[case].slots.rest_from(day) is none { return placements }
 
-  // The rules may call for earlier page turns, or another order.
-  if @cases[case].candidates[candidate].pages.size == 1 or not @may_search_harder(case) {
-    return none
-  }
-
-  @backtrack(case, [candidate])
+  // Rules often call for earlier page turns, or another order. Other books wait for `plan_alone`.
+  is_worth_backtracking = @cases[case].slots.is_restricted
+    and @cases[case].candidates[candidate].has_pages_to_turn()
+    and @may_search_harder(case)
+  if is_worth_backtracking { @backtrack(case, [candidate]) } else { none }
 }
 
 // Whether it's a book that's free on all of the case's days, and may have enough light for them.
 fn Board.is_worth_searching(self, case: Size, candidate: Size) -> Bool {
   Candidate { object, pages, lamps } = @cases[case].candidates[candidate]
   stretches = @cases[case].slots.stretches
-  pages.size > 1
+  @cases[case].candidates[candidate].has_pages_to_turn()
     and stretches.all(stretch => @while_free(object, stretch) == stretch)
     and pages.sum(page => @budgets[page.budget].most_light() / lamps[0])
       >= stretches.sum(stretch => @timetable.minutes(stretch))
@@ -274,18 +277,25 @@ fn Board.plan_alone(self, case: Size, candidate: Size) -> List<Placement>? {
   }
 
   effort_per_run = 1 + budgets.sum(budget => budget.size())
-  var alone = Board {
-    timetable: @timetable,
-    whole: @whole,
-    cases: [CasePlan { slots: @cases[case].slots, candidates: [book], effort_per_run }],
-    budgets,
-    is_taken: [@is_taken[object]],
+
+  // If stints may be very short, a search can spend all of its effort on the last few days.
+  for slots in @cases[case].slots.with_stricter() {
+    var alone = Board {
+      timetable: @timetable,
+      whole: @whole,
+      cases: [CasePlan { slots, candidates: [book], lists_a_book: true, effort_per_run }],
+      budgets,
+      is_taken: [@is_taken[object]],
+    }
+
+    alone.search()
+    alone.refill(0)
+    if alone.is_filled() {
+      return alone.cases[0].placements.map(placement => Placement { ..placement, candidate })
+    }
   }
 
-  alone.search()
-  alone.refill(0)
-  if not alone.is_filled() { return none }
-  alone.cases[0].placements.map(placement => Placement { ..placement, candidate })
+  none
 }
 
 // Returns the places of one stay for each case, with no object in two of them. It's a flow from the

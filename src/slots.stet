@@ -26,6 +26,13 @@ pub fn Slots.new(rules: Changeovers, run: Span, unpinned: [Span]) -> Slots {
   Slots { stretches, is_restricted, shortest: rules.shortest, starts }
 }
 
+// Returns these slots, and then the same without their stints of one day, and of two.
+pub fn Slots.with_stricter(self) -> List<Slots> {
+  var all: List<Slots> = [self]
+  for shortest in @shortest + 1..=3 { all.push(Slots { ..self, is_restricted: true, shortest }) }
+  all
+}
+
 // Returns the next days to fill, from this one up to a pin or the end of the run.
 pub fn Slots.rest_from(self, day: Int) -> Stretch? {
   stretch = try @stretches.get(@stretches.partition_point(earlier => earlier.end <= day))
