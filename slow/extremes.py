@@ -69,6 +69,39 @@ def most_books_under_rules(desk):
     desk.send("PLAN pairs", "ERR gaps")
 
 
+def slowest_plan(desk):
+    """Ten years, in which a case lists 9,000 worn openings, and an object that another prefers."""
+    for n in range(27):
+        desk.send(f"OBJECT vase-{n} 100000000 1 50")
+    desk.send(f"HOURS {day(0)} {day(3652)} 7")
+    desk.send(f"PROPOSE slowest {day(0)} {day(3652)}")
+    desk.send("CHANGEOVERS slowest 1200 any")
+    books = [f"tome-{n}" for n in range(9)]
+    for book in books:
+        desk.send(f"BOOK {book} 600000 10 50 1000")
+        desk.send(f"LOAN {book} {day(3653)} {day(7305)} 20 7 tate")
+    desk.send("LIST slowest case-0 vase-0 vase-1")
+    desk.send(f"LIST slowest case-1 {' '.join(books)} vase-0")
+    desk.send("PLAN slowest")
+
+
+def book_after_hopeless_ones(desk):
+    """One case's 400 books use up the backtracking, and another's needs its frail opening first."""
+    desk.send(f"HOURS {day(4000)} {day(7651)} 7")
+    desk.send(f"PROPOSE late {day(4000)} {day(7651)}")
+    desk.send("CHANGEOVERS late 2 any")
+    books = [f"thin-{n}" for n in range(400)]
+    for book in books:
+        desk.send(f"BOOK {book} 32000 1 50 4")
+    desk.send("BOOK psalter 700000 10 50 2")
+    desk.send(f"LOAN psalter/2 {day(7652)} {day(9630)} 50 7 tate")
+    desk.send(f"LIST late case-0 {' '.join(books)} vase-0")
+    desk.send("LIST late case-1 psalter")
+    for n in range(2, 27):
+        desk.send(f"LIST late case-{n} vase-{min(n + 1, 26)} vase-{n}")
+    desk.send("PLAN late")
+
+
 def largest_book(desk):
     """A thousand openings, all lit for the whole calendar, with the longest rolling period."""
     desk.send("BOOK atlas 1000000000 100 1-100000 1000")
@@ -110,6 +143,8 @@ with Desk() as desk:
     largest_hopeless_exhibition(desk)
     longest_backtracking(desk)
     most_books_under_rules(desk)
+    slowest_plan(desk)
+    book_after_hopeless_ones(desk)
     largest_matching(desk, "lit", first=4000, hours=7)
     largest_matching(desk, "dark", first=8000, hours=0)
     largest_book(desk)
