@@ -1,8 +1,7 @@
 # Notes
 
 ## Open questions
-- Should RELIGHT be exempt from the changeover rules, since it's only the turn of a knob? The ticket makes its two parts stints, and doesn't lift rule 10. So for now a split gets `ERR clash` on a day that isn't allowed, or if either part would be too short.
-- Should RELIGHT be able to change a pinned stint, and its pin with it? The ticket doesn't lift rule 11, so for now that gets `ERR clash`, and a pin's level can be changed only after CANCEL.
+- How little is "almost no light to spare" in rule 9? For now it's less than a tenth more than some rotation needs.
 
 ## Rules that always hold
 1. No confirmed exhibition or promised loan takes an object over its allowance in any rolling period, whatever else is in that period and whatever changes later.
@@ -13,11 +12,11 @@
 6. Canceling never erases light that an object has already received.
 7. The desk's date never goes back, and light received up to it is never lost, except by ERASE of a past display or an ended loan. ERASE never touches light that's still to come, or an exhibition's.
 8. The desk's date never jumps by more than 7 days unless I vouch for it.
-9. Without pins, if every case can have an object of its own for the whole run, with page turns obeying the changeover rules, PLAN fills them all, except that under changeover rules it may miss the page turns for an unevenly worn book with almost no light to spare.
+9. Without pins, if every case can have an object of its own for the whole run, with page turns obeying the changeover rules, PLAN fills them all, whatever books and loans are among them. There are two limits: with or without rules, it may miss the page turns for any book, worn or not, with almost no light to spare, and a PLAN that takes over a minute gets `ERR full`.
 10. Every unpinned stint of a confirmed exhibition keeps its changeover rules, except that CANCEL may cut it short.
 11. A plan that's offered or confirmed has every pin exactly as I gave it.
 12. No pin overexposes an object or puts it in two places.
-13. If a case lists up to five objects, none a book or listed for another case, PLAN fills it whenever that's possible with at most one unpinned stint for each object, each including an open day.
+13. If a case lists up to five objects, none a book or listed for another case, PLAN fills it whenever that's possible with at most one unpinned stint for each object, each including an open day, except that a PLAN that takes over a minute gets `ERR full`.
 14. RELIGHT changes only one stint's level, from the given day on. Every case shows the same item on every day as before.
 15. CALENDAR, DIARY and LIGHT agree on each day's level.
 16. A refused RELIGHT changes nothing.
@@ -44,6 +43,7 @@
 - Setting rules, PIN and UNPIN are edits of a proposal, even if the rules are the same as before.
 - PIN gives the first of these that applies: `missing`, `bad` for a book without an opening, `date`, `light`, `clash`, `full`. It doesn't look at allowances, loans or other exhibitions. PLAN does, and also gets `ERR light` if a pin's level no longer suits the lamps or the object.
 - UNLIST removes its case's pins. LIST can't drop a pinned object or opening, and MOVE can't leave a pinned day outside the run. MOVE shifts neither pins nor the rules' dates.
+- RELIGHT keeps the changeover rules, and doesn't change a pin.
 - RELIGHT gives the first of these that applies: `missing`, `date` for a day outside the run, `light` for the level, `date` for a day up to today or a clock that's behind, `clash` for a pin or the changeover rules, `light` for the allowance. If the stint already has the level, only the first three apply.
 - RELIGHT's levels go with the plan, so after CANCEL makes an exhibition a proposal again, PLAN knows nothing of them.
 - Names are 1 to 64 letters, digits, dots, dashes or underscores. Names and commands may be typed in either case.
