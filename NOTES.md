@@ -1,26 +1,20 @@
 # Notes
 
-## Open questions
-- How little is "almost no light to spare" in rule 9? For now it's less than a tenth more than some rotation needs.
-
 ## Rules that always hold
-1. No confirmed exhibition or promised loan takes an object over its allowance in any rolling period, whatever else is in that period and whatever changes later.
+1. No confirmed exhibition, with or without pins, and no promised loan takes an object over its allowance in any rolling period, whatever else is in that period and whatever changes later.
 2. Each opening of a book keeps its own total.
-3. An object is never in two places on one day.
+3. An object is never in two places on one day, whether or not it's pinned.
 4. A confirmed exhibition has one listed object in each of its cases on every day, and no other exhibition has that case.
-5. What I confirm is the plan that I was shown. It's reserved whole or not at all, and survives a crash.
-6. Canceling never erases light that an object has already received.
-7. The desk's date never goes back, and light received up to it is never lost, except by ERASE of a past display or an ended loan. ERASE never touches light that's still to come, or an exhibition's.
-8. The desk's date never jumps by more than 7 days unless I vouch for it.
-9. Without pins, if every case can have an object of its own for the whole run, with page turns obeying the changeover rules, PLAN fills them all, whatever books and loans are among them. There are two limits: with or without rules, it may miss the page turns for any book, worn or not, with almost no light to spare, and a PLAN that takes over a minute gets `ERR full`.
-10. Every unpinned stint of a confirmed exhibition keeps its changeover rules, except that CANCEL may cut it short.
-11. A plan that's offered or confirmed has every pin exactly as I gave it.
-12. No pin overexposes an object or puts it in two places.
-13. If a case lists up to five objects, none a book or listed for another case, PLAN fills it whenever that's possible with at most one unpinned stint for each object, each including an open day, except that a PLAN that takes over a minute gets `ERR full`.
-14. RELIGHT changes only one stint's level, from the given day on. Every case shows the same item on every day as before.
-15. CALENDAR, DIARY and LIGHT agree on each day's level.
-16. A refused RELIGHT changes nothing.
-17. No change gets `ERR down` merely for its size. One that's too large to save gets `ERR full`, saying why.
+5. A plan that's offered or confirmed has every pin exactly as I gave it. Its other stints keep the changeover rules, except that CANCEL may cut one short.
+6. What I confirm is the plan that I was shown. It's reserved whole or not at all, and survives a crash.
+7. Light that has been received is never lost, by canceling or in any other way, except by ERASE of a past display or an ended loan. ERASE never touches light that's still to come, or an exhibition's.
+8. The desk's date never goes back, and never jumps by more than 7 days unless I vouch for it.
+9. Unless it takes over a minute, and so gets `ERR full`, PLAN keeps two promises:
+   - Without pins, if every case can have an object of its own for the whole run, with page turns obeying the changeover rules, PLAN fills them all, whatever books and loans are among them. But with or without rules, it may miss the page turns for any book, worn or not, with almost no light to spare. That has no percentage, since light that's too little to carry an opening to its next changeover day isn't spare.
+   - If a case lists up to five objects, none a book or listed for another case, PLAN fills it whenever that's possible with at most one unpinned stint for each object, each including an open day.
+10. RELIGHT changes only one stint's level, from the given day on, and changes nothing if it's refused. Every case shows the same item on every day as before.
+11. CALENDAR, DIARY and LIGHT agree on each day's level.
+12. No change gets `ERR down` merely for its size. One that's too large to save gets `ERR full`, saying why.
 
 ## Other rules
 - Today is the desk's date, and counts as past. SHOWN may include it, and loans, exhibitions and new opening hours start tomorrow at the earliest.
