@@ -1,4 +1,5 @@
 import ./helpers { eight_weeks }
+import ./replies { reason_for }
 
 test "CHANGEOVERS replaces the rules, and shows each day once and in order" {
   var desk = eight_weeks()
@@ -29,7 +30,7 @@ test "rules that make no sense are refused" {
     ("winter 7 mon", "missing"),
     ("winter", "missing"),
   ] {
-    expect desk.send("CHANGEOVERS {words}").cut(':').0 == "ERR {reason}"
+    expect reason_for(desk.send("CHANGEOVERS {words}")) == reason
   }
 }
 
@@ -58,16 +59,16 @@ test "the rules outlast other edits, and CANCEL" {
 
 test "PLAN changes objects only on the allowed days" {
   var desk = eight_weeks()
-  expect desk.rows("PLAN spring").contains("north 04-11 04-28 iris")
+  expect desk.abridged("PLAN spring").contains("north 04-11 04-28 iris")
   desk.accept(["CHANGEOVERS spring 1 mon"])
-  expect desk.rows("PLAN spring") == """
+  expect desk.abridged("PLAN spring") == """
     north 03-04 04-07 rose 30 9000 install, dim from 50
     north 04-08 04-28 iris 30 5400 change the object, dim from 50
     OK to reserve this, send CONFIRM spring 2
     """
 
   desk.accept(["REVISE rose 13000 3 30-50", "CHANGEOVERS spring 1 -2030-04-22 2030-04-23 MON mon"])
-  expect desk.rows("PLAN spring") == """
+  expect desk.abridged("PLAN spring") == """
     north 03-04 04-22 rose 30 12600 install, dim from 50
     north 04-23 04-28 iris 50 3000 change the object
     OK to reserve this, send CONFIRM spring 3
@@ -78,7 +79,7 @@ test "a changeover is brought forward to avoid a short last stint, or a day that
   var desk = eight_weeks()
   rules = each("14 mon", "8 mon", "14 any", "1 mon -2030-04-22", "1 mon -2030-04-22 2030-04-22")
   desk.accept(["REVISE rose 13000 3 30-50", "CHANGEOVERS spring {rules}"])
-  expect desk.rows("PLAN spring") == """
+  expect desk.abridged("PLAN spring") == """
     north 03-04 04-14 rose 30 10800 install, dim from 50
     north 04-15 04-28 iris 50 6000 change the object
     OK to reserve this, send CONFIRM spring 1
@@ -88,7 +89,7 @@ test "a changeover is brought forward to avoid a short last stint, or a day that
 test "days that can't be filled within the rules are empty, and PLAN suggests easing them" {
   var desk = eight_weeks()
   desk.accept(["CHANGEOVERS spring 1 2030-04-15"])
-  expect desk.rows("PLAN spring") == """
+  expect desk.abridged("PLAN spring") == """
     north 03-04 04-10 rose 30 9600 install, dim from 50
     north 04-11 04-14 - - - EMPTY
     north 04-15 04-28 iris 50 6000 install
@@ -104,14 +105,14 @@ test "an object stays as long as it can if nothing could follow it" {
     "LIST spring north rose",
     "CHANGEOVERS spring 14 mon",
   ])
-  expect desk.rows("PLAN spring").lines()[..2]
+  expect desk.abridged("PLAN spring").lines()[..2]
     == ["north 03-04 04-04 rose 30 9600 install, dim from 50", "north 04-05 04-28 - - - EMPTY"]
 }
 
 test "a stint may be shorter than the shortest if it fills the whole run" {
   var desk = eight_weeks()
   desk.accept(["REVISE rose 14400 3 30-50", "CHANGEOVERS spring 100 {each("mon", "-2030-03-04")}"])
-  expect desk.rows("PLAN spring") == """
+  expect desk.abridged("PLAN spring") == """
     north 03-04 04-28 rose 30 14400 install, dim from 50
     OK to reserve this, send CONFIRM spring 1
     """
@@ -120,7 +121,7 @@ test "a stint may be shorter than the shortest if it fills the whole run" {
 test "page turns obey the rules" {
   var desk = eight_weeks()
   desk.accept(["LIST spring north psalter", "CHANGEOVERS spring 14 mon"])
-  expect desk.rows("PLAN spring") == """
+  expect desk.abridged("PLAN spring") == """
     north 03-04 03-17 psalter/1 30 3600 install, dim from 50
     north 03-18 03-31 psalter/2 30 3600 turn the page, dim from 50
     north 04-01 04-14 psalter/3 30 3600 turn the page, dim from 50

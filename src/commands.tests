@@ -1,5 +1,6 @@
 import random
 import ./helpers { desk_after, gallery }
+import ./replies { reason_for }
 
 test "displays and loans go in an object's diary, in order" {
   var desk = desk_after(["BOOK psalter 9000 3 30-50 12", "OBJECT iris 15000 5 50"])
@@ -47,14 +48,14 @@ test "a late SHOWN that's refused says that it isn't on record, and which bookin
   late = "SHOWN iris 2026-09-01 2026-09-12 50 10 hall"
   refusal = "ERR light: iris would get 18000 lux-hours from 2026-09-01 to 2031-08-31, and is allowed 12000, so this display isn't on record; the next light to come is exhibition e, case north, from 2030-03-04"
   expect desk.send(late) == refusal
-  expect desk.rows("LIGHT iris").starts_with("iris 0 12000 ")
+  expect desk.light_of("iris") == [(0, 12_000)]
 
   desk.accept(["RELIGHT e north 2030-03-04 30"])
   expect desk.send(late) == refusal.replace("18000", "14400")
 
   desk.accept(["RECALL iris 2030-06-01"])
   expect desk.send(late) == "OK 6000 lux-hours"
-  expect desk.rows("LIGHT iris").lines()[0].ends_with(" 600")
+  expect desk.abridged("LIGHT iris").lines()[0].ends_with(" 600")
   expect desk.send("LOAN iris 2030-07-01 2030-07-02 50 10 tate")
     == "ERR light: iris would get 12400 lux-hours from 2026-09-01 to 2031-08-31, and is allowed 12000"
 }
@@ -131,7 +132,7 @@ test "a malformed or impossible request is refused" {
     ("SHOWN iris 2027-01-08 2027-01-09 50 8 hall", "date"),
     ("LOAN iris 2027-01-08 2027-01-09 50 8 tate", "date"),
   ] {
-    expect desk.send(line).cut(':').0 == "ERR {reason}"
+    expect reason_for(desk.send(line)) == reason
   }
 }
 

@@ -3,6 +3,7 @@ import server/saved_state
 import ./commands
 import ./days { Day }
 import ./protocol
+import ./replies { abridged, is_ok, totals_in }
 import ./reports
 import ./state { State }
 import ./suggestions
@@ -39,15 +40,9 @@ fn Desk.save_new_date(edit self) {
   @state.catch_up(@today + 1) catch refusal { panic("{refusal.reply()}") }
 }
 
-pub fn last_line(reply: Str) -> Text { reply.lines().last() else panic("the reply is empty") }
+pub fn Desk.abridged(edit self, line: Str) -> Text { abridged(@send(line)) }
 
-pub fn is_ok(reply: Str) -> Bool { last_line(reply).starts_with("OK") }
-
-// The reply without its headings, the year 2030 or the spaces that line up its columns.
-pub fn Desk.rows(edit self, line: Str) -> Text {
-  lines = @send(line).replace("2030-", "").lines().map(row => row.words().list().join(" "))
-  lines[min(1, lines.size - 1)..].join("\n")
-}
+pub fn Desk.light_of(edit self, item: Str) -> List<(Int, Int)> { totals_in(@send("LIGHT {item}")) }
 
 // Returns the name of a rule of `State.rules` that the change breaks.
 pub fn broken_rule(before: State, after: State) -> Text? {

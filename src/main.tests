@@ -5,8 +5,9 @@ import server/scenarios {
   checkpoint, move_clock, power_loss, send_sigterm, set_disk_fault, start, wait, write_bytes,
 }
 import ./days
-import ./helpers { eight_weeks_lines, is_ok, last_line, on, two_cases_lines }
+import ./helpers { eight_weeks_lines, on, two_cases_lines }
 import ./protocol { Verb }
+import ./replies { is_ok, last_line, totals_in }
 
 with scenarios
 
@@ -341,12 +342,7 @@ fn ask(line: Str) -> Text {
   reply
 }
 
-// The lux-hours that LIGHT says an object has received, and has reserved.
-fn light_of(object: Str) -> (Int, Int) {
-  [_, received, reserved, ..] =
-    ask("LIGHT {object}").lines()[1].words().list() else panic("a short row")
-  (received.to_int() else panic("not a total"), reserved.to_int() else panic("not a total"))
-}
+fn light_of(item: Str) -> List<(Int, Int)> { totals_in(ask("LIGHT {item}")) }
 
 test "light that's received while nobody sends a command is kept when the clock is set back" {
   with_server(() => {
@@ -355,14 +351,14 @@ test "light that's received while nobody sends a command is kept when the clock 
     set_clock("2027-02-21")
     for _ in 0..2 {
       expect ask("CANCEL spring").starts_with("ERR date:")
-      expect light_of("rose") == (6_300, 11_700)
+      expect light_of("rose") == [(6_300, 11_700)]
       power_loss()
       start([])
     }
 
     set_clock("2027-03-21")
     expect ask("CANCEL spring") == "OK spring closes today"
-    expect light_of("rose") == (6_300, 0)
+    expect light_of("rose") == [(6_300, 0)]
   })
 }
 
@@ -374,7 +370,7 @@ test "a clock that's years ahead doesn't move the desk's date" {
     for _ in 0..2 {
       expect ask("CASE south 50").starts_with("ERR date:")
       expect ask("TODAY") == "OK desk 2027-01-08, clock 2037-01-08"
-      expect light_of("rose") == (0, 18_000)
+      expect light_of("rose") == [(0, 18_000)]
       send_sigterm()
       start([])
     }
@@ -427,7 +423,7 @@ test "a CANCEL that races with TODAY is refused or keeps the light, and never go
     replies = simulate(only: [], () => tasks.map(lines, line => send(line, line)))
     expect replies[1..].all(reply => reply == "OK desk 2027-03-21, clock 2027-03-21")
     expect replies[0] == "OK spring closes today" or replies[0].starts_with("ERR date:")
-    expect light_of("rose") == (6_300, if is_ok(replies[0]) { 0 } else { 11_700 })
+    expect light_of("rose") == [(6_300, if is_ok(replies[0]) { 0 } else { 11_700 })]
   })
 }
 
@@ -471,7 +467,7 @@ test "the desk's date follows the clock by up to a week, and never goes back" (
       power_loss()
       set_clock("2026-01-01")
       start([])
-      expect light_of("meter") == (days_passed, 365 - days_passed)
+      expect light_of("meter") == [(days_passed, 365 - days_passed)]
     }
   })
 }
@@ -482,12 +478,12 @@ test "reports go by the saved date while the disk is full, and the new one is sa
     expect is_ok(ask("LOAN iris 2027-01-09 2027-01-10 50 2 tate"))
     set_disk_fault(:full)
     set_clock("2027-01-09")
-    expect light_of("iris") == (0, 200)
+    expect light_of("iris") == [(0, 200)]
 
     set_disk_fault(:ok)
     wait(1h)
     set_clock("2027-01-08")
-    expect light_of("iris") == (100, 100)
+    expect light_of("iris") == [(100, 100)]
   })
 }
 
@@ -502,7 +498,7 @@ test "whatever fails, light that LIGHT has shown as received stays received" {
       reply
     })
 
-    if reply.contains("iris  100 ") { expect light_of("iris") == (100, 100) }
+    if reply.contains("iris  100 ") { expect light_of("iris") == [(100, 100)] }
   })
 }
 
@@ -526,7 +522,7 @@ test "a plan is made around a pin, and the rules and the pin survive a crash and
         2030-04-29  Mon  north  remove rose
       OK spring is confirmed, with 4 changeover days
       """
-    expect light_of("iris") == (0, 5_800)
+    expect light_of("iris") == [(0, 5_800)]
 
     power_loss()
     start([])
@@ -576,7 +572,7 @@ test "a new level survives a crash, and repeating CONFIRM prints it" {
     power_loss()
     start([])
     expect ask("CONFIRM spring 1") == calendar
-    expect light_of("iris") == (0, 6_800)
+    expect light_of("iris") == [(0, 6_800)]
   })
 }
 
@@ -586,7 +582,7 @@ test "a RELIGHT that's refused for its light leaves the saved records as they we
     saved = scenarios.stored_rows()
     expect ask("RELIGHT spring north 2030-04-01 40").starts_with("ERR light: rose")
     expect scenarios.stored_rows() == saved
-    expect light_of("rose") == (0, 9_600)
+    expect light_of("rose") == [(0, 9_600)]
   })
 }
 
@@ -598,7 +594,7 @@ test "whatever fails, a new level is in both the calendar and the ledger, or in 
     was_saved = ask("CALENDAR spring").contains("set iris to 30 lux")
     expect was_saved or not reply.contains("OK spring is confirmed")
     expect not was_saved or not reply.contains("wasn't saved")
-    expect light_of("iris") == (0, if was_saved { 6_800 } else { 8_000 })
+    expect light_of("iris") == [(0, if was_saved { 6_800 } else { 8_000 })]
   })
 }
 
@@ -613,7 +609,7 @@ test "when a brighter lamp, a loan and longer hours want the same light at once,
     replies = simulate(only: [], () => tasks.map(lines, line => send(line, line)))
     expect replies.count(reply => is_ok(reply)) == 1
     expect replies.count(reply => reply.starts_with("ERR light: psalter/2")) == 2
-    expect light_of("psalter/2") == (0, 8_400)
+    expect light_of("psalter/2") == [(0, 8_400)]
   })
 }
 
@@ -695,7 +691,7 @@ test "an ended loan can be erased and recorded as it really was, which survives 
 
     power_loss()
     start([])
-    expect light_of("iris") == (700, 0)
+    expect light_of("iris") == [(700, 0)]
     expect ask("LIGHT iris").lines()[1].ends_with(" 300")
     expect ask("LOAN iris 2030-01-01 2030-01-01 50 13 louvre").starts_with("ERR light:")
     expect ask("LOAN iris 2030-01-01 2030-01-01 50 6 louvre") == "OK 300 lux-hours"
@@ -721,10 +717,10 @@ test "a loan that's running has to be recalled before it's erased, and a stint c
 
     set_clock("2027-01-10")
     expect ask("ERASE iris 2027-01-09").starts_with("ERR missing:")
-    expect light_of("iris") == (700, 700)
+    expect light_of("iris") == [(700, 700)]
     for verb in ["RECALL", "ERASE"] { expect ask("{verb} iris 2027-01-09") == "OK" }
-    expect light_of("iris") == (0, 0)
+    expect light_of("iris") == [(0, 0)]
     expect ask("ERASE rose 2027-01-09").starts_with("ERR missing:")
-    expect light_of("rose") == (350, 0)
+    expect light_of("rose") == [(350, 0)]
   })
 }

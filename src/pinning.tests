@@ -1,5 +1,6 @@
 import ./days { date }
 import ./helpers { Desk, eight_weeks, on }
+import ./replies { number_in, reason_for, rows_of }
 
 fn with_iris_pinned() -> Desk {
   var desk = eight_weeks()
@@ -27,10 +28,10 @@ test "PINS lists the pins by case and date, and UNPIN and UNLIST remove just the
     """
 
   expect desk.send("UNPIN spring east 2030-03-04") == "OK"
-  expect desk.rows("PINS spring")
+  expect desk.abridged("PINS spring")
     == "east 03-07 04-28 iris 30\nnorth 03-04 03-06 iris 50\nOK 2 pins"
   desk.accept(["UNLIST spring east", "LIST spring east iris"])
-  expect desk.rows("PINS spring") == "north 03-04 03-06 iris 50\nOK 1 pin"
+  expect desk.abridged("PINS spring") == "north 03-04 03-06 iris 50\nOK 1 pin"
   desk.accept(["UNPIN spring north 2030-03-04"])
   expect desk.send("PINS spring") == "OK 0 pins"
 }
@@ -73,7 +74,7 @@ test "a pin that makes no sense is refused, and so is an edit that would strand 
     ("UNPIN spring east 2030-03-04", "missing"),
     ("PINS winter", "missing"),
   ] {
-    expect desk.send(line).cut(':').0 == "ERR {reason}"
+    expect reason_for(desk.send(line)) == reason
   }
 }
 
@@ -106,7 +107,7 @@ test "when CANCEL closes an exhibition, its pins are cut short" {
   ])
   desk.wait_until("2030-03-11")
   expect desk.send("CANCEL spring") == "OK spring closes today"
-  expect desk.rows("PINS spring")
+  expect desk.abridged("PINS spring")
     == "north 03-04 03-06 iris 50\nnorth 03-11 03-11 rose 30\nOK 2 pins"
 }
 
@@ -118,13 +119,13 @@ test "a run that's all pinned is planned as it was given, whatever the rules" {
     "PIN spring north rose 2030-03-21 2030-04-10 30",
     "PIN spring north iris 2030-04-11 2030-04-28 30",
   ])
-  expect desk.rows("PLAN spring") == """
+  expect desk.abridged("PLAN spring") == """
     north 03-04 03-20 rose 30 4200 install, dim from 50, pinned
     north 03-21 04-10 rose 30 5400 leave in place, dim from 50, pinned
     north 04-11 04-28 iris 30 4800 change the object, dim from 50, pinned
     OK to reserve this, send CONFIRM spring 1
     """
-  expect desk.rows("CONFIRM spring 1") == """
+  expect desk.abridged("CONFIRM spring 1") == """
     03-04 Mon north install rose at 30 lux
     04-11 Thu north replace rose with iris at 30 lux
     04-29 Mon north remove iris
@@ -140,7 +141,7 @@ test "a stint may begin on the day after a pin, and be short if it fills the day
     "LIST spring north psalter iris",
     "PIN spring north psalter/1 2030-03-09 2030-03-13 30",
   ])
-  expect desk.rows("PLAN spring") == """
+  expect desk.abridged("PLAN spring") == """
     north 03-02 03-03 psalter/1 50 1000 install
     north 03-04 03-06 iris 50 1000 change the object, pinned
     north 03-07 03-08 psalter/1 50 1000 change the object
@@ -158,17 +159,14 @@ test "a pin's light is counted, even against an earlier stint in another case" {
     "LIST spring east psalter iris",
     "PIN spring east iris 2030-04-22 2030-04-28 50",
   ])
-  rows = desk.rows("PLAN spring").lines().map(row => "{row}")
-  expect rows
-      .filter(row => row.contains(" iris "))
-      .sum(row => row.words().get(5)?.to_int() else panic("no light"))
-    == 6_000
-  expect rows[rows.size - 1].ends_with("change the dates, or ease the rules or pins")
+  reply = desk.send("PLAN spring")
+  expect rows_of(reply).filter(row => row[3] == "iris").sum(row => number_in(row[5])) == 6_000
+  expect reply.ends_with("change the dates, or ease the rules or pins")
 }
 
 test "a pin reserves nothing, and PLAN names its object if it can no longer be kept" {
   var desk = with_iris_pinned()
-  expect desk.rows("LIGHT iris").starts_with("iris 0 0 ")
+  expect desk.light_of("iris") == [(0, 0)]
   desk.accept(["PLAN spring", "LOAN iris 2030-03-05 2030-03-05 0 0 away"])
   for line in ["PLAN spring", "CONFIRM spring 1"] {
     expect desk.send(line).starts_with("ERR clash: iris would be in two places on 2030-03-05")

@@ -1,4 +1,5 @@
-import ./helpers { Desk, desk_after, last_line, on, two_cases_lines }
+import ./helpers { Desk, desk_after, on, two_cases_lines }
+import ./replies { last_line, reason_for }
 
 const dim_the_iris = "RELIGHT spring north 2030-04-22 30"
 
@@ -9,18 +10,12 @@ fn confirmed_after(edits: [Str]) -> Desk {
   desk
 }
 
-// The lux-hours that LIGHT shows as reserved, for each opening.
-fn Desk.reserved(edit self, object: Str) -> List<Int> {
-  rows = @rows("LIGHT {object}").lines()
-  rows[..rows.size - 1].map(row => row.words().get(2)?.to_int() else panic("not a total"))
-}
-
 test "from its first day, the whole stint takes the new level" {
   var desk = confirmed_after([])
   calendar = desk.send("CALENDAR spring")
   expect desk.send("RELIGHT spring north 2030-04-11 40")
     == calendar.replace("replace rose with iris at 50 lux", "replace rose with iris at 40 lux")
-  expect desk.reserved("iris") == [6_400] and desk.reserved("rose") == [9_600]
+  expect desk.light_of("iris") == [(0, 6_400)] and desk.light_of("rose") == [(0, 9_600)]
 }
 
 test "from a later day it becomes two stints, and repeating CONFIRM undoes nothing" {
@@ -39,7 +34,7 @@ test "from a later day it becomes two stints, and repeating CONFIRM undoes nothi
       """
   }
 
-  expect desk.rows("DIARY iris") == """
+  expect desk.abridged("DIARY iris") == """
     04-11 04-21 iris 50 100 5000 exhibition spring, case north
     04-22 04-28 iris 30 60 1800 exhibition spring, case north
     OK 2 bookings
@@ -50,18 +45,18 @@ test "a new level ends with its stint, and stints are never joined" {
   var desk = confirmed_after([])
   calendar = desk.send("CALENDAR spring")
   desk.accept([dim_the_iris, "RELIGHT spring north 2030-04-11 40"])
-  expect desk.reserved("iris") == [5_800]
+  expect desk.light_of("iris") == [(0, 5_800)]
   expect desk.send("RELIGHT spring north 2030-04-22 40")
     == calendar.replace("iris at 50 lux", "iris at 40 lux")
-  expect desk.reserved("iris") == [6_400]
+  expect desk.light_of("iris") == [(0, 6_400)]
   expect last_line(desk.send("DIARY iris")) == "OK 2 bookings"
 }
 
 test "only the opening that's shown is relit" {
   var desk = confirmed_after([])
-  expect desk.rows("RELIGHT spring lectern 2030-04-16 30")
+  expect desk.abridged("RELIGHT spring lectern 2030-04-16 30")
     .contains("\n04-16 Tue lectern set psalter/2 to 30 lux\n")
-  expect desk.reserved("psalter") == [8_400, 6_800]
+  expect desk.light_of("psalter") == [(0, 8_400), (0, 6_800)]
 }
 
 test "freed light can be promised at once, and both stints follow new hours" {
@@ -71,7 +66,7 @@ test "freed light can be promised at once, and both stints follow new hours" {
   desk.accept([dim_the_iris])
   expect desk.send(loan) == "OK 2000 lux-hours"
   desk.accept(["HOURS 2030-04-21 2030-04-23 5"])
-  expect desk.reserved("iris") == [8_550]
+  expect desk.light_of("iris") == [(0, 8_550)]
   expect desk.send("RELIGHT spring north 2030-04-22 40").starts_with("ERR light: iris would get")
 }
 
@@ -95,21 +90,21 @@ test "the level that a stint has changes nothing, and nor does a refusal" {
     ("summer east 2030-06-01 30", "missing"),
     ("autumn north 2030-04-22 30", "missing"),
   ] {
-    expect desk.send("RELIGHT {words}").cut(':').0 == "ERR {reason}"
+    expect reason_for(desk.send("RELIGHT {words}")) == reason
   }
 
   expect desk.send("CALENDAR spring") == calendar
   expect last_line(desk.send("DIARY iris")) == "OK 1 booking"
-  expect desk.reserved("iris") == [8_000] and desk.reserved("rose") == [9_600]
+  expect desk.light_of("iris") == [(0, 8_000)] and desk.light_of("rose") == [(0, 9_600)]
 }
 
 test "CANCEL frees both stints, and the next plan is as the first was" {
   var desk = confirmed_after([])
   desk.accept([dim_the_iris])
   expect desk.send("CANCEL spring") == "OK spring is a proposal again"
-  expect desk.reserved("iris") == [0]
+  expect desk.light_of("iris") == [(0, 0)]
   expect desk.send(dim_the_iris).starts_with("ERR missing:")
-  expect desk.rows("PLAN spring") == """
+  expect desk.abridged("PLAN spring") == """
     north 03-04 04-10 rose 30 9600 install, dim from 50
     north 04-11 04-28 iris 50 8000 change the object
     lectern 03-04 04-05 psalter/1 30 8400 install, dim from 50
@@ -123,7 +118,7 @@ test "an object may be given the last of its allowance, and no more" {
   expect desk.send("RELIGHT spring lectern 2030-04-24 50")
     .starts_with("ERR light: psalter/2 would get 8500 lux-hours")
   desk.accept(["RELIGHT spring lectern 2030-04-25 50"])
-  expect desk.reserved("psalter") == [8_400, 8_400]
+  expect desk.light_of("psalter") == [(0, 8_400), (0, 8_400)]
 }
 
 test "days up to today keep their level, and so do all days while the clock is behind" {
@@ -141,7 +136,7 @@ test "days up to today keep their level, and so do all days while the clock is b
 
   desk.today = on("2030-04-21")
   desk.accept([dim_the_iris])
-  expect desk.rows("LIGHT iris").starts_with("iris 5000 1800 ")
+  expect desk.light_of("iris") == [(5_000, 1_800)]
 }
 
 test "a pin keeps its level, and the stints around it can be relit" {
@@ -152,7 +147,8 @@ test "a pin keeps its level, and the stints around it can be relit" {
     desk.accept(["RELIGHT spring north {day} 50"])
   }
 
-  expect desk.rows("RELIGHT spring north 2030-04-15 30").contains("04-15 Mon north set iris to 30")
+  expect desk.abridged("RELIGHT spring north 2030-04-15 30")
+    .contains("04-15 Mon north set iris to 30")
 }
 
 test "both parts of a stint have to keep the changeover rules" {

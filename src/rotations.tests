@@ -2,7 +2,8 @@
 // opening day, which is a Monday, and light in open days at 30 lux.
 import random
 import ./days
-import ./helpers { Desk, desk_after, is_ok, on }
+import ./helpers { Desk, desk_after, on }
+import ./replies { is_ok }
 
 // `away` has the days on which it's on loan.
 type Exhibit { item: Text, lasts: Int, away: List<Int> = [] }
@@ -109,7 +110,7 @@ test "PLAN fills an ordinary case whenever one stint for each object can" {
 
     // It's filled even if another case can't be.
     desk.accept(["CASE south 30", "OBJECT spent 0 1 30", "LIST show south spent"])
-    rows = desk.rows("PLAN show")
+    rows = desk.abridged("PLAN show")
     expect not rows.lines().any(row => row.starts_with("north") and row.ends_with("EMPTY"))
   }
 

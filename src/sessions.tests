@@ -1,9 +1,10 @@
 // Sends random commands to the desk and to the model, which knows only what was typed and printed.
 import random
-import ./helpers { Desk, desk_after, is_ok, on }
+import ./helpers { Desk, desk_after, on }
 import ./model {
   Entry, Model, Terms, Use, anniversaries, date, day_count, day_of, items, object_of,
 }
+import ./replies { is_ok, number_in, reason_for, rows_of }
 
 // What one PLAN printed.
 type Offer { name: Text, number: Text, entries: List<Entry> }
@@ -83,9 +84,12 @@ fn Session.attempt(edit self, line: Str, next: Model, is_fair: Bool = true) -> B
     expect not reply.contains("on record")
   }
 
-  outcome: Text = if is_ok(reply) { "OK" } else { reply.cut(':').0.trim_prefix("ERR ") }
-  @outcomes.push("{verb} {outcome}")
+  @outcomes.push("{verb} {outcome_of(reply)}")
   is_ok(reply)
+}
+
+fn outcome_of(reply: Str) -> Text {
+  if is_ok(reply) { "OK" } else { reason_for(reply) else panic("{reply} isn't a refusal") }
 }
 
 fn Session.expect_warning(self, reply: Str) {
@@ -101,12 +105,6 @@ fn Session.expect_warning(self, reply: Str) {
 fn Session.expect_both_dates(self, reply: Str) {
   expect reply.starts_with("ERR date:")
   for word in ["{date(@model.today)}", "{date(@clock())}", "TODAY"] { expect reply.contains(word) }
-}
-
-// The words of each row, without the headings or the last line.
-fn rows_of(reply: Str) -> List<List<Text>> {
-  lines = reply.lines()
-  lines[min(1, lines.size - 1)..lines.size - 1].map(line => line.words().map(word => "{word}"))
 }
 
 // ## What's drawn
@@ -388,15 +386,13 @@ fn Session.plan(edit self, name: Text) {
   can_keep_pins = pins.all(pin => @suits(pin.item, pin.case, pin.lux))
     and Model { ..@model, entries: @model.entries + pinned }.keeps_the_rules()
   expect (is_ok(reply) or reply.contains("ERR gaps")) == (can_search and can_keep_pins)
-  if can_search and not can_keep_pins {
-    @outcomes.push("PLAN {reply.cut(':').0.trim_prefix("ERR ")}")
-  }
+  if can_search and not can_keep_pins { @outcomes.push("PLAN {outcome_of(reply)}") }
 
   number = reply.cut_text("send CONFIRM {name} ").1 else return
   var stints = List<Row>()
   for row in rows_of(reply) {
     [case, from, to, item, level, ..] = row[..] else panic("a short row")
-    (start, lux) = (day_of(from), level.to_int() else panic("not a level"))
+    (start, lux) = (day_of(from), number_in(level))
     expect lists[case].has(item) and @suits(item, case, lux)
     stints.push(Row { case, first: start, last: day_of(to), item, lux })
   }

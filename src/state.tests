@@ -1,4 +1,5 @@
 import ./helpers { Desk, broken_rule, gallery, on }
+import ./replies { reason_for }
 
 test "a proposal's dates and lists can be changed" {
   var desk = gallery()
@@ -39,7 +40,7 @@ test "a proposal that makes no sense is refused" {
     ("LIST spring south psalter", "light"),
     ("UNLIST spring north", "missing"),
   ] {
-    expect desk.send(line).cut(':').0 == "ERR {reason}"
+    expect reason_for(desk.send(line)) == reason
   }
 }
 
@@ -97,7 +98,7 @@ test "a plan that no longer holds isn't confirmed, even in part" {
   )
   var desk = planned_spring()
   desk.accept([meanwhile])
-  expect desk.send("CONFIRM spring 1").cut(':').0 == "ERR {reason}"
+  expect reason_for(desk.send("CONFIRM spring 1")) == reason
   expect desk.send("DIARY psalter") == "OK 0 bookings"
 }
 

@@ -1,6 +1,7 @@
 import random
 import ./days
-import ./helpers { Desk, desk_after, gallery, is_ok, last_line, on }
+import ./helpers { Desk, desk_after, gallery, on }
+import ./replies { is_ok, last_line, rows_of }
 
 test "PLAN suggests dimmer lamps, page turns and changes of object, and reserves nothing" {
   var desk = gallery()
@@ -66,9 +67,9 @@ fn row_of(count: Int) -> Desk {
 test "PLAN fills a row of cases that each prefer the object which the next one needs" {
   count = each(21, 100)
   var desk = row_of(count)
-  lines = desk.send("PLAN row").lines().map(line => line.words().list().join(" "))
-  expect lines.last() == "OK to reserve this, send CONFIRM row 1"
-  expect lines[1..lines.size - 1]
+  reply = desk.send("PLAN row")
+  expect last_line(reply) == "OK to reserve this, send CONFIRM row 1"
+  expect rows_of(reply).map(row => row.join(" "))
     == List.filled_by(count, i => "c{i + 1} 2030-03-01 2030-03-31 o{i + 1} 50 10850 install")
   desk.accept(["CONFIRM row 1"])
 }
@@ -92,7 +93,7 @@ test "a book with a loan next year doesn't make PLAN leave another case empty" {
   for n in 1..=count { desk.accept(["CASE c{n} 50", "OBJECT o{n} 50000 1 50"]) }
   for n in 1..count { desk.accept(["LIST e c{n} o{n + 1} o{n}"]) }
   desk.accept(["LIST e c{count} o{count}"])
-  rows = desk.rows("PLAN e")
+  rows = desk.abridged("PLAN e")
   for n in 1..=count {
     expect rows.lines().has("c{n} 03-04 04-28 o{n} 50 24000 install")
   }
