@@ -3,7 +3,7 @@ import server/saved_state
 import ./commands
 import ./days { Day }
 import ./protocol
-import ./replies { abridged, is_ok, totals_in }
+import ./replies { abridged, expect_accepted, totals_in }
 import ./reports
 import ./state { State }
 import ./suggestions
@@ -21,10 +21,7 @@ pub fn desk_after(lines: [Str]) -> Desk {
 }
 
 pub fn Desk.accept(edit self, lines: [Str]) {
-  for line in lines {
-    reply = @send(line)
-    if not is_ok(reply) { panic("{line} gave {reply}") }
-  }
+  for line in lines { expect_accepted(line, @send(line)) }
 }
 
 // The desk runs until then, with no command.

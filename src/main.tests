@@ -7,7 +7,7 @@ import server/scenarios {
 import ./days
 import ./helpers { eight_weeks_lines, on, two_cases_lines }
 import ./protocol { Verb }
-import ./replies { is_ok, last_line, totals_in }
+import ./replies { expect_accepted, is_ok, last_line, totals_in }
 
 with scenarios
 
@@ -27,10 +27,35 @@ fn time_until_noon(date: Str) -> Duration {
 
 fn set_clock(date: Str) { move_clock(time_until_noon(date)) }
 
+fn restart_on(date: Str) {
+  send_sigterm()
+  set_clock(date)
+  start([])
+}
+
 // Sends a line on the named connection, which stays open. Returns the reply, if there is one.
 fn send(connection: Str, line: Str) -> Text {
   write_bytes(connection, "{line}\n", 10s).bytes().utf8_lossy().trim_end()
 }
+
+// Like `send`, on a connection of its own, since a long wait or a restart closes the others.
+fn ask(line: Str) -> Text {
+  reply = send("registrar", line)
+  scenarios.close("registrar")
+  reply
+}
+
+// Each of the lines has to be accepted.
+fn accept(lines: [Str]) {
+  for line in lines { expect_accepted(line, ask(line)) }
+}
+
+// Sends each line from a client of its own, with the tasks in any order, and returns the replies.
+fn race(lines: [Str]) -> List<Text> {
+  simulate(only: [], () => tasks.map_index(lines.size, at => send("client-{at}", lines[at])))
+}
+
+fn light_of(item: Str) -> List<(Int, Int)> { totals_in(ask("LIGHT {item}")) }
 
 test "a case is shared between clients, and survives a power failure" {
   with_server(() => {
@@ -152,7 +177,7 @@ fn plan_two_exhibitions() {
     LIST autumn south rose
     """
   expect send("setup", lines).lines() == List<Str>.filled(10, "OK")
-  for name in ["spring", "autumn"] { expect is_ok(send("setup", "PLAN {name}")) }
+  accept(["PLAN spring", "PLAN autumn"])
 }
 
 // A way to save a change with each verb, or none if it only reads. TODAY has tests of its own.
@@ -184,7 +209,7 @@ table saving_line(verb: Verb) -> Str? {
 
 fn prepare_for_saving_lines() {
   plan_two_exhibitions()
-  for setup in [
+  accept([
     "REVISE rose 10000 1 40-50",
     "CASE south 40,50",
     "CONFIRM autumn 2",
@@ -194,9 +219,7 @@ fn prepare_for_saving_lines() {
     "PROPOSE summer 2027-08-01 2027-08-02",
     "LIST summer north lily",
     "PIN summer north lily 2027-08-01 2027-08-01 50",
-  ] {
-    expect is_ok(send("setup", setup))
-  }
+  ])
 }
 
 test "every command that saves waits for a clock that's over a week ahead to be put right" {
@@ -229,8 +252,8 @@ test "every command that's saved keeps its date when the clock is set back" {
 test "when three clients want the same light at once, just one gets it" {
   with_server(() => {
     plan_two_exhibitions()
-    lines = ["CONFIRM spring 1", "CONFIRM autumn 2", "LOAN rose 2027-06-01 2027-06-10 50 10 tate"]
-    replies = simulate(only: [], () => tasks.map(lines, line => send(line, line)))
+    replies =
+      race(["CONFIRM spring 1", "CONFIRM autumn 2", "LOAN rose 2027-06-01 2027-06-10 50 10 tate"])
     expect replies.count(reply => is_ok(reply)) == 1
     expect replies.count(reply => reply.starts_with("ERR light")) == 2
     expect last_line(send("reader", "DIARY rose")) == "OK 1 booking"
@@ -241,8 +264,7 @@ test "when three clients want the same light at once, just one gets it" {
 test "a confirmation and longer hours at once can't both go through" {
   with_server(() => {
     plan_two_exhibitions()
-    lines = ["CONFIRM spring 1", "HOURS 2027-03-10 2027-03-10 10h01"]
-    replies = simulate(only: [], () => tasks.map(lines, line => send(line, line)))
+    replies = race(["CONFIRM spring 1", "HOURS 2027-03-10 2027-03-10 10h01"])
     expect replies.count(reply => is_ok(reply)) == 1
     expect replies.count(reply => reply.starts_with("ERR light: iris")) == 1
   })
@@ -251,17 +273,14 @@ test "a confirmation and longer hours at once can't both go through" {
 test "of two exhibitions that want one case at once, just one gets it" {
   with_server(() => {
     plan_two_exhibitions()
-    for line in [
+    accept([
       "OBJECT lily 5000 1 50",
       "MOVE autumn 2027-03-10 2027-03-12",
       "LIST autumn south lily",
       "PLAN autumn",
-    ] {
-      expect is_ok(send("setup", line))
-    }
+    ])
 
-    lines = ["CONFIRM spring 1", "CONFIRM autumn 3"]
-    replies = simulate(only: [], () => tasks.map(lines, line => send(line, line)))
+    replies = race(["CONFIRM spring 1", "CONFIRM autumn 3"])
     expect replies.count(reply => is_ok(reply)) == 1
     expect replies.count(reply => reply.starts_with("ERR clash")) == 1
   })
@@ -270,8 +289,7 @@ test "of two exhibitions that want one case at once, just one gets it" {
 test "a plan can't be confirmed if its list was replaced while it was being made" {
   with_server(() => {
     plan_two_exhibitions()
-    lines = ["PLAN autumn", "LIST autumn south iris"]
-    _ = simulate(only: [], () => tasks.map(lines, line => send(line, line)))
+    _ = race(["PLAN autumn", "LIST autumn south iris"])
     _ = send("ann", "CONFIRM autumn 3")
     expect send("ann", "DIARY rose") == "OK 0 bookings"
   })
@@ -322,7 +340,7 @@ test "whatever fails, a cancellation frees all of a plan or none of it" {
 
 // The rose gets 300 lux-hours a day, from 1 March to 29 April.
 fn confirm_spring() {
-  for line in [
+  accept([
     "HOURS 2027-01-09 2028-12-31 10",
     "CASE north 30",
     "OBJECT rose 30000 3 30-50",
@@ -330,19 +348,8 @@ fn confirm_spring() {
     "LIST spring north rose",
     "PLAN spring",
     "CONFIRM spring 1",
-  ] {
-    expect is_ok(send("setup", line))
-  }
+  ])
 }
-
-// Like `send`, on a connection of its own, since a long wait or a restart closes the others.
-fn ask(line: Str) -> Text {
-  reply = send("registrar", line)
-  scenarios.close("registrar")
-  reply
-}
-
-fn light_of(item: Str) -> List<(Int, Int)> { totals_in(ask("LIGHT {item}")) }
 
 test "light that's received while nobody sends a command is kept when the clock is set back" {
   with_server(() => {
@@ -380,12 +387,6 @@ test "a clock that's years ahead doesn't move the desk's date" {
   })
 }
 
-fn restart_on(date: Str) {
-  send_sigterm()
-  set_clock(date)
-  start([])
-}
-
 test "the desk catches up by itself after a week's stop, and needs TODAY after a longer one" {
   with_server(() => {
     confirm_spring()
@@ -419,8 +420,7 @@ test "a CANCEL that races with TODAY is refused or keeps the light, and never go
   with_server(() => {
     confirm_spring()
     restart_on("2027-03-21")
-    lines = ["CANCEL spring", "TODAY 2027-03-21", "today 2027-03-21"]
-    replies = simulate(only: [], () => tasks.map(lines, line => send(line, line)))
+    replies = race(["CANCEL spring", "TODAY 2027-03-21", "today 2027-03-21"])
     expect replies[1..].all(reply => reply == "OK desk 2027-03-21, clock 2027-03-21")
     expect replies[0] == "OK spring closes today" or replies[0].starts_with("ERR date:")
     expect light_of("rose") == [(6_300, if is_ok(replies[0]) { 0 } else { 11_700 })]
@@ -438,16 +438,14 @@ test "the desk's date follows the clock by up to a week, and never goes back" (
 ) {
   with_server(() => {
     // The meter gets one lux-hour a day, so what it has received tells the desk's date.
-    for line in [
+    accept([
       "OBJECT meter 1000 1 1",
       "LOAN meter 2027-01-09 2028-01-08 1 1 tate",
       "HOURS 2029-01-01 2029-01-01 1",
       "CASE north 1",
       "PROPOSE later 2029-01-01 2029-01-01",
       "LIST later north meter",
-    ] {
-      expect is_ok(ask(line))
-    }
+    ])
 
     var days_passed = 0
     for (offset, occasion) in steps.first_items(6) {
@@ -474,8 +472,7 @@ test "the desk's date follows the clock by up to a week, and never goes back" (
 
 test "reports go by the saved date while the disk is full, and the new one is saved afterwards" {
   with_server(() => {
-    expect is_ok(ask("OBJECT iris 1000 1 50"))
-    expect is_ok(ask("LOAN iris 2027-01-09 2027-01-10 50 2 tate"))
+    accept(["OBJECT iris 1000 1 50", "LOAN iris 2027-01-09 2027-01-10 50 2 tate"])
     set_disk_fault(:full)
     set_clock("2027-01-09")
     expect light_of("iris") == [(0, 200)]
@@ -489,8 +486,7 @@ test "reports go by the saved date while the disk is full, and the new one is sa
 
 test "whatever fails, light that LIGHT has shown as received stays received" {
   with_server(() => {
-    expect is_ok(ask("OBJECT iris 1000 1 50"))
-    expect is_ok(ask("LOAN iris 2027-01-09 2027-01-10 50 2 tate"))
+    accept(["OBJECT iris 1000 1 50", "LOAN iris 2027-01-09 2027-01-10 50 2 tate"])
     set_clock("2027-01-09")
     reply = simulate(() => {
       reply = send("ann", "LIGHT iris")
@@ -504,7 +500,7 @@ test "whatever fails, light that LIGHT has shown as received stays received" {
 
 test "a plan is made around a pin, and the rules and the pin survive a crash and CANCEL" {
   with_server(() => {
-    for line in eight_weeks_lines { expect ask(line) == "OK" }
+    accept(eight_weeks_lines)
     expect ask("CHANGEOVERS spring 14 mon") == "OK"
     expect ask("PIN spring north iris 2030-03-04 2030-03-06 50") == "OK"
     expect ask("PLAN spring") == """
@@ -542,9 +538,8 @@ test "a PIN or new rules that race with PLAN and CONFIRM are refused, or are in 
     ("CHANGEOVERS spring 14 mon", "2030-04-08  Mon"),
   )
   with_server(() => {
-    for line in eight_weeks_lines { expect ask(line) == "OK" }
-    lines = ["PLAN spring\nCONFIRM spring 1", edit_line]
-    replies = simulate(only: [], () => tasks.map_index(2, at => send("client-{at}", lines[at])))
+    accept(eight_weeks_lines)
+    replies = race(["PLAN spring\nCONFIRM spring 1", edit_line])
     calendar = ask("CALENDAR spring")
     if is_ok(replies[0]) {
       expect calendar.contains(job) == is_ok(replies[1])
@@ -558,8 +553,8 @@ test "a PIN or new rules that race with PLAN and CONFIRM are refused, or are in 
 
 // The iris has 8000 of its 9000 lux-hours reserved, at 50 lux from 11 April.
 fn confirm_two_cases() {
-  for line in two_cases_lines { expect ask(line) == "OK" }
-  for line in ["PLAN spring", "CONFIRM spring 1"] { expect is_ok(ask(line)) }
+  accept(two_cases_lines)
+  accept(["PLAN spring", "CONFIRM spring 1"])
 }
 
 test "a new level survives a crash, and repeating CONFIRM prints it" {
@@ -601,12 +596,11 @@ test "whatever fails, a new level is in both the calendar and the ledger, or in 
 test "when a brighter lamp, a loan and longer hours want the same light at once, just one gets it" {
   with_server(() => {
     confirm_two_cases()
-    lines = [
+    replies = race([
       "RELIGHT spring lectern 2030-04-25 50",
       "LOAN psalter/2 2030-06-01 2030-06-01 40 10 tate",
       "HOURS 2030-04-27 2030-04-27 20",
-    ]
-    replies = simulate(only: [], () => tasks.map(lines, line => send(line, line)))
+    ])
     expect replies.count(reply => is_ok(reply)) == 1
     expect replies.count(reply => reply.starts_with("ERR light: psalter/2")) == 2
     expect light_of("psalter/2") == [(0, 8_400)]
@@ -616,12 +610,11 @@ test "when a brighter lamp, a loan and longer hours want the same light at once,
 test "RELIGHTs that race with CANCEL leave nothing booked" {
   with_server(() => {
     confirm_two_cases()
-    lines = [
+    replies = race([
       "RELIGHT spring north 2030-04-22 30",
       "RELIGHT spring north 2030-04-15 40",
       "CANCEL spring",
-    ]
-    replies = simulate(only: [], () => tasks.map(lines, line => send(line, line)))
+    ])
     expect replies.all(reply => is_ok(reply) or reply == "ERR missing: spring isn't confirmed")
     expect ask("DIARY iris") == "OK 0 bookings"
   })
@@ -701,7 +694,7 @@ test "an ended loan can be erased and recorded as it really was, which survives 
 
 test "a loan that's running has to be recalled before it's erased, and a stint can't be erased" {
   with_server(() => {
-    for line in [
+    accept([
       "HOURS 2027-01-09 2027-01-31 7",
       "CASE north 50",
       "OBJECT iris 5000 5 50",
@@ -711,9 +704,7 @@ test "a loan that's running has to be recalled before it's erased, and a stint c
       "LIST e north rose",
       "PLAN e",
       "CONFIRM e 1",
-    ] {
-      expect is_ok(ask(line))
-    }
+    ])
 
     set_clock("2027-01-10")
     expect ask("ERASE iris 2027-01-09").starts_with("ERR missing:")

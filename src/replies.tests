@@ -4,6 +4,10 @@ pub fn last_line(reply: Str) -> Text { reply.lines().last() else panic("the repl
 
 pub fn is_ok(reply: Str) -> Bool { last_line(reply).starts_with("OK") }
 
+pub fn expect_accepted(line: Str, reply: Str) {
+  if not is_ok(reply) { panic("{line} gave {reply}") }
+}
+
 // Returns the word after ERR, if the reply begins with that.
 pub fn reason_for(reply: Str) -> Text? { try reply.cut(':').0.strip_prefix("ERR ") }
 
