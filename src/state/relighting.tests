@@ -1,5 +1,5 @@
-import ./helpers { Desk, desk_after, on, two_cases_lines }
-import ./replies { last_line, reason_for }
+import ../helpers { Desk, desk_after, on, two_cases_lines }
+import ../replies { last_line, reason_for }
 
 const dim_the_iris = "RELIGHT spring north 2030-04-22 30"
 
