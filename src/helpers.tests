@@ -83,6 +83,18 @@ pub fn gallery() -> Desk {
   ])
 }
 
+// Plan 1 shows psalter/4, psalter/5 and the iris in the north case, and the rose in the south.
+pub fn planned_spring() -> Desk {
+  var desk = gallery()
+  desk.accept([
+    "LOAN iris 2028-06-01 2028-06-20 30 10 tate",
+    "LIST spring north psalter/4-5 iris",
+    "LIST spring south rose",
+    "PLAN spring",
+  ])
+  desk
+}
+
 // Spring opens on a Monday, which is the closed day. A week at 30 lux is 1800 lux-hours.
 pub const eight_weeks_lines: [Str; 7] = [
   "HOURS 2030-01-01 2030-12-31 0,10,10,10,10,10,10",

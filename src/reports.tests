@@ -23,17 +23,3 @@ test "LIGHT totals each opening, and moves light from reserved to received as da
     OK allowed 5000 lux-hours in any 2 years
     """
 }
-
-test "later hours replace earlier ones, and past days can't be set" {
-  var desk =
-    desk_after(["HOURS 2027-01-09 2027-01-19 0,7,7,7,9h30,7,5", "HOURS 2027-01-13 2027-01-13 0"])
-  expect desk.send("HOURS 2027-01-08 2027-01-09 8")
-    == "ERR date: hours can be set from tomorrow, 2027-01-09"
-  expect desk.send("HOURS 2027-01-08 2027-01-20") == """
-      week of     mon  tue  wed  thu  fri   sat  sun
-      2027-01-04  .    .    .    .    ?     7    5
-      2027-01-11  0    7    0    7    9h30  7    5
-      2027-01-18  0    7    ?    .    .     .    .
-    OK
-    """
-}

@@ -56,11 +56,15 @@ test "a plan isn't kept if its proposal was edited during the search" {
 }
 
 // Each case prefers the next one's object, and the last has only its own.
+fn Desk.add_row(edit self, exhibition: Str, count: Int, terms: Str) {
+  for n in 1..=count { @accept(["CASE c{n} 50", "OBJECT o{n} {terms}"]) }
+  for n in 1..count { @accept(["LIST {exhibition} c{n} o{n + 1} o{n}"]) }
+  @accept(["LIST {exhibition} c{count} o{count}"])
+}
+
 fn row_of(count: Int) -> Desk {
   var desk = desk_after(["HOURS 2030-03-01 2030-03-31 7", "PROPOSE row 2030-03-01 2030-03-31"])
-  for n in 1..=count { desk.accept(["CASE c{n} 50", "OBJECT o{n} 100000 5 50-50"]) }
-  for n in 1..count { desk.accept(["LIST row c{n} o{n + 1} o{n}"]) }
-  desk.accept(["LIST row c{count} o{count}"])
+  desk.add_row("row", count, "100000 5 50-50")
   desk
 }
 
@@ -90,9 +94,7 @@ test "a book with a loan next year doesn't make PLAN leave another case empty" {
     "LOAN psalter/2 2031-03-04 2031-04-12 50 10 tate",
     "LIST e lectern psalter",
   ])
-  for n in 1..=count { desk.accept(["CASE c{n} 50", "OBJECT o{n} 50000 1 50"]) }
-  for n in 1..count { desk.accept(["LIST e c{n} o{n + 1} o{n}"]) }
-  desk.accept(["LIST e c{count} o{count}"])
+  desk.add_row("e", count, "50000 1 50")
   rows = desk.abridged("PLAN e")
   for n in 1..=count {
     expect rows.lines().has("c{n} 03-04 04-28 o{n} 50 24000 install")

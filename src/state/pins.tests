@@ -1,6 +1,5 @@
-import ./days { date }
-import ./helpers { Desk, eight_weeks, on }
-import ./replies { number_in, reason_for, rows_of }
+import ../helpers { Desk, eight_weeks, on }
+import ../replies { number_in, reason_for, rows_of }
 
 fn with_iris_pinned() -> Desk {
   var desk = eight_weeks()
@@ -82,7 +81,7 @@ test "an exhibition has 1,000 pins at most, counting all of its cases" {
   var desk = eight_weeks()
   desk.accept(["MOVE spring 2030-03-04 2033-03-04", "CASE east 30", "LIST spring east rose"])
   for n in 0..=1_000 {
-    day = date(on("2030-03-04") + n)
+    day = days.date(on("2030-03-04") + n)
     expect desk.send("PIN spring {["north", "east"][n % 2]} rose {day} {day} 30")
       == if n < 1_000 { "OK" } else { "ERR full: an exhibition has 1000 pins at most" }
   }

@@ -1,9 +1,9 @@
 // Compares PLAN with a search of every rotation, on small made-up cases. Days are counted from the
 // opening day, which is a Monday, and light in open days at 30 lux.
 import random
-import ./days
-import ./helpers { Desk, desk_after, on }
-import ./replies { is_ok }
+import ../days
+import ../helpers { Desk, desk_after, on }
+import ../replies { is_ok }
 
 // `away` has the days on which it's on loan.
 type Exhibit { item: Text, lasts: Int, away: List<Int> = [] }
