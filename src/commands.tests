@@ -27,6 +27,13 @@ test "a malformed or impossible request is refused" {
   }
 }
 
+test "a case has 100 lamp levels at most" {
+  var desk = desk_after(["CASE c1 50"])
+  levels = List.filled_by(100, n => "{n + 1}").join(",")
+  expect desk.send("CASE c1 {levels}") == "OK"
+  expect desk.send("CASE c1 {levels},101") == "ERR bad: a case has 100 lamp levels at most"
+}
+
 // Odd and extreme words, which are drawn for any position of any command.
 const odd_words = """
   iris psalter psalter/9 psalter/0 psalter/1-9 / spring north é 0 1 2 -1 24 24h00 h 100 30-50 -

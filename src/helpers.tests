@@ -121,3 +121,17 @@ pub const two_cases_lines: [Str; 9] = [
   "LIST spring north rose iris",
   "LIST spring lectern psalter",
 ]
+
+// Exhibition e is confirmed with the iris at 50 lux, a level that its case no longer has.
+pub fn confirmed_with_new_lamps() -> Desk {
+  desk_after([
+    "HOURS 2030-01-01 2030-12-31 10",
+    "CASE north 30,50",
+    "OBJECT iris 9000 5 30-50",
+    "PROPOSE e 2030-03-04 2030-03-13",
+    "LIST e north iris",
+    "PLAN e",
+    "CONFIRM e 1",
+    "CASE north 40,100",
+  ])
+}

@@ -1,4 +1,4 @@
-import ./helpers { desk_after }
+import ./helpers { confirmed_with_new_lamps, desk_after }
 
 test "LIGHT totals each opening, and moves light from reserved to received as days pass" {
   var desk = desk_after([
@@ -22,4 +22,26 @@ test "LIGHT totals each opening, and moves light from reserved to received as da
       psalter/1  6500      1500      2025-03-05 to 2027-03-04  3000  2000
     OK allowed 5000 lux-hours in any 2 years
     """
+}
+
+test "EXHIBITIONS lists them by name, each with its stage" {
+  var desk = confirmed_with_new_lamps()
+  desk.accept([
+    "RELIGHT e north 2030-03-08 40",
+    "PROPOSE g 2030-05-01 2030-05-02",
+    "PROPOSE f 2030-04-01 2030-04-02",
+    "LIST f north iris",
+    "PLAN f",
+  ])
+  listed = desk.send("EXHIBITIONS")
+  expect listed == """
+      exhibition  first       last        stage
+      e           2030-03-04  2030-03-13  confirmed
+      f           2030-04-01  2030-04-02  planned
+      g           2030-05-01  2030-05-02  proposed
+    OK 3 exhibitions
+    """
+
+  desk.accept(["CHANGEOVERS f 1 any"])
+  expect desk.send("EXHIBITIONS") == listed.replace("planned", "proposed")
 }

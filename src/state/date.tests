@@ -1,4 +1,5 @@
-import ../helpers { gallery, on, planned_spring }
+import ../helpers { desk_after, gallery, on, planned_spring }
+import ../replies { reason_for }
 
 test "weeks of light aren't lost if the clock is reset after nothing has been saved for a while" {
   (line, object) = each(
@@ -64,4 +65,32 @@ test "a clock that's far ahead is named before anything else that's wrong with a
   desk.today = on("2027-01-16")
   expect desk.send(each("PLAN spring", "PLAN winter", "CANCEL spring", "OBJECT iris 1 1 50"))
     .starts_with("ERR date: the desk's date is 2027-01-08 and the clock's is 2027-01-16")
+}
+
+test "a clock that's behind is named only if nothing else is wrong, and doesn't hold up ERASE" {
+  var desk = desk_after([
+    "HOURS 2030-01-01 2030-12-31 10",
+    "CASE north 50",
+    "OBJECT iris 5700 5 50",
+    "LOAN iris 2027-01-09 2027-01-09 50 7 tate",
+    "LOAN iris 2030-06-01 2030-06-01 50 7 met",
+    "PROPOSE e 2030-03-04 2030-03-13",
+    "LIST e north iris",
+    "PLAN e",
+    "CONFIRM e 1",
+  ])
+  desk.wait_until("2027-01-09")
+  desk.today = on("2027-01-08")
+  for line in ["CANCEL winter", "RECALL iris 2030-06-02"] {
+    expect reason_for(desk.send(line)) == "missing"
+  }
+
+  expect reason_for(desk.send("HOURS 2030-03-04 2030-03-04 11")) == "light"
+  for line in ["HOURS 2030-03-04 2030-03-04 9", "RECALL iris 2030-06-01", "CANCEL e"] {
+    expect desk.send(line)
+      == "ERR date: the machine's clock is behind 2027-01-09, so it isn't known which days are past"
+  }
+
+  expect desk.send("ERASE iris 2027-01-09") == "OK"
+  expect desk.light_of("iris") == [(0, 5_350)]
 }

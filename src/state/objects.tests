@@ -1,4 +1,5 @@
 import ../helpers { desk_after }
+import ../replies { reason_for }
 
 test "displays and loans go in an object's diary, in order" {
   var desk = desk_after(["BOOK psalter 9000 3 30-50 12", "OBJECT iris 15000 5 50"])
@@ -29,6 +30,18 @@ test "a booking that would do harm is refused, with the reason" {
   expect desk.send("SHOWN psalter/2 2026-03-03 2026-03-03 1 0h01 hall")
     == "ERR light: psalter/2 would get 1001 lux-hours from 2026-03-03 to 2027-03-02, and is allowed 1000, so this display isn't on record; the next light to come is loan to tate, from 2027-03-01"
   desk.accept(["SHOWN psalter/2 2026-03-02 2026-03-02 50 10 hall"])
+}
+
+test "SHOWN's and LOAN's days are checked first, and only a SHOWN with too much light warns" {
+  var desk =
+    desk_after(["BOOK psalter 1000 5 50 3", "LOAN psalter/2 2030-03-01 2030-03-02 50 10 tate"])
+  expect reason_for(desk.send("SHOWN lily 2030-01-01 2030-01-01 50 7 hall")) == "date"
+  expect reason_for(desk.send("LOAN lily 2026-01-01 2026-01-01 50 7 tate")) == "date"
+  expect desk.send("SHOWN psalter 2026-09-01 2026-09-01 50 7 hall")
+    == "ERR light: psalter/2 would get 1350 lux-hours from 2026-09-01 to 2031-08-31, and is allowed 1000, so this display isn't on record; the next light to come is loan to tate, from 2030-03-01"
+  expect desk.send("SHOWN psalter/1 2026-09-01 2026-09-01 50 7 hall") == "OK 350 lux-hours"
+  expect desk.send("SHOWN psalter/2 2026-09-01 2026-09-01 50 7 annex")
+    == "ERR clash: psalter would be in two places on 2026-09-01: display in hall and display in annex"
 }
 
 test "a late SHOWN that's refused says that it isn't on record, and which booking is next" {

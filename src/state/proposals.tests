@@ -1,4 +1,4 @@
-import ../helpers { gallery }
+import ../helpers { desk_after, gallery }
 import ../replies { reason_for }
 
 test "a proposal's dates and lists can be changed" {
@@ -42,4 +42,12 @@ test "a proposal that makes no sense is refused" {
   ] {
     expect reason_for(desk.send(line)) == reason
   }
+}
+
+test "an exhibition has 100 cases at most, and their lists can still be replaced" {
+  var desk = desk_after(["OBJECT iris 1000 1 50", "PROPOSE e 2030-03-04 2030-03-13"])
+  for n in 1..=101 { desk.accept(["CASE c{n} 50"]) }
+  for n in 1..=100 { desk.accept(["LIST e c{n} iris"]) }
+  expect desk.send("LIST e c101 iris") == "ERR full: an exhibition has 100 cases at most"
+  expect desk.send("LIST e c100 iris") == "OK"
 }

@@ -1,4 +1,4 @@
-import ../helpers { Desk, desk_after, on, two_cases_lines }
+import ../helpers { Desk, confirmed_with_new_lamps, desk_after, on, two_cases_lines }
 import ../replies { last_line, reason_for }
 
 const dim_the_iris = "RELIGHT spring north 2030-04-22 30"
@@ -96,6 +96,17 @@ test "the level that a stint has changes nothing, and nor does a refusal" {
   expect desk.send("CALENDAR spring") == calendar
   expect last_line(desk.send("DIARY iris")) == "OK 1 booking"
   expect desk.light_of("iris") == [(0, 8_000)] and desk.light_of("rose") == [(0, 9_600)]
+}
+
+test "the level has to suit the lamps as they are now, even if the stint already has it" {
+  var desk = confirmed_with_new_lamps()
+  expect desk.send("RELIGHT e north 2030-03-08 50")
+    == "ERR light: north has no level of 50 lux for iris"
+  expect desk.send("RELIGHT e north 2030-03-08 100")
+    == "ERR light: iris needs 30-50 lux, and RELIGHT has 100"
+  expect last_line(desk.send("RELIGHT e north 2030-03-08 40"))
+    == "OK e is confirmed, with 3 changeover days"
+  expect desk.light_of("iris") == [(0, 4_400)]
 }
 
 test "CANCEL frees both stints, and the next plan is as the first was" {
