@@ -4,7 +4,7 @@ import pathlib
 import sys
 
 sys.path.insert(0, str(pathlib.Path(__file__).resolve().parent.parent / "test"))
-from run import Desk, day
+from support.desk import Desk, day
 
 
 def largest_hopeless_exhibition(desk):

@@ -4,8 +4,8 @@ import pathlib
 import sys
 
 sys.path.insert(0, str(pathlib.Path(__file__).resolve().parent.parent / "test"))
-from histories import OBJECTS, RUN, add_histories, plan
-from run import Desk
+from support.desk import Desk
+from support.many_objects import OBJECTS, RUN, add_histories, plan
 
 with Desk() as desk:
     plan(desk)

@@ -4,7 +4,7 @@ import os
 import random
 import shutil
 
-from run import Desk, day
+from support.desk import Desk, day
 
 
 def lent_books():

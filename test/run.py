@@ -1,49 +1,8 @@
 #!/usr/bin/env python3
 """Runs the built server on real sockets: a kill, a second copy, and the largest exhibition."""
-import datetime
-import os
-import socket
 import subprocess
-import time
 
-PORT = int(os.environ["PORT"])
-COMMAND = [os.environ["PROGRAM"], "--port", str(PORT), "--data", "data"]
-OPENING_DAY = datetime.date.today() + datetime.timedelta(days=30)
-
-
-def day(offset):
-    return OPENING_DAY + datetime.timedelta(days=offset)
-
-
-class Desk:
-    def __init__(self, **settings):
-        self.environment = {**os.environ, **settings}
-
-    def __enter__(self):
-        self.server = subprocess.Popen(COMMAND, stdout=subprocess.PIPE, env=self.environment)
-        assert self.server.stdout.readline().startswith(b"listening")
-        self.stream = socket.create_connection(("127.0.0.1", PORT), timeout=120).makefile("rw")
-        return self
-
-    def __exit__(self, *_):
-        self.server.kill()
-        self.server.wait()
-
-    def send(self, line, expected="OK"):
-        """Returns the reply's lines, the last of which has to start as expected."""
-        started = time.monotonic()
-        print(line, file=self.stream, flush=True)
-        lines = [self.stream.readline()]
-        while lines[-1].startswith(" "):
-            lines.append(self.stream.readline())
-        assert lines[-1].startswith(expected), f"{line[:80]} gave {lines[-1]!r}"
-        if (seconds := time.monotonic() - started) > 0.2:
-            print(f"{seconds:.1f} s: {line[:60]}", flush=True)
-        return lines
-
-    def plan_and_confirm(self, exhibition):
-        offer = self.send(f"PLAN {exhibition}")[-1]
-        return self.send(offer[offer.index("CONFIRM"):].strip())
+from support.desk import COMMAND, Desk, day
 
 
 def largest_exhibition(desk):
@@ -79,25 +38,24 @@ def most_rules_and_pins(desk):
     return desk.plan_and_confirm("decade")
 
 
-if __name__ == "__main__":
-    with Desk() as desk:
-        desk.send(f"HOURS {day(0)} 2299-12-31 0,7,7,7,9h30,7,5")
-        desk.send("HOURS 1800-01-01 2299-12-31")
-        calendar = dim_one_day(desk, largest_exhibition(desk))
-        desk.send(f"HOURS {day(0)} {day(3652)} 0,7,7,7,9,7,5")
-        desk.send(f"HOURS {day(0)} {day(3652)} 24", "ERR light")
-        assert subprocess.run(COMMAND, timeout=60).returncode == 3, "a second copy opened the data"
+with Desk() as desk:
+    desk.send(f"HOURS {day(0)} 2299-12-31 0,7,7,7,9h30,7,5")
+    desk.send("HOURS 1800-01-01 2299-12-31")
+    calendar = dim_one_day(desk, largest_exhibition(desk))
+    desk.send(f"HOURS {day(0)} {day(3652)} 0,7,7,7,9,7,5")
+    desk.send(f"HOURS {day(0)} {day(3652)} 24", "ERR light")
+    assert subprocess.run(COMMAND, timeout=60).returncode == 3, "a second copy opened the data"
 
-    with Desk() as desk:
-        assert desk.send("CALENDAR decade") == calendar, "the calendar didn't survive a kill"
-        desk.send("CANCEL decade")
-        desk.send("DIARY book-0", "OK 0 bookings")
-        calendar = most_rules_and_pins(desk)
-        rules = desk.send("CHANGEOVERS decade", "OK shortest 3, on any -")
+with Desk() as desk:
+    assert desk.send("CALENDAR decade") == calendar, "the calendar didn't survive a kill"
+    desk.send("CANCEL decade")
+    desk.send("DIARY book-0", "OK 0 bookings")
+    calendar = most_rules_and_pins(desk)
+    rules = desk.send("CHANGEOVERS decade", "OK shortest 3, on any -")
 
-    with Desk() as desk:
-        assert desk.send("CALENDAR decade") == calendar, "the pinned calendar didn't survive a kill"
-        assert desk.send("CHANGEOVERS decade") == rules, "the rules didn't survive a kill"
-        desk.send("PINS decade", "OK 1,000 pins")
-        desk.server.terminate()
-        assert desk.server.wait(30) == 0, "it didn't stop cleanly"
+with Desk() as desk:
+    assert desk.send("CALENDAR decade") == calendar, "the pinned calendar didn't survive a kill"
+    assert desk.send("CHANGEOVERS decade") == rules, "the rules didn't survive a kill"
+    desk.send("PINS decade", "OK 1,000 pins")
+    desk.server.terminate()
+    assert desk.server.wait(30) == 0, "it didn't stop cleanly"
