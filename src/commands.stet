@@ -1,33 +1,34 @@
 // The commands that write. Each edits a draft of the State, which is discarded if it's refused.
 import ./bookings { Booking }
+import ./days { ClockDate }
 import ./protocol { Command }
 import ./reply { refuse }
 import ./reports
 import ./state { State }
 import ./units { lux_hours }
 
-// Returns the reply. `by_clock` is tomorrow's date, going by the machine's clock.
-pub fn run(edit state: State, command: Command, by_clock: Int) -> Text {
+// Returns the reply.
+pub fn run(edit state: State, command: Command, clock: ClockDate) -> Text {
   claim if succeeds and (old state).is_valid() { state.is_valid() }
   claim if succeeds { state.keeps_all_but_erasable_of(old state) }
   claim if succeeds and command is not :erase(_, _) { state.keeps_past_of(old state) }
   claim if succeeds and command is :erase(_, _) { state.keeps_promises_of(old state) }
-  claim if succeeds { state.tomorrow == max((old state).tomorrow, by_clock) }
+  claim if succeeds { state.tomorrow == max((old state).tomorrow, clock.today + 1) }
   claim state.is_within_a_week_of(old state)
     or (command is :vouch(today) and state.tomorrow == today + 1)
 
   // If the clock has gone back, any booked day may already have passed.
-  claim if succeeds and by_clock < (old state).tomorrow and command is not :erase(_, _) {
+  claim if succeeds and clock.today + 1 < (old state).tomorrow and command is not :erase(_, _) {
     state.keeps_bookings_of(old state)
   }
 
-  if command is :vouch(today) { state.vouch(today, by_clock) } else { state.catch_up(by_clock) }
+  if command is :vouch(today) { state.vouch(today, clock) } else { state.catch_up(clock) }
   match command {
-    :vouch(_) => return reports.today(state, by_clock)
+    :vouch(_) => return reports.today(state, clock)
     :set_case(name, lamps) => state.set_case(name, lamps)
     :set_hours(span, week) => {
       state.set_hours(span, week)
-      state.check_clock(by_clock)
+      state.check_clock(clock)
     }
     :add_object(name, terms, openings) => state.add_object(name, terms, openings)
     :revise(name, terms) => state.revise(name, terms)
@@ -50,7 +51,7 @@ pub fn run(edit state: State, command: Command, by_clock: Int) -> Text {
     }
     :recall_loan(object, first) => {
       state.recall_loan(object, first)
-      state.check_clock(by_clock)
+      state.check_clock(clock)
     }
     :propose(name, span) => state.propose(name, span)
     :move(name, span) => state.move_proposal(name, span)
@@ -65,12 +66,12 @@ pub fn run(edit state: State, command: Command, by_clock: Int) -> Text {
       return reports.calendar(state, name)
     }
     :relight(name, case, day, lux) => {
-      state.relight(name, case, day, lux, by_clock)
+      state.relight(name, case, day, lux, clock)
       return reports.calendar(state, name)
     }
     :cancel(name) => {
       state.cancel(name)
-      state.check_clock(by_clock)
+      state.check_clock(clock)
       if state.exhibition(name).stage is :confirmed(_) { return "OK {name} closes today" }
       return "OK {name} is a proposal again"
     }

@@ -9,6 +9,13 @@ pub const max_years = 100
 
 pub type Day = Int where earliest <= it <= latest
 
+// Today's date by the machine's clock, which may be wrong, and even outside the calendar.
+pub data ClockDate { today: Int }
+
+pub ClockDate is Shown {
+  fn text(self) -> Text { "{date(@today)}" }
+}
+
 // The length of a rolling period.
 pub type Years = Int where 1 <= it <= max_years
 

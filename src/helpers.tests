@@ -1,7 +1,7 @@
 // A desk with no network, disk or clock.
 import server/saved_state
 import ./commands
-import ./days { Day }
+import ./days { ClockDate, Day }
 import ./protocol
 import ./replies { abridged, expect_accepted, totals_in }
 import ./reports
@@ -12,6 +12,8 @@ pub fn on(text: Str) -> Day { days.parse(text) else panic("not a date") }
 
 // `today` is the clock's date.
 pub data Desk { state: State, today: Int }
+
+pub fn Desk.clock(self) -> ClockDate { ClockDate { today: @today } }
 
 // Today is Friday 2027-01-08, and each of the lines has to be accepted.
 pub fn desk_after(lines: [Str]) -> Desk {
@@ -33,8 +35,8 @@ pub fn Desk.wait_until(edit self, date: Str) {
 }
 
 fn Desk.save_new_date(edit self) {
-  if not @state.has_new_date(@today + 1) { return }
-  @state.catch_up(@today + 1) catch refusal { panic("{refusal.reply()}") }
+  if not @state.has_new_date(@clock()) { return }
+  @state.catch_up(@clock()) catch refusal { panic("{refusal.reply()}") }
 }
 
 pub fn Desk.abridged(edit self, line: Str) -> Text { abridged(@send(line)) }
@@ -52,19 +54,19 @@ pub fn broken_rule(before: State, after: State) -> Text? {
 pub fn Desk.send(edit self, line: Str) -> Text {
   @save_new_date()
   var draft = copy @state
-  reply = respond(edit draft, line, @today + 1) catch refusal { return refusal.reply() }
+  reply = respond(edit draft, line, @clock()) catch refusal { return refusal.reply() }
   if broken_rule(@state, draft) is some(rule) { panic("{line} broke the rule that {rule}") }
   @state = draft
   reply
 }
 
-fn respond(edit state: State, line: Str, tomorrow: Int) -> Text {
+fn respond(edit state: State, line: Str, clock: ClockDate) -> Text {
   match protocol.parse(line) {
-    :query(query) => reports.run(state, query, tomorrow)
-    :command(command) => commands.run(edit state, command, tomorrow)
+    :query(query) => reports.run(state, query, clock)
+    :command(command) => commands.run(edit state, command, clock)
     :plan(name) => {
-      found = suggestions.search(state, name, tomorrow)
-      found.shortfall() else found.offer(edit state, name, tomorrow)
+      found = suggestions.search(state, name, clock)
+      found.shortfall() else found.offer(edit state, name, clock)
     }
     :quit => "OK"
   }

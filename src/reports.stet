@@ -1,5 +1,5 @@
 // The commands that only read.
-import ./days { Span, date }
+import ./days { ClockDate, Span, date }
 import ./ledger { Totals }
 import ./printouts
 import ./protocol { Query, Verb }
@@ -8,10 +8,10 @@ import ./state { State }
 import ./units { Item, Name, hours_text, lux_hours }
 
 // Returns the reply.
-pub fn run(state: State, query: Query, by_clock: Int) -> Text {
+pub fn run(state: State, query: Query, clock: ClockDate) -> Text {
   match query {
     :help => help()
-    :today => today(state, by_clock)
+    :today => today(state, clock)
     :cases => cases(state)
     :hours(span) => hours(state, span)
     :objects => objects(state)
@@ -29,8 +29,8 @@ fn help() -> Text {
   listing(["command", "purpose"], Verb.all.map(verb => [verb.usage(), verb.purpose]), "OK")
 }
 
-pub fn today(state: State, by_clock: Int) -> Text {
-  "OK desk {date(state.tomorrow - 1)}, clock {date(by_clock - 1)}"
+pub fn today(state: State, clock: ClockDate) -> Text {
+  "OK desk {date(state.today())}, clock {clock}"
 }
 
 fn cases(state: State) -> Text {

@@ -16,7 +16,7 @@ import server/saved_state
 import server/store
 import ./bookings { Booking }
 import ./changeovers { Changeovers }
-import ./days { Day, Span, period_end }
+import ./days { ClockDate, Day, Span, period_end }
 import ./exposure { Period, light_in, light_on }
 import ./ledger { Fault, Ledger, Terms, are_retimed }
 import ./reply { Refusal, refuse }

@@ -1,5 +1,6 @@
 // The PLAN command. Its search runs on a snapshot, outside any change, so that it holds nobody up.
 import ./changeovers { Changeovers }
+import ./days { ClockDate }
 import ./planner
 import ./printouts
 import ./reply { Refusal }
@@ -9,8 +10,8 @@ import ./units { Name }
 
 pub data Suggestion { lists: List<CaseList>, brief: Brief, rotations: List<Rotation> }
 
-pub fn search(state: State, name: Name, by_clock: Int) -> Suggestion {
-  brief = state.brief(name, by_clock)
+pub fn search(state: State, name: Name, clock: ClockDate) -> Suggestion {
+  brief = state.brief(name, clock)
   rotations = planner.plan(brief)
   Suggestion { lists: state.exhibition(name).lists, brief, rotations }
 }
@@ -29,11 +30,11 @@ pub fn Suggestion.shortfall(self) -> Text? {
 }
 
 // Keeps the suggestion as the plan that can be confirmed, and returns the reply.
-pub fn Suggestion.offer(self, edit state: State, name: Name, by_clock: Int) -> Text {
+pub fn Suggestion.offer(self, edit state: State, name: Name, clock: ClockDate) -> Text {
   claim state.is_within_a_week_of(old state)
-  claim if succeeds { state.tomorrow == max((old state).tomorrow, by_clock) }
+  claim if succeeds { state.tomorrow == max((old state).tomorrow, clock.today + 1) }
 
-  state.catch_up(by_clock)
+  state.catch_up(clock)
   number = state.keep_plan(name, @brief.span, @lists, @brief.rules, @rotations)
   printouts.suggestion(@brief, @rotations, "OK to reserve this, send CONFIRM {name} {number}")
 }

@@ -43,7 +43,7 @@ test "PLAN needs a case, opening hours for every day, and an opening day that's 
 test "a plan isn't kept if its proposal was edited during the search" {
   var desk = gallery()
   desk.accept(["LIST spring north rose"])
-  found = search(desk.state, "spring", desk.today + 1)
+  found = search(desk.state, "spring", desk.clock())
   desk.accept([
     each(
       "LIST spring north iris",
@@ -52,7 +52,7 @@ test "a plan isn't kept if its proposal was edited during the search" {
       "PIN spring north rose 2027-03-01 2027-03-02 30",
     ),
   ])
-  expect found.offer(edit desk.state, "spring", desk.today + 1) fails Refusal { reason: :stale, .. }
+  expect found.offer(edit desk.state, "spring", desk.clock()) fails Refusal { reason: :stale, .. }
 }
 
 // Each case prefers the next one's object, and the last has only its own.

@@ -7,12 +7,13 @@ import zone { Zone }
 import server/listener
 import server/rules
 import ./commands
+import ./days { ClockDate }
 import ./protocol
 import ./reply { Refusal, refuse }
 import ./reports
 import ./state { database, State }
 import ./suggestions
-import ./timekeeper { day_after }
+import ./timekeeper { date_at }
 import ./units { Name }
 
 const max_line_size = 8_192
@@ -79,9 +80,8 @@ fn carry_out(request: protocol.Request, local: Zone) -> Answer {
   // A report or a refusal saves nothing itself, but the date that it goes by mustn't be taken back.
   timekeeper.save_new_date(local)
   text = match request {
-    :query(query) => read(local, (state, by_clock) => reports.run(state, query, by_clock))
-    :command(command) =>
-      change(local, (state, by_clock) => commands.run(edit state, command, by_clock))
+    :query(query) => read(local, (state, clock) => reports.run(state, query, clock))
+    :command(command) => change(local, (state, clock) => commands.run(edit state, command, clock))
     :plan(name) => plan(name, local)
     :quit => "OK goodbye"
   }
@@ -90,20 +90,20 @@ fn carry_out(request: protocol.Request, local: Zone) -> Answer {
 }
 
 fn plan(name: Name, local: Zone) -> Text {
-  found = read(local, (state, by_clock) => suggestions.search(state, name, by_clock))
-  found.shortfall() else change(local, (state, by_clock) => found.offer(edit state, name, by_clock))
+  found = read(local, (state, clock) => suggestions.search(state, name, clock))
+  found.shortfall() else change(local, (state, clock) => found.offer(edit state, name, clock))
 }
 
 // Runs `work` on what's saved, without holding up the other connections.
 fn read<T: Copy + Owned>(
   local: Zone,
-  work: pure fn(State, Int) -> T fails Refusal uses nothing,
+  work: pure fn(State, ClockDate) -> T fails Refusal uses nothing,
 ) -> T {
-  (state, by_clock) = (database.state(), day_after(Clock.now(), local))
+  (state, clock) = (database.state(), date_at(Clock.now(), local))
   limits = tasks.Limits { cpu: :total(max_thinking_time) }
   answer = tasks.isolated(
     limits: limits,
-    () => cores.compute(() => work(state, by_clock)),
+    () => cores.compute(() => work(state, clock)),
   ) catch tasks.StopReport(report) {
     match report.reason {
       :cpu | :memory => refuse(:full, "that's too much to work out at once")
@@ -117,11 +117,14 @@ fn read<T: Copy + Owned>(
 
 // Runs `apply` on a draft of the State, and returns its reply once its edits are on disk. A refusal
 // discards them. It's isolated so that there's still a reply if it runs out of memory.
-fn change(local: Zone, apply: pure fn(edit State, Int) -> Text fails Refusal uses nothing) -> Text {
+fn change(
+  local: Zone,
+  apply: pure fn(edit State, ClockDate) -> Text fails Refusal uses nothing,
+) -> Text {
   tasks.isolated(
     () => database.change(
       rules.no_caller(),
-      (state, tx) => apply(edit state, day_after(tx.now, local)),
+      (state, tx) => apply(edit state, date_at(tx.now, local)),
     )
   ) catch tasks.StopReport(report) {
     if report.reason is :panic { panic("a change panicked") }

@@ -2,20 +2,22 @@
 import tasks
 import zone { Zone }
 import server/rules
+import ./days { ClockDate }
 import ./state { database }
 
 const time_between_looks = 1m
 
-// The lamps may already have been on today, so the desk counts today as past.
-pub fn day_after(now: Moment, local: Zone) -> Int { local.to_local(now).date.day_number() + 1 }
+pub fn date_at(now: Moment, local: Zone) -> ClockDate {
+  ClockDate { today: local.to_local(now).date.day_number() }
+}
 
 // Writes only if there's a new date. If that fails, the desk goes on by the one that's saved.
 pub fn save_new_date(local: Zone) {
-  if not database.state().has_new_date(day_after(Clock.now(), local)) { return }
+  if not database.state().has_new_date(date_at(Clock.now(), local)) { return }
 
   database.change(rules.no_caller(), (state, tx) => {
     tx.allow_when_full()
-    state.catch_up(day_after(tx.now, local))
+    state.catch_up(date_at(tx.now, local))
   }) catch e {
     Log.line("can't save the date: {e}")
   }

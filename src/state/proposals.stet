@@ -147,8 +147,8 @@ fn State.choices(self, case: Name, picks: [Pick]) -> List<Choice> {
 // ## Plans
 
 // Gathers what the planner needs to know.
-pub fn State.brief(self, name: Name, by_clock: Int) -> Brief {
-  tomorrow = @tomorrow_given(by_clock)
+pub fn State.brief(self, name: Name, clock: ClockDate) -> Brief {
+  tomorrow = @tomorrow_given(clock)
   Exhibition { span, lists, rules, .. } = @proposal(name)
   check_dates(span, tomorrow)
   if lists.is_empty() {

@@ -2,8 +2,8 @@
 part of state
 
 // Sets the level of the stint that the case shows on `day`, from that day to the stint's end.
-pub fn State.relight(edit self, name: Name, case: Name, day: Day, lux: Lux, by_clock: Int) {
-  claim if fails or by_clock < @tomorrow { identical(self, old self) }
+pub fn State.relight(edit self, name: Name, case: Name, day: Day, lux: Lux, clock: ClockDate) {
+  claim if fails or clock.today + 1 < @tomorrow { identical(self, old self) }
   claim if succeeds and (old self).is_valid() { @is_relit(old self, name, case, day, lux) }
   claim if succeeds { @keeps_past_of(old self) }
   claim if succeeds and (old self).is_valid() { @is_valid() }
@@ -24,7 +24,7 @@ pub fn State.relight(edit self, name: Name, case: Name, day: Day, lux: Lux, by_c
     refuse(:date, "a level can be set from tomorrow, {days.date(@tomorrow)}")
   }
 
-  @check_clock(by_clock)
+  @check_clock(clock)
 
   pins = exhibition.lists[at].pins
   if pins.has(stint) { refuse_to_disturb(case, stint.item, stint.span) }
