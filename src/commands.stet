@@ -2,7 +2,6 @@
 import ./bookings { Booking }
 import ./days { ClockDate }
 import ./protocol { Command }
-import ./reply { refuse }
 import ./reports
 import ./state { State }
 import ./units { lux_hours }
@@ -26,33 +25,19 @@ pub fn run(edit state: State, command: Command, clock: ClockDate) -> Text {
   match command {
     :vouch(_) => return reports.today(state, clock)
     :set_case(name, lamps) => state.set_case(name, lamps)
-    :set_hours(span, week) => {
-      state.set_hours(span, week)
-      state.check_clock(clock)
-    }
+    :set_hours(span, week) => state.set_hours(span, week, clock)
     :add_object(name, terms, openings) => state.add_object(name, terms, openings)
     :revise(name, terms) => state.revise(name, terms)
     :record_display(object, booking) => {
-      if booking.span.last >= state.tomorrow {
-        refuse(:date, "a past display ends today at the latest")
-      }
-
       state.record_display(object, booking)
       return booked(booking)
     }
     :erase(object, first) => state.erase(object, first)
     :promise_loan(object, booking) => {
-      if booking.span.first < state.tomorrow {
-        refuse(:date, "a loan starts tomorrow at the earliest, so record its past days with SHOWN")
-      }
-
-      state.book(object, [booking])
+      state.promise_loan(object, booking)
       return booked(booking)
     }
-    :recall_loan(object, first) => {
-      state.recall_loan(object, first)
-      state.check_clock(clock)
-    }
+    :recall_loan(object, first) => state.recall_loan(object, first, clock)
     :propose(name, span) => state.propose(name, span)
     :move(name, span) => state.move_proposal(name, span)
     :list(name, case, picks) => state.list(name, case, picks)
@@ -70,8 +55,7 @@ pub fn run(edit state: State, command: Command, clock: ClockDate) -> Text {
       return reports.calendar(state, name)
     }
     :cancel(name) => {
-      state.cancel(name)
-      state.check_clock(clock)
+      state.cancel(name, clock)
       if state.exhibition(name).stage is :confirmed(_) { return "OK {name} closes today" }
       return "OK {name} is a proposal again"
     }

@@ -61,8 +61,9 @@ pub fn State.vouch(edit self, today: Day, clock: ClockDate) {
 }
 
 // If the clock is behind the desk's date, any number of days may have passed since that was saved,
-// so a command that gives up or alters booked days is refused.
-pub fn State.check_clock(self, clock: ClockDate) {
+// so a command that gives up or alters booked days is refused. Each makes this check itself, since
+// some of its other refusals come first.
+fn State.check_clock(self, clock: ClockDate) {
   if @is_clock_behind(clock) {
     refuse(
       :date,

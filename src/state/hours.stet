@@ -2,7 +2,7 @@
 part of state
 
 // Confirmed exhibitions follow the new hours, so those are refused if an object can't bear them.
-pub fn State.set_hours(edit self, span: Span, week: Week) {
+pub fn State.set_hours(edit self, span: Span, week: Week, clock: ClockDate) {
   claim if succeeds { @has_new_hours(old self, span, week) }
   claim if succeeds and (old self).is_valid() {
     every object: Name {
@@ -19,6 +19,9 @@ pub fn State.set_hours(edit self, span: Span, week: Week) {
 
   @put_hours(span, week)
   @retime_all(@objects_on_show(span), span, week)
+
+  // Too much light is reported before a clock that's behind, and only the edit can find it.
+  @check_clock(clock)
 }
 
 spec fn State.has_new_hours(self, was: State, span: Span, week: Week) -> Bool {

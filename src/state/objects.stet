@@ -32,7 +32,7 @@ fn check_opening(item: Item, found: Ledger) {
   }
 }
 
-pub fn State.book(edit self, name: Name, added: [Booking]) {
+fn State.book(edit self, name: Name, added: [Booking]) {
   claim if succeeds { @keeps_past_of(old self) }
   claim if succeeds { @differs_in_bookings_of(old self, name) }
   claim if succeeds { is_joined(@bookings(name), (old self).bookings(name), added) }
@@ -61,6 +61,8 @@ pub fn State.record_display(edit self, name: Name, display: Booking) {
 
   claim if succeeds and (old self).is_valid() { @is_valid() }
 
+  if display.span.last >= @tomorrow { refuse(:date, "a past display ends today at the latest") }
+
   @edit_ledger(name, (found, tomorrow) => {
     check_opening(Item { object: name, opening: display.opening }, found)
     found.book([display], tomorrow) catch :overexposed(opening, period, allowance) {
@@ -73,6 +75,22 @@ pub fn State.record_display(edit self, name: Name, display: Booking) {
       )
     }
   })
+}
+
+pub fn State.promise_loan(edit self, name: Name, loan: Booking) {
+  require loan.purpose is :loan(_)
+  claim if succeeds { @keeps_past_of(old self) and @keeps_bookings_of(old self) }
+  claim if succeeds {
+    is_joined(@bookings(name), (old self).bookings(name), [loan])
+  }
+
+  claim if succeeds and (old self).is_valid() { @is_valid() }
+
+  if loan.span.first < @tomorrow {
+    refuse(:date, "a loan starts tomorrow at the earliest, so record its past days with SHOWN")
+  }
+
+  @book(name, [loan])
 }
 
 pub fn State.revise(edit self, name: Name, terms: Terms) {
@@ -108,7 +126,7 @@ pub fn State.erase(edit self, name: Name, first: Day) {
   @edit_ledger(name, (found, _) => found.erase(index))
 }
 
-pub fn State.recall_loan(edit self, name: Name, first: Day) {
+pub fn State.recall_loan(edit self, name: Name, first: Day, clock: ClockDate) {
   claim if succeeds { @differs_in_bookings_of(old self, name) }
   claim if succeeds {
     (every was in (old self).bookings(name) { was.span.first == first or @bookings(name).has(was) })
@@ -124,6 +142,8 @@ pub fn State.recall_loan(edit self, name: Name, first: Day) {
       .first_where(booking => booking.purpose is :loan(_) and booking.span.first == first)
     else refuse(:missing, "no loan of {name} begins on {days.date(first)}")
   if loan.span.last < @tomorrow { refuse(:date, "that loan has no days left") }
+  @check_clock(clock)
+
   @edit_ledger(
     name,
     (found, tomorrow) => found.release(tomorrow, booking => booking.span.first == first),

@@ -74,7 +74,7 @@ fn State.book_all(edit self, by_object: Map<Name, List<Booking>>) {
 
 // Gives up the exhibition's days from tomorrow on. One that has opened is kept, with today as its
 // last day, and any other becomes a proposal again.
-pub fn State.cancel(edit self, name: Name) {
+pub fn State.cancel(edit self, name: Name, clock: ClockDate) {
   claim if succeeds and (old self).is_valid() { @is_canceled(old self, name) }
   claim if succeeds { @keeps_past_of(old self) }
   claim if succeeds and (old self).is_valid() { @is_valid() }
@@ -83,6 +83,7 @@ pub fn State.cancel(edit self, name: Name) {
   Exhibition { span, lists, stage, rules } = exhibition
   :confirmed(plan) = stage else refuse(:missing, "{name} isn't confirmed")
   if span.last < @tomorrow { refuse(:date, "{name} has no days left") }
+  @check_clock(clock)
 
   @release_all(name, plan.objects_during(span))
   prove if (old self).is_valid() {
