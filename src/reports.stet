@@ -173,6 +173,5 @@ fn pins(state: State, name: Name) -> Text {
 }
 
 pub fn calendar(state: State, name: Name) -> Text {
-  :confirmed(plan) = state.exhibition(name).stage else refuse(:missing, "{name} isn't confirmed")
-  printouts.calendar(name, plan.rotations)
+  printouts.calendar(name, state.exhibition(name).confirmed_plan(name).rotations)
 }

@@ -8,6 +8,7 @@ part state/proposals
 part state/pins
 part state/reservations
 part state/relighting
+part state/checks
 part state/validity
 part state/guarantees
 part state/proofs/changes

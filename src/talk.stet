@@ -48,8 +48,6 @@ pub fn send_goodbye(socket: net.Conn, reason: listener.EndReason) {
   }
 }
 
-const too_large = "ERR full: that change is too large to save"
-
 type Answer { text: Text, is_last: Bool = false }
 
 fn respond(line: [u8], local: Zone) -> Answer {
@@ -66,10 +64,15 @@ fn respond(line: [u8], local: Zone) -> Answer {
   }
 }
 
+// The store's status for a change that's over `max_change_bytes`, which it takes from HTTP.
+const too_large_status = 413
+
+const too_large = "ERR full: that change is too large to save"
+
 fn explain_unsaved(failure: error.Error) -> Text {
   if not failure.had_no_effect() { return "ERR down: the change may not have been saved" }
   if failure.cause is :no_memory { return "{too_large} in the memory that the desk has left" }
-  if failure.status == 413 {
+  if failure.status == too_large_status {
     return "{too_large}: it would rewrite over {max_change_gib} GiB of bookings and plans"
   }
 

@@ -24,12 +24,9 @@ pub fn State.ledger_for(self, item: Item) -> Ledger {
   found
 }
 
-fn check_opening(item: Item, found: Ledger) {
-  opening = item.opening else return
-  if not found.is_book() { refuse(:missing, "{item.object} isn't a book") }
-  if opening > found.openings {
-    refuse(:missing, "{item.object} has {found.openings} openings")
-  }
+// For an object that's known to exist. Unlike `ledger`, it doesn't copy the bookings.
+fn State.terms_of(self, name: Name) -> Terms {
+  @objects.read(name, found => found.terms) else panic("no object is ever removed")
 }
 
 fn State.book(edit self, name: Name, added: [Booking]) {

@@ -7,12 +7,11 @@ pub fn State.pin(edit self, name: Name, case: Name, pin: Stint) {
   claim if succeeds and (old self).is_valid() { @is_valid() }
 
   var proposal = @proposal(name)
-  at = proposal.lists.find_where(list => list.case == case)
-    else refuse(:missing, "{name} doesn't use case {case}")
-  found = @listed_ledger(proposal.lists[at], pin.item)
+  at = proposal.place_of_case(name, case)
+  @check_is_listed(proposal.lists[at], pin.item)
   if not proposal.span.covers(pin.span) { refuse(:date, "{name} runs from {proposal.span}") }
 
-  @check_level(case, pin, found.terms, "its pin")
+  @check_level(case, pin, :pin)
   proposal.check_is_unpinned(case, pin)
   if proposal.lists.sum(list => list.pins.size) >= max_pins {
     refuse(:full, "an exhibition has {max_pins} pins at most")
@@ -35,36 +34,22 @@ pub fn State.unpin(edit self, name: Name, case: Name, first: Day) {
   @exhibitions.put(name, proposal)
 }
 
-// Like `ledger_for`, but the item has to be one object or opening from the list.
-fn State.listed_ledger(self, list: CaseList, item: Item) -> Ledger {
-  found = @ledger_for(item)
-  is_whole_book = found.is_book() and item.opening is none
+// The item has to be one object or opening from the list.
+fn State.check_is_listed(self, list: CaseList, item: Item) {
+  is_whole_book = @ledger_for(item).is_book() and item.opening is none
   if is_whole_book and list.choices.any(choice => choice.object == item.object) {
     refuse(:bad, "{item} is a book, so give an opening, as in {item}/1")
   }
 
   if not list.accepts(item) { refuse(:missing, "case {list.case} doesn't list {item}") }
-  found
-}
-
-// `source` is what a refusal calls the level's origin.
-fn State.check_level(self, case: Name, stint: Stint, terms: Terms, source: Str) {
-  Stint { item, lux, .. } = stint
-  if not @case(case).lamps.has(lux) {
-    refuse(:light, "{case} has no level of {lux} lux for {item}")
-  }
-
-  if not terms.suits(lux) {
-    refuse(:light, "{item} needs {terms.dimmest}-{terms.brightest} lux, and {source} has {lux}")
-  }
 }
 
 // Neither the case nor the object may have a pin on any of the new one's days.
 fn Exhibition.check_is_unpinned(self, case: Name, new: Stint) {
   for list in @lists {
-    for Stint { span, item, .. } in list.pins {
-      if span.overlaps(new.span) and (list.case == case or item.object == new.item.object) {
-        refuse_to_disturb(list.case, item, span)
+    for pin in list.pins {
+      if pin.span.overlaps(new.span) and (list.case == case or pin.item.object == new.item.object) {
+        refuse_to_disturb(list.case, pin)
       }
     }
   }
@@ -73,25 +58,19 @@ fn Exhibition.check_is_unpinned(self, case: Name, new: Stint) {
 // An edit mustn't leave a pin outside the run, or off its case's list.
 fn Exhibition.check_pins_fit(self) {
   for list in @lists {
-    for Stint { span, item, .. } in list.pins {
-      if not @span.covers(span) or not list.accepts(item) {
-        refuse_to_disturb(list.case, item, span)
+    for pin in list.pins {
+      if not @span.covers(pin.span) or not list.accepts(pin.item) {
+        refuse_to_disturb(list.case, pin)
       }
     }
   }
-}
-
-fn refuse_to_disturb(case: Name, item: Item, span: Span) -> never {
-  refuse(:clash, "{item} is pinned in case {case} from {span}")
 }
 
 // Books the pins in the brief's copies of the ledgers, which refuse any that can't be kept.
 fn State.book_pins(self, name: Name, edit brief: Brief, tomorrow: Day) {
   pinned = brief.cases.map(case => Rotation { case: case.case, stints: case.pins })
   for Rotation { case, stints } in pinned {
-    for pin in stints {
-      @check_level(case, pin, brief.ledgers[pin.item.object].terms, "its pin")
-    }
+    for pin in stints { @check_level(case, pin, :pin) }
   }
 
   for object, added in @bookings_for(name, pinned) {

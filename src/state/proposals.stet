@@ -80,16 +80,6 @@ pub fn State.drop_proposal(edit self, name: Name) {
   @exhibitions.remove(name)
 }
 
-fn check_dates(span: Span, tomorrow: Day) {
-  if span.first < tomorrow {
-    refuse(:date, "an exhibition opens tomorrow at the earliest")
-  }
-
-  if span.size() > max_exhibition_days {
-    refuse(:full, "an exhibition runs for {max_exhibition_days} days at most")
-  }
-}
-
 // Chooses a case for the exhibition, or replaces its list.
 pub fn State.list(edit self, name: Name, case: Name, picks: [Pick]) {
   claim if succeeds and (old self).is_valid() { @is_valid() }
@@ -119,10 +109,9 @@ pub fn State.list(edit self, name: Name, case: Name, picks: [Pick]) {
 pub fn State.unlist(edit self, name: Name, case: Name) {
   claim if succeeds and (old self).is_valid() { @is_valid() }
 
-  proposal = @proposal(name)
-  lists = proposal.lists
-  if not lists.any(list => list.case == case) { refuse(:missing, "{name} doesn't use case {case}") }
-  @exhibitions.put(name, Exhibition { ..proposal, lists: lists.filter(list => list.case != case) })
+  var proposal = @proposal(name)
+  _ = proposal.lists.remove(proposal.place_of_case(name, case))
+  @exhibitions.put(name, proposal)
 }
 
 // Gives one choice for each object, with no opening in it twice.

@@ -9,15 +9,14 @@ pub fn State.relight(edit self, name: Name, case: Name, day: Day, lux: Lux, cloc
   claim if succeeds and (old self).is_valid() { @is_valid() }
 
   exhibition = @exhibition(name)
-  :confirmed(plan) = exhibition.stage else refuse(:missing, "{name} isn't confirmed")
-  at = plan.rotations.find_where(rotation => rotation.case == case)
-    else refuse(:missing, "{name} doesn't use case {case}")
+  plan = exhibition.confirmed_plan(name)
+  at = exhibition.place_of_case(name, case)
   if not exhibition.span.has(day) { refuse(:date, "{name} runs from {exhibition.span}") }
 
   index = plan.rotations[at].stints.find_where(stint => stint.span.has(day))
     else panic("a confirmed case is never empty")
-  stint = plan.rotations[at].stints[index]
-  @check_level(case, Stint { ..stint, lux }, @ledger(stint.item.object).terms, "RELIGHT")
+  stint = copy plan.rotations[at].stints[index]
+  @check_level(case, Stint { ..stint, lux }, :relight)
   if lux == stint.lux { return }
 
   if day < @tomorrow {
@@ -27,7 +26,7 @@ pub fn State.relight(edit self, name: Name, case: Name, day: Day, lux: Lux, cloc
   @check_clock(clock)
 
   pins = exhibition.lists[at].pins
-  if pins.has(stint) { refuse_to_disturb(case, stint.item, stint.span) }
+  if pins.has(stint) { refuse_to_disturb(case, stint) }
 
   for Stint { span, item, .. } in stint.relit(day, lux) {
     if not exhibition.allows(span, pins, @tomorrow) {

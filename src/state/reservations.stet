@@ -80,8 +80,8 @@ pub fn State.cancel(edit self, name: Name, clock: ClockDate) {
   claim if succeeds and (old self).is_valid() { @is_valid() }
 
   exhibition = @exhibition(name)
-  Exhibition { span, lists, stage, rules } = exhibition
-  :confirmed(plan) = stage else refuse(:missing, "{name} isn't confirmed")
+  Exhibition { span, lists, rules, .. } = exhibition
+  plan = exhibition.confirmed_plan(name)
   if span.last < @tomorrow { refuse(:date, "{name} has no days left") }
   @check_clock(clock)
 
@@ -151,9 +151,7 @@ fn State.case_holders(self, span: Span) -> Map<Name, Name> {
       every rotation in @calendar(earlier) { holders.has(rotation.case) }
     }
 
-    for rotation in @confirmed_plan(name).rotations {
-      _ = holders.get_or_insert(rotation.case, name)
-    }
+    for rotation in @indexed_plan(name).rotations { _ = holders.get_or_insert(rotation.case, name) }
   }
 
   holders
@@ -172,7 +170,7 @@ fn State.confirmed_during(self, span: Span) -> List<Name> {
     .filter(name => @exhibitions.read(name, found => found.span.first <= span.last) == true)
 }
 
-fn State.confirmed_plan(self, name: Name) -> Plan {
+fn State.indexed_plan(self, name: Name) -> Plan {
   some(:confirmed(plan)) =
     @exhibitions.get(name)?.stage else panic("only confirmed exhibitions are indexed")
   plan
@@ -188,8 +186,7 @@ fn State.check_case_is_free(self, case: Name, holders: Map<Name, Name>) {
 fn State.check_lamps(self, rotation: Rotation) {
   lamps = @case(rotation.case).lamps
   for Stint { item, lux, .. } in rotation.stints {
-    terms = @objects.read(item.object, found => found.terms) else panic("no object is ever removed")
-    if not lamps.has(lux) or not terms.suits(lux) {
+    if not lamps.has(lux) or not @terms_of(item.object).suits(lux) {
       refuse(:stale, "{item} can no longer be shown at {lux} lux in {rotation.case}")
     }
   }
@@ -242,7 +239,7 @@ fn State.objects_on_show(self, span: Span) -> Set<Name> {
   for done, name in names {
     invariant every earlier in names[..done] { are_all_among(@calendar(earlier), span, objects) }
 
-    objects.add_all(@confirmed_plan(name).objects_during(span))
+    objects.add_all(@indexed_plan(name).objects_during(span))
   }
 
   objects
