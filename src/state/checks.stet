@@ -55,3 +55,22 @@ fn State.check_level(self, case: Name, stint: Stint, source: LevelSource) {
 fn refuse_to_disturb(case: Name, pin: Stint) -> never {
   refuse(:clash, "{pin.item} is pinned in case {case} from {pin.span}")
 }
+
+// Words a fault that the object's ledger has found.
+fn State.refuse_for(self, name: Name, fault: Fault) -> never {
+  match fault {
+    :clash(earlier, later) => refuse(
+      :clash,
+      "{name} would be in two places on {days.date(later.span.first)}: {earlier.purpose} and {later.purpose}",
+    )
+    :too_bright(booking, brightest) =>
+      refuse(:light, "{name} can take {brightest} lux, and {booking.purpose} has {booking.lux}")
+    :overexposed(opening, period, allowance) =>
+      refuse(:light, excess_text(@ledger(name).item(name, opening), period, allowance))
+  }
+}
+
+fn excess_text(item: Item, period: Period, allowance: LuxHours) -> Text {
+  total = units.lux_hours(period.light)
+  "{item} would get {total} lux-hours from {period.dates()}, and is allowed {allowance}"
+}

@@ -29,7 +29,8 @@ fn State.terms_of(self, name: Name) -> Terms {
   @objects.read(name, found => found.terms) else panic("no object is ever removed")
 }
 
-fn State.book(edit self, name: Name, added: [Booking]) {
+// It leaves its caller to word a Fault, since SHOWN has more to say than the others.
+fn State.book(edit self, name: Name, added: [Booking]) fails Fault | Refusal {
   claim if succeeds { @keeps_past_of(old self) }
   claim if succeeds { @differs_in_bookings_of(old self, name) }
   claim if succeeds { is_joined(@bookings(name), (old self).bookings(name), added) }
@@ -39,16 +40,15 @@ fn State.book(edit self, name: Name, added: [Booking]) {
     @is_valid()
   }
 
-  @edit_ledger(name, (found, tomorrow) => {
-    for booking in added {
-      check_opening(Item { object: name, opening: booking.opening }, found)
-    }
+  var found = @ledger(name)
+  for booking in added {
+    check_opening(Item { object: name, opening: booking.opening }, found)
+  }
 
-    found.book(added, tomorrow)
-  })
+  found.book(added, @tomorrow)
+  @objects.put(name, found)
 }
 
-// A refusal leaves out light that the object really had, so it warns of the booking that's at risk.
 pub fn State.record_display(edit self, name: Name, display: Booking) {
   require display.purpose is :display(_)
   claim if succeeds { @keeps_past_of(old self) and @keeps_bookings_of(old self) }
@@ -60,18 +60,20 @@ pub fn State.record_display(edit self, name: Name, display: Booking) {
 
   if display.span.last >= @tomorrow { refuse(:date, "a past display ends today at the latest") }
 
-  @edit_ledger(name, (found, tomorrow) => {
-    check_opening(Item { object: name, opening: display.opening }, found)
-    found.book([display], tomorrow) catch :overexposed(opening, period, allowance) {
-      next = found.first_to_light(opening, max(period.first, tomorrow), period.end)
-        else panic("only a period with light to come is refused")
-      excess = excess_text(found.item(name, opening), period, allowance)
-      refuse(
-        :light,
-        "{excess}, so this display isn't on record; the next light to come is {next.purpose}, from {days.date(next.span.first)}",
-      )
-    }
-  })
+  @book(name, [display]) catch Fault(fault) { @refuse_display(name, fault) }
+}
+
+// A refusal leaves out light that the object really had, so it warns of the booking that's at risk.
+fn State.refuse_display(self, name: Name, fault: Fault) -> never {
+  :overexposed(opening, period, allowance) = fault else @refuse_for(name, fault)
+  found = @ledger(name)
+  next = found.first_to_light(opening, max(period.first, @tomorrow), period.end)
+    else panic("only a period with light to come is refused")
+  excess = excess_text(found.item(name, opening), period, allowance)
+  refuse(
+    :light,
+    "{excess}, so this display isn't on record; the next light to come is {next.purpose}, from {days.date(next.span.first)}",
+  )
 }
 
 pub fn State.promise_loan(edit self, name: Name, loan: Booking) {
@@ -87,7 +89,7 @@ pub fn State.promise_loan(edit self, name: Name, loan: Booking) {
     refuse(:date, "a loan starts tomorrow at the earliest, so record its past days with SHOWN")
   }
 
-  @book(name, [loan])
+  @book(name, [loan]) catch Fault(fault) { @refuse_for(name, fault) }
 }
 
 pub fn State.revise(edit self, name: Name, terms: Terms) {
@@ -150,24 +152,6 @@ pub fn State.recall_loan(edit self, name: Name, first: Day, clock: ClockDate) {
 // `make_edit` is given tomorrow's date.
 fn State.edit_ledger(edit self, name: Name, make_edit: fn(edit Ledger, Day) fails Fault | Refusal) {
   var found = @ledger(name)
-  make_edit(edit found, @tomorrow) catch Fault(fault) { explain(fault, name, found) }
+  make_edit(edit found, @tomorrow) catch Fault(fault) { @refuse_for(name, fault) }
   @objects.put(name, found)
-}
-
-fn explain(fault: Fault, name: Name, found: Ledger) -> never {
-  match fault {
-    :clash(earlier, later) => refuse(
-      :clash,
-      "{name} would be in two places on {days.date(later.span.first)}: {earlier.purpose} and {later.purpose}",
-    )
-    :too_bright(booking, brightest) =>
-      refuse(:light, "{name} can take {brightest} lux, and {booking.purpose} has {booking.lux}")
-    :overexposed(opening, period, allowance) =>
-      refuse(:light, excess_text(found.item(name, opening), period, allowance))
-  }
-}
-
-fn excess_text(item: Item, period: Period, allowance: LuxHours) -> Text {
-  total = units.lux_hours(period.light)
-  "{item} would get {total} lux-hours from {period.dates()}, and is allowed {allowance}"
 }

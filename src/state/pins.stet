@@ -74,8 +74,7 @@ fn State.book_pins(self, name: Name, edit brief: Brief, tomorrow: Day) {
   }
 
   for object, added in @bookings_for(name, pinned) {
-    edit found = brief.ledgers[object]
-    found.book(added, tomorrow) catch fault { explain(fault, object, found) }
+    brief.ledgers[object].book(added, tomorrow) catch fault { @refuse_for(object, fault) }
   }
 }
 

@@ -68,7 +68,7 @@ fn State.book_all(edit self, by_object: Map<Name, List<Booking>>) {
       }
     }
 
-    @book(object, added)
+    @book(object, added) catch Fault(fault) { @refuse_for(object, fault) }
   }
 }
 
