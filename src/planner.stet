@@ -8,7 +8,7 @@ import graph
 import ./budget { Budget, Stretch, Timetable }
 import ./days { Span }
 import ./ledger { Ledger }
-import ./rotation { Brief, Rotation, Stint }
+import ./rotation { Brief, Rotation, Stint, gaps_in }
 import ./slots { Slots }
 import ./units { Item, Lux, Name, Opening }
 
@@ -99,7 +99,7 @@ fn Board.new(brief: Brief) -> Board {
 
     limits =
       candidates.sum(candidate => candidate.pages.sum(page => board.budgets[page.budget].size()))
-    unpinned = Rotation { case: case.case, stints: case.pins }.gaps(brief.span)
+    unpinned = gaps_in(case.pins, brief.span)
     board.cases.push(CasePlan {
       slots: Slots(brief.rules, brief.span, unpinned),
       candidates,

@@ -88,7 +88,7 @@ test "two cases don't show one book at once, and days that can't be filled are l
   brief.add_case(["book"])
   brief.add_case(["book"])
   expect planned(brief) == ["book/1@50 0..10, book/1@50 20..90", ""]
-  expect plan(brief).map(rotation => rotation.gaps(brief.span).map(gap => gap.size()))
+  expect plan(brief).map(rotation => gaps_in(rotation.stints, brief.span).map(gap => gap.size()))
     == [[10], [90]]
 }
 
@@ -177,7 +177,7 @@ fn solvable_brief(seed: Int, slack: Int) -> Brief {
 // The search isn't exhaustive, so this guards how good it is.
 test "a rotation is found where one is known to exist" {
   brief = solvable_brief(each(0..300), each(0, 10))
-  expect plan(brief).all(rotation => rotation.gaps(brief.span).is_empty())
+  expect plan(brief).all(rotation => gaps_in(rotation.stints, brief.span).is_empty())
 }
 
 test "several changeovers are brought forward, each no further than it need be" {
@@ -229,7 +229,7 @@ test "a book lasts if its stints can be shared out between its openings in just 
   brief.rules.weekdays = [false; 7]
   brief.rules.dates = [11, 24, 41, 60, 83].map(day => days.Day(opening_day + day))
   brief.add_row(60, openings: 2)
-  expect plan(brief).all(rotation => rotation.gaps(brief.span).is_empty())
+  expect plan(brief).all(rotation => gaps_in(rotation.stints, brief.span).is_empty())
 }
 
 // Makes up page turns that keep the rules, and adds a book that has a tenth more light than they
@@ -266,5 +266,5 @@ test "every case gets an object of its own, whatever books and loans are among t
   }
 
   brief.add_row(900)
-  expect plan(brief).all(rotation => rotation.gaps(brief.span).is_empty())
+  expect plan(brief).all(rotation => gaps_in(rotation.stints, brief.span).is_empty())
 }

@@ -1,7 +1,7 @@
 // A plan, written out for people.
 import ./days { Span, date }
 import ./reply { listing }
-import ./rotation { Brief, CaseBrief, Rotation, Stint }
+import ./rotation { Brief, CaseBrief, Rotation, Stint, gaps_in }
 import ./units { Name, lux_hours }
 
 const weekdays: [Str; 7] = ["Mon", "Tue", "Wed", "Thu", "Fri", "Sat", "Sun"]
@@ -10,8 +10,8 @@ const weekdays: [Str; 7] = ["Mon", "Tue", "Wed", "Thu", "Fri", "Sat", "Sun"]
 pub fn suggestion(brief: Brief, rotations: [Rotation], last_line: Str) -> Text {
   var rows = List<List<Text>>()
   for index, rotation in rotations {
-    var case_rows =
-      rotation.gaps(brief.span).map(gap => row_for(rotation, gap, ["-", "-", "-", "EMPTY"]))
+    var case_rows = gaps_in(rotation.stints, brief.span)
+      .map(gap => row_for(rotation, gap, ["-", "-", "-", "EMPTY"]))
     for at, stint in rotation.stints {
       minutes =
         brief.minutes[stint.span.first - brief.span.first..=stint.span.last - brief.span.first]

@@ -42,29 +42,32 @@ pub fn Stint.relit(self, day: Day, lux: Lux) -> List<Stint> {
   if @span.before(day) is some(span) { [Stint { ..self, span }, rest] } else { [rest] }
 }
 
+// Drops the days from `day` on, and any stint that has no others.
+pub fn stints_before(stints: [Stint], day: Day) -> List<Stint> {
+  claim every kept in result {
+    any stint in stints { kept.is_part_before(stint, day) }
+  }
+
+  claim every stint in stints {
+    stint.span.first >= day or any kept in result { kept.is_part_before(stint, day) }
+  }
+
+  claim every span: Span {
+    if are_exact(stints, span.first, span.last + 1) and day <= span.last + 1 {
+      are_exact(result, span.first, day)
+    }
+  }
+
+  stints.filter_map(stint => Stint { ..stint, span: try stint.span.before(day) })
+}
+
 // What one case shows, in order.
 pub data Rotation { case: Name, stints: List<Stint> }
 
 pub fn Rotation.before(self, day: Day) -> Rotation {
   claim result.case == @case
-  claim every kept in result.stints {
-    any stint in @stints { kept.is_part_before(stint, day) }
-  }
 
-  claim every stint in @stints {
-    stint.span.first >= day or any kept in result.stints { kept.is_part_before(stint, day) }
-  }
-
-  claim every span: Span {
-    if are_exact(@stints, span.first, span.last + 1) and day <= span.last + 1 {
-      are_exact(result.stints, span.first, day)
-    }
-  }
-
-  Rotation {
-    ..self,
-    stints: @stints.filter_map(stint => Stint { ..stint, span: try stint.span.before(day) }),
-  }
+  Rotation { ..self, stints: stints_before(@stints, day) }
 }
 
 // Gives one stint a new level from `day` on.
@@ -136,19 +139,19 @@ pub fn Rotation.fills(self, span: Span) -> Bool {
   next == span.last + 1
 }
 
-// Returns the days of the span on which the case is empty.
-pub fn Rotation.gaps(self, span: Span) -> List<Span> {
+// Returns the days of the span that no stint has. The stints are in order.
+pub fn gaps_in(stints: [Stint], span: Span) -> List<Span> {
   claim if result.is_empty() {
     every day in span.first..span.last + 1 {
-      any stint in @stints { stint.span.first <= day <= stint.span.last }
+      any stint in stints { stint.span.first <= day <= stint.span.last }
     }
   }
 
   var found = List<Span>(), next = Int(span.first)
-  for stint in @stints {
+  for stint in stints {
     invariant if found.is_empty() {
       every day in span.first..next {
-        any shown in @stints { shown.span.first <= day <= shown.span.last }
+        any shown in stints { shown.span.first <= day <= shown.span.last }
       }
     }
 

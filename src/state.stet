@@ -21,7 +21,7 @@ import ./days { ClockDate, Day, Span, period_end }
 import ./exposure { Period, light_in, light_on }
 import ./ledger { Fault, Ledger, Terms, are_retimed }
 import ./reply { Refusal, refuse }
-import ./rotation { Brief, CaseBrief, Choice, Rotation, Stint, are_exact, are_split }
+import ./rotation { Brief, CaseBrief, Choice, Rotation, Stint, are_exact, are_split, stints_before }
 import ./units { Item, Lux, LuxHours, Minutes, Name, Opening, Pick, Week }
 
 const max_cases = 10_000

@@ -4,7 +4,7 @@ import ./days { ClockDate }
 import ./planner
 import ./printouts
 import ./reply { Refusal }
-import ./rotation { Brief, Rotation }
+import ./rotation { Brief, Rotation, gaps_in }
 import ./state { CaseList, State }
 import ./units { Name }
 
@@ -18,7 +18,8 @@ pub fn search(state: State, name: Name, clock: ClockDate) -> Suggestion {
 
 // Returns the reply for a suggestion that leaves a case empty, which can't be confirmed.
 pub fn Suggestion.shortfall(self) -> Text? {
-  empty_days = @rotations.sum(rotation => rotation.gaps(@brief.span).sum(gap => gap.size()))
+  empty_days =
+    @rotations.sum(rotation => gaps_in(rotation.stints, @brief.span).sum(gap => gap.size()))
   if empty_days == 0 { return none }
 
   var detail = "found nothing for {empty_days.with_noun("day", "days")}, so list more objects or change the dates"

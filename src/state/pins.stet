@@ -68,17 +68,20 @@ fn Exhibition.check_pins_fit(self) {
 
 // Books the pins in the brief's copies of the ledgers, which refuse any that can't be kept.
 fn State.book_pins(self, name: Name, edit brief: Brief, tomorrow: Day) {
-  pinned = brief.cases.map(case => Rotation { case: case.case, stints: case.pins })
-  for Rotation { case, stints } in pinned {
-    for pin in stints { @check_level(case, pin, :pin) }
+  var by_object = Map<Name, List<Booking>>()
+  for CaseBrief { case, pins, .. } in brief.cases {
+    for pin in pins {
+      @check_level(case, pin, :pin)
+      by_object.get_or_insert(pin.item.object, []).push(@booking_for(name, case, pin))
+    }
   }
 
-  for object, added in @bookings_for(name, pinned) {
+  for object, added in by_object {
     brief.ledgers[object].book(added, tomorrow) catch fault { @refuse_for(object, fault) }
   }
 }
 
 // Cuts the pins short, as CANCEL does the stints.
 fn CaseList.before(self, day: Day) -> CaseList {
-  CaseList { ..self, pins: Rotation { case: @case, stints: @pins }.before(day).stints }
+  CaseList { ..self, pins: stints_before(@pins, day) }
 }

@@ -78,14 +78,7 @@ fn State.rebook(edit self, name: Name, case: Name, stint: Stint, day: Day, lux: 
   claim if succeeds and (old self).are_hours_followed() { @are_hours_followed() }
 
   span = Span { first: day, last: stint.span.last }
-  rest = Booking {
-    span,
-    purpose: :exhibition(name, case),
-    opening: stint.item.opening,
-    lux,
-    minutes: @minutes_each_day(span),
-  }
-
+  rest = @booking_for(name, case, Stint { ..stint, span, lux })
   @edit_ledger(stint.item.object, (found, tomorrow) => {
     check_opening(stint.item, found)
     found.release(day, booking => booking.span == stint.span)

@@ -192,7 +192,18 @@ fn State.check_lamps(self, rotation: Rotation) {
   }
 }
 
-// Returns each object's bookings, at the current opening hours.
+// Returns the booking for an exhibition's stint, at the current opening hours.
+fn State.booking_for(self, name: Name, case: Name, stint: Stint) -> Booking {
+  Booking {
+    span: stint.span,
+    purpose: :exhibition(name, case),
+    opening: stint.item.opening,
+    lux: stint.lux,
+    minutes: @minutes_each_day(stint.span),
+  }
+}
+
+// Returns the bookings for all of the stints, by object.
 fn State.bookings_for(self, name: Name, rotations: [Rotation]) -> Map<Name, List<Booking>> {
   claim if succeeds {
     every rotation in rotations {
@@ -214,14 +225,8 @@ fn State.bookings_for(self, name: Name, rotations: [Rotation]) -> Map<Name, List
 
   var by_object = Map<Name, List<Booking>>()
   for rotation in rotations {
-    for Stint { span, item, lux } in rotation.stints {
-      by_object.get_or_insert(item.object, []).push(Booking {
-        span,
-        purpose: :exhibition(name, rotation.case),
-        opening: item.opening,
-        lux,
-        minutes: @minutes_each_day(span),
-      })
+    for stint in rotation.stints {
+      by_object.get_or_insert(stint.item.object, []).push(@booking_for(name, rotation.case, stint))
     }
   }
 
