@@ -392,7 +392,9 @@ pub proof fn only_one_lights_a_day(ledger: Ledger, at: Int, day: Day) {
 }
 
 // However the periods are drawn, an opening never gets more than its allowance in 365 days for each
-// year of its terms, if it's lit on one of those that's still to come.
+// year of its terms, if it's lit on one of those that's still to come. `nothing_is_overexposed` in
+// state/guarantees.stet doesn't cover this, which counts the days without `period_end`, and also
+// holds for light that has been received since the ledger's latest check.
 pub proof fn never_overexposed(ledger: Ledger, opening: Opening, span: Span, lit_day: Day) {
   require opening <= ledger.openings, span.last - span.first < 365 * ledger.terms.years
   require span.first <= lit_day <= span.last, lit_day >= ledger.safe_from

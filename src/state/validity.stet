@@ -163,23 +163,38 @@ pub spec fn State.is_within_a_week_of(self, was: State) -> Bool {
   was.tomorrow == days.earliest or was.tomorrow <= @tomorrow <= was.tomorrow + 7
 }
 
-// ## What a change may do to the past
+// ## What a change may do to the bookings
 
-// Whether each day that an object has had, up to today, is still on record with the same light.
-pub spec fn State.keeps_past_of(self, was: State) -> Bool { @keeps_days_of(was, false) }
+// Each of these four says what has to be left of the bookings that there were before a change.
+//
+//                              ended display or loan   any other booking   holds after
+//   keeps_bookings_of          all of it               all of it           SHOWN, LOAN, CONFIRM
+//   keeps_past_of              all of it               its past days       all but ERASE
+//   keeps_promises_of          nothing                 all of it           ERASE
+//   keeps_all_but_erasable_of  nothing                 its past days       every change
+//
+// So the first is the strongest, and the last is what the middle two have in common.
+pub proof fn keeping_more_implies_less(state: State, was: State) {
+  claim if state.keeps_bookings_of(was) {
+    state.keeps_past_of(was) and state.keeps_promises_of(was)
+  }
 
-// The same, except for what ERASE may remove.
-pub spec fn State.keeps_all_but_erasable_of(self, was: State) -> Bool { @keeps_days_of(was, true) }
-
-// Only the registrar can know what light a past display or an ended loan really gave.
-spec fn is_erasable(booking: Booking, tomorrow: Day) -> Bool {
-  booking.purpose is :display(_) | :loan(_) and booking.span.last < tomorrow
+  claim if state.keeps_past_of(was) or state.keeps_promises_of(was) {
+    state.keeps_all_but_erasable_of(was)
+  }
 }
 
 // Whether every booking is still there, with all of its days.
 pub spec fn State.keeps_bookings_of(self, was: State) -> Bool {
   every object: Name {
     every earlier in was.bookings(object) { @bookings(object).has(earlier) }
+  }
+}
+
+// Whether each day that an object has had, up to today, is still on record with the same light.
+pub spec fn State.keeps_past_of(self, was: State) -> Bool {
+  every object: Name {
+    every earlier in was.bookings(object) { @has_past_days_of(object, earlier) }
   }
 }
 
@@ -194,14 +209,23 @@ pub spec fn State.keeps_promises_of(self, was: State) -> Bool {
   }
 }
 
-spec fn State.keeps_days_of(self, was: State, may_erase: Bool) -> Bool {
+// Like `keeps_past_of`, except for what ERASE may remove.
+pub spec fn State.keeps_all_but_erasable_of(self, was: State) -> Bool {
   every object: Name {
     every earlier in was.bookings(object) {
-      earlier.span.first >= @tomorrow
-        or (may_erase and is_erasable(earlier, @tomorrow))
-        or any booking in @bookings(object) { has_past_of(booking, earlier, @tomorrow) }
+      is_erasable(earlier, @tomorrow) or @has_past_days_of(object, earlier)
     }
   }
+}
+
+// Only the registrar can know what light a past display or an ended loan really gave.
+spec fn is_erasable(booking: Booking, tomorrow: Day) -> Bool {
+  booking.purpose is :display(_) | :loan(_) and booking.span.last < tomorrow
+}
+
+spec fn State.has_past_days_of(self, object: Name, earlier: Booking) -> Bool {
+  earlier.span.first >= @tomorrow
+    or any booking in @bookings(object) { has_past_of(booking, earlier, @tomorrow) }
 }
 
 spec fn has_past_of(booking: Booking, was: Booking, tomorrow: Day) -> Bool {
