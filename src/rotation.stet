@@ -77,7 +77,7 @@ pub fn Rotation.relight(edit self, index: Size, day: Day, lux: Lux) {
   claim every span: Span {
     if are_exact(old @stints, span.first, span.last + 1) {
       are_exact(@stints, span.first, span.last + 1)
-        and are_split(@stints, old @stints, (old @stints)[index], day, lux)
+        and is_one_stint_split(@stints, old @stints, (old @stints)[index], day, lux)
         and @is_relit(old self, day, lux)
     }
   }
@@ -99,7 +99,13 @@ pub spec fn Rotation.is_relit(self, earlier: Rotation, day: Day, lux: Lux) -> Bo
 }
 
 // Whether `stints` is `earlier`, with `whole` replaced by its parts before `day` and from then on.
-pub spec fn are_split(stints: [Stint], earlier: [Stint], whole: Stint, day: Day, lux: Lux) -> Bool {
+pub spec fn is_one_stint_split(
+  stints: [Stint],
+  earlier: [Stint],
+  whole: Stint,
+  day: Day,
+  lux: Lux,
+) -> Bool {
   (every was in earlier { was == whole or stints.has(was) })
     and (whole.span.first == day or any stint in stints { stint.is_part_before(whole, day) })
     and (any stint in stints { stint.is_rest_of(whole, day, lux) })
@@ -124,13 +130,13 @@ pub spec fn are_exact(stints: [Stint], first: Int, end: Int) -> Bool {
   are_within and are_apart and leave_no_gap
 }
 
-pub fn Rotation.fills(self, span: Span) -> Bool {
-  claim result == are_exact(@stints, span.first, span.last + 1)
+pub fn verify_are_exact(stints: [Stint], span: Span) -> Bool {
+  claim result == are_exact(stints, span.first, span.last + 1)
 
   var next = Int(span.first)
-  for done, stint in @stints {
-    invariant next == if done == 0 { span.first } else { @stints[done - 1].span.last + 1 }
-    invariant are_exact(@stints[..done], span.first, next)
+  for done, stint in stints {
+    invariant next == if done == 0 { span.first } else { stints[done - 1].span.last + 1 }
+    invariant are_exact(stints[..done], span.first, next)
 
     if stint.span.first != next { return false }
     next = stint.span.last + 1

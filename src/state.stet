@@ -12,6 +12,8 @@ part state/checks
 part state/validity
 part state/guarantees
 part state/proofs/changes
+part state/proofs/cancel
+part state/proofs/relight
 
 import server/saved_state
 import server/store
@@ -21,7 +23,10 @@ import ./days { ClockDate, Day, Span, period_end }
 import ./exposure { Period, light_in, light_on }
 import ./ledger { Fault, Ledger, Terms, are_retimed }
 import ./reply { Refusal, refuse }
-import ./rotation { Brief, CaseBrief, Choice, Rotation, Stint, are_exact, are_split, stints_before }
+import ./rotation {
+  Brief, CaseBrief, Choice, Rotation, Stint, are_exact, is_one_stint_split, stints_before,
+  verify_are_exact,
+}
 import ./units { Item, Lux, LuxHours, Minutes, Name, Opening, Pick, Week }
 
 const max_cases = 10_000
@@ -49,13 +54,13 @@ pub State is saved_state.Stored {
   fn rules(before: State, after: State, edit tx: saved_state.Tx) {
     are_filled = after.exhibitions.all_changes(
       before.exhibitions,
-      (_, _, exhibition) => exhibition?.is_filled_if_planned() else true,
+      (_, _, exhibition) => exhibition?.verify_is_well_filled() else true,
     )
     tx.guard_rule("a plan has one listed object in each case every day", are_filled)
 
     are_obeyed = after.exhibitions.all_changes(
       before.exhibitions,
-      (_, _, exhibition) => exhibition?.is_obeyed_if_planned(after.tomorrow) else true,
+      (_, _, exhibition) => exhibition?.verify_keeps_pins_and_rules(after.tomorrow) else true,
     )
     tx.guard_rule("a plan keeps its pins and its changeover rules", are_obeyed)
 

@@ -189,14 +189,21 @@ pub fn State.keep_plan(
 
   @plans_made += 1
   planned = Exhibition { ..current, stage: :planned(Plan { number: @plans_made, rotations }) }
-  if not planned.is_filled_if_planned() { panic("a plan doesn't fill its cases as listed") }
-  if not planned.is_obeyed_if_planned(@tomorrow) { panic("a plan breaks its rules or its pins") }
+  if not planned.verify_is_well_filled() { panic("a plan doesn't fill its cases as listed") }
+  if not planned.verify_keeps_pins_and_rules(@tomorrow) {
+    panic("a plan breaks its rules or its pins")
+  }
+
   @exhibitions.put(name, planned)
   @plans_made
 }
 
-// The planner isn't trusted, so this checks its answers.
-fn Exhibition.is_filled_if_planned(self) -> Bool {
+// ## Checking a plan
+
+// The planner isn't trusted, so its answers are checked as the desk runs. Each `verify_x` is proved
+// to agree with the spec function `x`. The two are written apart, so one slip can't change both.
+
+fn Exhibition.verify_is_well_filled(self) -> Bool {
   claim result == @is_well_filled()
 
   plan = @plan() else return true
@@ -206,7 +213,7 @@ fn Exhibition.is_filled_if_planned(self) -> Bool {
     list = @lists[at]
     is_filled = rotation.case == list.case
       and not @lists[..at].any(earlier => earlier.case == list.case)
-      and rotation.fills(@span)
+      and verify_are_exact(rotation.stints, @span)
       and rotation.stints.all(stint => list.accepts(stint.item))
     if not is_filled { return false }
   }
@@ -214,7 +221,7 @@ fn Exhibition.is_filled_if_planned(self) -> Bool {
   true
 }
 
-fn Exhibition.is_obeyed_if_planned(self, tomorrow: Day) -> Bool {
+fn Exhibition.verify_keeps_pins_and_rules(self, tomorrow: Day) -> Bool {
   claim result == @keeps_pins_and_rules(tomorrow)
 
   plan = @plan() else return true
@@ -223,7 +230,9 @@ fn Exhibition.is_obeyed_if_planned(self, tomorrow: Day) -> Bool {
   for at, rotation in plan.rotations {
     pins = @lists[at].pins
     is_obeyed = pins.all(pin => rotation.stints.has(pin))
-      and rotation.stints.all(stint => pins.has(stint) or @allows(stint.span, pins, tomorrow))
+      and rotation.stints.all(
+        stint => pins.has(stint) or @verify_keeps_rules(stint.span, pins, tomorrow)
+      )
     if not is_obeyed { return false }
   }
 
@@ -231,7 +240,7 @@ fn Exhibition.is_obeyed_if_planned(self, tomorrow: Day) -> Bool {
 }
 
 // Whether an unpinned stint may have these days, in a case with these pins.
-fn Exhibition.allows(self, stint: Span, pins: [Stint], tomorrow: Day) -> Bool {
+fn Exhibition.verify_keeps_rules(self, stint: Span, pins: [Stint], tomorrow: Day) -> Bool {
   claim result == @keeps_rules(stint, pins, tomorrow)
 
   begins_stretch = stint.first == @span.first or pins.any(pin => pin.span.last + 1 == stint.first)

@@ -29,7 +29,7 @@ pub fn State.relight(edit self, name: Name, case: Name, day: Day, lux: Lux, cloc
   if pins.has(stint) { refuse_to_disturb(case, stint) }
 
   for Stint { span, item, .. } in stint.relit(day, lux) {
-    if not exhibition.allows(span, pins, @tomorrow) {
+    if not exhibition.verify_keeps_rules(span, pins, @tomorrow) {
       refuse(:clash, "a stint of {item} from {span} would break {name}'s changeover rules")
     }
   }
