@@ -74,7 +74,7 @@ fn Board.backtrack(edit self, case: Size, candidates: [Size]) -> List<Placement>
   none
 }
 
-// Without rules, pins or pages to turn, `search` does well enough.
+// Without rules, pins or pages to turn, `fill_greedily` does well enough.
 fn Board.may_search_harder(self, case: Size) -> Bool {
   (@cases[case].slots.is_restricted or @cases[case].lists_a_book)
     and @backtracking_effort <= max_backtracking_effort

@@ -1,0 +1,145 @@
+// The plan so far, and the light and the free days that it leaves. Every search works on this.
+part of planner
+
+// One opening, and its place in `Board.budgets`.
+type Page { item: Item, budget: Size }
+
+// An object that one case may show, with the lamp levels that suit both, dimmest first.
+type Candidate { object: Size, pages: List<Page>, lamps: List<Lux> }
+
+fn Candidate.has_pages_to_turn(self) -> Bool { @pages.size > 1 }
+
+type Placement { days: Stretch, candidate: Size, page: Size }
+
+type CasePlan {
+  slots: Slots,
+  candidates: List<Candidate>,
+  lists_a_book: Bool,
+  effort_per_run: Int,
+  placements: List<Placement> = [],
+}
+
+type Board {
+  timetable: Timetable,
+  whole: Stretch,
+  cases: List<CasePlan> = [],
+  budgets: List<Budget> = [],
+  is_taken: List<List<Bool>> = [],  // For each object, on each day.
+  effort: Int = 0,                  // Roughly, the steps that the search has taken.
+  backtracking_effort: Int = 0,
+}
+
+// ## Setting up
+
+fn Board.new(brief: Brief) -> Board {
+  whole = Stretch { first: 0, end: brief.span.size() }
+  var board = Board { timetable: Timetable(brief.minutes), whole }
+  var objects = Map<Name, Size>(), budgets = Map<(Name, Opening), Size>()
+  for name, ledger in brief.ledgers {
+    objects[name] = board.is_taken.size
+    board.is_taken.push(days_booked(ledger, brief.span))
+  }
+
+  for case in brief.cases {
+    var candidates = List<Candidate>()
+    for choice in case.choices {
+      ledger = brief.ledgers[choice.object]
+      lamps = case.lamps.filter(lux => ledger.terms.suits(lux))
+      if lamps.is_empty() { continue }
+
+      var pages = List<Page>()
+      for opening in choice.openings {
+        budget = budgets.get_or_insert((choice.object, opening), board.budgets.size)
+        if budget == board.budgets.size { board.budgets.push(Budget(ledger, opening, brief.span)) }
+        pages.push(Page { item: ledger.item(choice.object, opening), budget })
+      }
+
+      candidates.push(Candidate { object: objects[choice.object], pages, lamps })
+    }
+
+    limits =
+      candidates.sum(candidate => candidate.pages.sum(page => board.budgets[page.budget].size()))
+    unpinned = gaps_in(case.pins, brief.span)
+    board.cases.push(CasePlan {
+      slots: Slots(brief.rules, brief.span, unpinned),
+      candidates,
+      lists_a_book: candidates.any(candidate => candidate.has_pages_to_turn()),
+      effort_per_run: 1 + limits,
+    })
+  }
+
+  board
+}
+
+fn days_booked(ledger: Ledger, span: Span) -> List<Bool> {
+  var is_booked = List.filled(span.size(), false)
+  for booking in ledger.bookings {
+    (first, last) = (max(booking.span.first, span.first), min(booking.span.last, span.last))
+    for day in first..=last { is_booked[day - span.first] = true }
+  }
+
+  is_booked
+}
+
+// ## What's left
+
+fn Board.gaps(self, case: Size) -> List<Stretch> {
+  var found = List<Stretch>(), next = 0
+  for stretch in @cases[case].slots.stretches {
+    var first = stretch.first
+    while @cases[case].placements.get(next)?.days is some(days) and days.first < stretch.end {
+      if first < days.first { found.push(Stretch { first, end: days.first }) }
+      (first, next) = (days.end, next + 1)
+    }
+
+    if first < stretch.end { found.push(Stretch { first, end: stretch.end }) }
+  }
+
+  found
+}
+
+fn Board.all_gaps(self) -> List<(Size, Stretch)> {
+  var found = List<(Size, Stretch)>()
+  for case in 0..@cases.size {
+    for gap in @gaps(case) { found.push((case, gap)) }
+  }
+
+  found
+}
+
+fn Board.is_filled(self) -> Bool { @all_gaps().is_empty() }
+
+fn Board.days_filled(self) -> Int {
+  @cases.sum(case => case.placements.sum(placement => placement.days.size()))
+}
+
+// Returns the longest start of the stretch in which the object is nowhere else.
+fn Board.while_free(self, object: Size, wanted: Stretch) -> Stretch {
+  free_days = @is_taken[object][wanted.first..wanted.end].find(true) else wanted.size()
+  Stretch { ..wanted, end: wanted.first + free_days }
+}
+
+// ## Placing
+
+fn Board.reserve(edit self, case: Size, placement: Placement) {
+  Candidate { object, pages, lamps } = @cases[case].candidates[placement.candidate]
+  @budgets[pages[placement.page].budget].spend(@timetable, placement.days, lamps[0])
+  for day in placement.days.first..placement.days.end { @is_taken[object][day] = true }
+}
+
+fn Board.unreserve(edit self, case: Size, placement: Placement) {
+  Candidate { object, pages, lamps } = @cases[case].candidates[placement.candidate]
+  @budgets[pages[placement.page].budget].spend(@timetable, placement.days, -lamps[0])
+  for day in placement.days.first..placement.days.end { @is_taken[object][day] = false }
+}
+
+// The budgets can be large, so the search takes its placements back and doesn't copy the board.
+fn Board.replace_placements(edit self, by_case: [List<Placement>]) {
+  for case, placements in by_case {
+    for earlier in replace(edit @cases[case].placements, placements) { @unreserve(case, earlier) }
+  }
+
+  for case, placements in by_case {
+    for placement in placements { @reserve(case, placement) }
+  }
+}
