@@ -57,12 +57,11 @@ fn Board.refill(edit self, case: Size) {
 
 // Returns placements of these candidates that would fill the case, and reserves none of them.
 fn Board.backtrack(edit self, case: Size, candidates: [Size]) -> List<Placement>? {
-  count = candidates.sum(candidate => @cases[case].candidates[candidate].pages.size)
+  count = candidates.sum(candidate => @candidate(case, candidate).pages.size)
   if count > max_exhaustive and not @may_search_harder(case) { return none }
 
   runners = @runners(case, candidates)
-  needed = @cases[case].slots.stretches.sum(stretch => @timetable.minutes(stretch))
-  spare = runners.sum(runner => runner.minutes) - needed
+  spare = runners.sum(runner => runner.minutes) - @minutes_to_fill(case)
   if spare < 0 { return none }
 
   ends = try @hopeful_ends(case, runners)
@@ -88,12 +87,12 @@ fn Board.gives_up(self, search: Search) -> Bool {
 fn Board.runners(self, case: Size, candidates: [Size]) -> List<Runner> {
   var runners = List<Runner>()
   for candidate in candidates {
-    Candidate { pages, lamps, .. } = @cases[case].candidates[candidate]
+    pages = @candidate(case, candidate).pages
     offset = runners.size
     for page in 0..pages.size {
       budget = @budgets[pages[page].budget]
       twin = pages[..page].find_last_where(other => @budgets[other.budget] == budget)
-      minutes = budget.most_light() / lamps[0]
+      minutes = @most_minutes(pages[page])
       runners.push(Runner { candidate, page, minutes, twin: twin.map(at => offset + at) })
     }
   }
@@ -134,10 +133,9 @@ fn Board.hopeful_ends(edit self, case: Size, runners: [Runner]) -> Ends? {
 
 // Returns the end of the longest start of the stretch that the runner can have.
 fn Board.reach(edit self, case: Size, runner: Runner, wanted: Stretch) -> Int {
-  Candidate { object, pages, lamps } = @cases[case].candidates[runner.candidate]
-  budget = @budgets[pages[runner.page].budget]
-  shown = budget.affordable(@timetable, @while_free(object, wanted), lamps[0])
-  @backtracking_effort += budget.effort(shown)
+  page = @candidate(case, runner.candidate).pages[runner.page]
+  shown = @affordable(page, @while_free(page.object, wanted))
+  @backtracking_effort += @budgets[page.budget].effort(shown)
   shown.end
 }
 

@@ -1,11 +1,16 @@
 // The plan so far, and the light and the free days that it leaves. Every search works on this.
 part of planner
 
-// One opening, and its place in `Board.budgets`.
-type Page { item: Item, budget: Size }
+// An opening that one case may show. An object that isn't a book has one page.
+type Page {
+  opening: Opening?,
+  object: Size,  // Its object's place in `Board.is_taken`.
+  budget: Size,  // Its own place in `Board.budgets`.
+  dimmest: Lux,  // The level at which every search lights it.
+}
 
 // An object that one case may show, with the lamp levels that suit both, dimmest first.
-type Candidate { object: Size, pages: List<Page>, lamps: List<Lux> }
+type Candidate { name: Name, object: Size, pages: List<Page>, lamps: List<Lux> }
 
 fn Candidate.has_pages_to_turn(self) -> Bool { @pages.size > 1 }
 
@@ -29,6 +34,14 @@ type Board {
   backtracking_effort: Int = 0,
 }
 
+fn Board.candidate(self, case: Size, candidate: Size) -> read Candidate {
+  @cases[case].candidates[candidate]
+}
+
+fn Board.page_of(self, case: Size, placement: Placement) -> Page {
+  @candidate(case, placement.candidate).pages[placement.page]
+}
+
 // ## Setting up
 
 fn Board.new(brief: Brief) -> Board {
@@ -45,16 +58,18 @@ fn Board.new(brief: Brief) -> Board {
     for choice in case.choices {
       ledger = brief.ledgers[choice.object]
       lamps = case.lamps.filter(lux => ledger.terms.suits(lux))
-      if lamps.is_empty() { continue }
+      dimmest = lamps.first() else continue
 
+      object = objects[choice.object]
       var pages = List<Page>()
       for opening in choice.openings {
         budget = budgets.get_or_insert((choice.object, opening), board.budgets.size)
         if budget == board.budgets.size { board.budgets.push(Budget(ledger, opening, brief.span)) }
-        pages.push(Page { item: ledger.item(choice.object, opening), budget })
+        shown = ledger.item(choice.object, opening).opening
+        pages.push(Page { opening: shown, object, budget, dimmest })
       }
 
-      candidates.push(Candidate { object: objects[choice.object], pages, lamps })
+      candidates.push(Candidate { name: choice.object, object, pages, lamps })
     }
 
     limits =
@@ -113,24 +128,45 @@ fn Board.days_filled(self) -> Int {
   @cases.sum(case => case.placements.sum(placement => placement.days.size()))
 }
 
+// How long the case is lit on the days that aren't pinned.
+fn Board.minutes_to_fill(self, case: Size) -> Int {
+  @cases[case].slots.stretches.sum(stretch => @timetable.minutes(stretch))
+}
+
 // Returns the longest start of the stretch in which the object is nowhere else.
 fn Board.while_free(self, object: Size, wanted: Stretch) -> Stretch {
   free_days = @is_taken[object][wanted.first..wanted.end].find(true) else wanted.size()
   Stretch { ..wanted, end: wanted.first + free_days }
 }
 
+fn Board.is_free(self, object: Size, days: Stretch) -> Bool {
+  not @is_taken[object][days.first..days.end].has(true)
+}
+
+// Returns the longest start of the stretch that the page has the light for.
+fn Board.affordable(self, page: Page, wanted: Stretch) -> Stretch {
+  @budgets[page.budget].affordable(@timetable, wanted, page.dimmest)
+}
+
+fn Board.can_afford(self, page: Page, days: Stretch) -> Bool {
+  @budgets[page.budget].can_afford(@timetable, days, page.dimmest)
+}
+
+// No choice of days can light the page for longer than this.
+fn Board.most_minutes(self, page: Page) -> Int { @budgets[page.budget].most_light() / page.dimmest }
+
 // ## Placing
 
 fn Board.reserve(edit self, case: Size, placement: Placement) {
-  Candidate { object, pages, lamps } = @cases[case].candidates[placement.candidate]
-  @budgets[pages[placement.page].budget].spend(@timetable, placement.days, lamps[0])
-  for day in placement.days.first..placement.days.end { @is_taken[object][day] = true }
+  page = @page_of(case, placement)
+  @budgets[page.budget].spend(@timetable, placement.days, page.dimmest)
+  for day in placement.days.first..placement.days.end { @is_taken[page.object][day] = true }
 }
 
 fn Board.unreserve(edit self, case: Size, placement: Placement) {
-  Candidate { object, pages, lamps } = @cases[case].candidates[placement.candidate]
-  @budgets[pages[placement.page].budget].spend(@timetable, placement.days, -lamps[0])
-  for day in placement.days.first..placement.days.end { @is_taken[object][day] = false }
+  page = @page_of(case, placement)
+  @budgets[page.budget].spend(@timetable, placement.days, -page.dimmest)
+  for day in placement.days.first..placement.days.end { @is_taken[page.object][day] = false }
 }
 
 // The budgets can be large, so the search takes its placements back and doesn't copy the board.

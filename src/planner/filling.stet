@@ -77,22 +77,21 @@ fn Board.longest_run(self, case: Size, wanted: Stretch) -> List<Placement> {
 // Shows one object for as much of the start of the stretch as it can. A book is turned from
 // opening to opening, beginning with those that last longest.
 fn Board.run(self, case: Size, candidate: Size, wanted: Stretch) -> List<Placement> {
-  Candidate { object, pages, lamps } = @cases[case].candidates[candidate]
+  Candidate { object, pages, .. } = @candidate(case, candidate)
 
   // A spent object could stand in while the museum is closed, but it isn't worth installing.
   slots = @cases[case].slots
   least_end = max(@timetable.through_first_open_day(wanted).end, slots.least(wanted).end)
   least = Stretch { ..wanted, end: least_end }
-  can_start = not @is_taken[object][least.first..least.end].has(true)
-    and pages.any(page => @budgets[page.budget].can_afford(@timetable, least, lamps[0]))
-    and slots.allows(wanted)
+  can_start =
+    @is_free(object, least) and pages.any(page => @can_afford(page, least)) and slots.allows(wanted)
   if not can_start { return [] }
 
   var rest = @while_free(object, wanted)
-  ends = pages.map(page => @budgets[page.budget].affordable(@timetable, rest, lamps[0]).end)
+  ends = pages.map(page => @affordable(page, rest).end)
   var run = List<Placement>()
   for page in List.filled_by(pages.size, i => i).sorted_by(i => -ends[i]) {
-    affordable = @budgets[pages[page].budget].affordable(@timetable, rest, lamps[0])
+    affordable = @affordable(pages[page], rest)
     shown = slots.hand_over(affordable, wanted.end) else {
       // If no opening lasts until a changeover, a gap has to follow.
       if run.is_empty() { return [Placement { days: affordable, candidate, page }] }
@@ -116,9 +115,8 @@ fn Board.prolong(edit self, case: Size) {
     placement = @cases[case].placements.get(at) else continue
     if placement.days.end != gap.first { continue }
 
-    Candidate { object, pages, lamps } = @cases[case].candidates[placement.candidate]
-    free = @while_free(object, gap)
-    extra = @budgets[pages[placement.page].budget].affordable(@timetable, free, lamps[0])
+    page = @page_of(case, placement)
+    extra = @affordable(page, @while_free(page.object, gap))
     @reserve(case, Placement { ..placement, days: extra })
     @cases[case].placements[at].days.end = extra.end
   }

@@ -5,23 +5,23 @@ part of planner
 fn Board.brighten(edit self, case: Size, span: Span) -> List<Stint> {
   var stints = List<Stint>()
   for placement in @cases[case].placements {
-    Candidate { pages, lamps, .. } = @cases[case].candidates[placement.candidate]
+    Candidate { name, pages, lamps, .. } = @cases[case].candidates[placement.candidate]
     page = pages[placement.page]
     edit budget = @budgets[page.budget]
 
     // The dimmest level is already paid for.
     affordable = lamps.partition_point(
-      level => budget.can_afford(@timetable, placement.days, level - lamps[0])
+      level => budget.can_afford(@timetable, placement.days, level - page.dimmest)
     )
     lux = lamps[affordable - 1]
-    budget.spend(@timetable, placement.days, lux - lamps[0])
+    budget.spend(@timetable, placement.days, lux - page.dimmest)
 
     shown = Span {
       first: span.first + placement.days.first,
       last: span.first + placement.days.end - 1,
     }
 
-    stints.push(Stint { span: shown, item: page.item, lux })
+    stints.push(Stint { span: shown, item: Item { object: name, opening: page.opening }, lux })
   }
 
   stints

@@ -32,9 +32,8 @@ fn Board.choose_stays(self, stays: [Stay]) -> List<Size>? {
   first_object = @cases.size
   source = first_object + @is_taken.size
   sink = source + 1
-  var edges: List<(Int, Int)> = stays.map(
-    stay => (stay.case, first_object + @cases[stay.case].candidates[stay.candidate].object)
-  )
+  var edges: List<(Int, Int)> =
+    stays.map(stay => (stay.case, first_object + @candidate(stay.case, stay.candidate).object))
   for case in 0..first_object { edges.push((source, case)) }
   for at, case in @cases {
     if case.slots.stretches.is_empty() { edges.push((at, sink)) }  // Its pins fill it.

@@ -41,29 +41,28 @@ fn Board.stay(edit self, case: Size, candidate: Size) -> List<Placement>? {
 
   // Rules often call for earlier page turns, or another order. Other books wait for `plan_alone`.
   is_worth_backtracking = @cases[case].slots.is_restricted
-    and @cases[case].candidates[candidate].has_pages_to_turn()
+    and @candidate(case, candidate).has_pages_to_turn()
     and @may_search_harder(case)
   if is_worth_backtracking { @backtrack(case, [candidate]) } else { none }
 }
 
 // Whether it's a book that's free on all of the case's days, and may have enough light for them.
 fn Board.is_worth_searching(self, case: Size, candidate: Size) -> Bool {
-  Candidate { object, pages, lamps } = @cases[case].candidates[candidate]
-  stretches = @cases[case].slots.stretches
-  @cases[case].candidates[candidate].has_pages_to_turn()
-    and stretches.all(stretch => @while_free(object, stretch) == stretch)
-    and pages.sum(page => @budgets[page.budget].most_light() / lamps[0])
-      >= stretches.sum(stretch => @timetable.minutes(stretch))
+  book = @candidate(case, candidate)
+  book.has_pages_to_turn()
+    and @cases[case].slots.stretches.all(stretch => @is_free(book.object, stretch))
+    and book.pages.sum(page => @most_minutes(page)) >= @minutes_to_fill(case)
 }
 
 // Plans the case on a board of its own, with just this book, so that no other case or object can
 // get in its way or use up its effort.
 fn Board.plan_alone(self, case: Size, candidate: Size) -> List<Placement>? {
-  Candidate { object, pages, lamps } = @cases[case].candidates[candidate]
+  Candidate { name, object, pages, lamps } = @candidate(case, candidate)
   budgets = pages.map(page => @budgets[page.budget])
   book = Candidate {
+    name,
     object: 0,
-    pages: List.filled_by(pages.size, budget => Page { ..pages[budget], budget }),
+    pages: List.filled_by(pages.size, budget => Page { ..pages[budget], object: 0, budget }),
     lamps,
   }
 

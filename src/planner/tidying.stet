@@ -20,16 +20,14 @@ fn Board.tidy(edit self, case: Size) {
 // Gives a neighbor's days to the keeper, if it's free and can afford them. Returns the two as one.
 fn Board.absorb(edit self, case: Size, keeper: Placement, neighbor: Placement) -> Placement? {
   @unreserve(case, neighbor)
-  Candidate { object, pages, lamps } = @cases[case].candidates[keeper.candidate]
-  Stretch { first, end } = neighbor.days
-  is_possible = not @is_taken[object][first..end].has(true)
-    and @budgets[pages[keeper.page].budget].can_afford(@timetable, neighbor.days, lamps[0])
-  if not is_possible {
+  page = @page_of(case, keeper)
+  if not @is_free(page.object, neighbor.days) or not @can_afford(page, neighbor.days) {
     @reserve(case, neighbor)
     return none
   }
 
   @reserve(case, Placement { ..keeper, days: neighbor.days })
+  Stretch { first, end } = neighbor.days
   Placement {
     ..keeper,
     days: Stretch { first: min(first, keeper.days.first), end: max(end, keeper.days.end) },
