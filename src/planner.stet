@@ -45,7 +45,7 @@ fn Board.search(edit self) {
 
   // 2. Give each case an object of its own, of those that are quickly seen to last (matching.stet).
   stays = @stays()
-  @match_objects(stays.filter(stay => stay.is_found()))
+  @match_objects(stays.filter(stay => stay.lasts()))
 
   // 3. Try other orders and earlier changeovers in each case that has a gap (backtracking.stet).
   for case in 0..@cases.size { @refill(case) }

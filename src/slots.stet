@@ -4,6 +4,10 @@ import ./budget { Stretch }
 import ./changeovers { Changeovers, Shortest }
 import ./days { Span }
 
+// `with_stricter` raises the shortest stint to this many days. Each step costs another search, and
+// these two find the page turns for most of the books that were seen to need stricter rules.
+const strictest_shortest = 3
+
 pub type Slots {
   pub readonly stretches: List<Stretch>,  // The days to fill, in order.
   pub readonly is_restricted: Bool,
@@ -26,10 +30,14 @@ pub fn Slots.new(rules: Changeovers, run: Span, unpinned: [Span]) -> Slots {
   Slots { stretches, is_restricted, shortest: rules.shortest, starts }
 }
 
-// Returns these slots, and then the same without their stints of one day, and of two.
+// Returns these slots, and then stricter ones, whose plans suit these too. If stints may be very
+// short, a search can spend all of its effort on the last few days, and a stricter one may not.
 pub fn Slots.with_stricter(self) -> List<Slots> {
   var all: List<Slots> = [self]
-  for shortest in @shortest + 1..=3 { all.push(Slots { ..self, is_restricted: true, shortest }) }
+  for shortest in @shortest + 1..=strictest_shortest {
+    all.push(Slots { ..self, is_restricted: true, shortest })
+  }
+
   all
 }
 

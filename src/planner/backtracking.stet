@@ -73,10 +73,15 @@ fn Board.backtrack(edit self, case: Size, candidates: [Size]) -> List<Placement>
   none
 }
 
-// Without rules, pins or pages to turn, `fill_greedily` does well enough.
+fn Board.has_backtracking_effort_left(self) -> Bool {
+  @backtracking_effort <= max_backtracking_effort
+}
+
+// Whether the case gets more than every order of `max_exhaustive` openings. Without rules, pins or
+// pages to turn, `fill_greedily` does well enough.
 fn Board.may_search_harder(self, case: Size) -> Bool {
   (@cases[case].slots.is_restricted or @cases[case].lists_a_book)
-    and @backtracking_effort <= max_backtracking_effort
+    and @has_backtracking_effort_left()
 }
 
 fn Board.gives_up(self, search: Search) -> Bool {

@@ -72,18 +72,31 @@ fn Board.new(brief: Brief) -> Board {
       candidates.push(Candidate { name: choice.object, object, pages, lamps })
     }
 
-    limits =
-      candidates.sum(candidate => candidate.pages.sum(page => board.budgets[page.budget].size()))
-    unpinned = gaps_in(case.pins, brief.span)
-    board.cases.push(CasePlan {
-      slots: Slots(brief.rules, brief.span, unpinned),
-      candidates,
-      lists_a_book: candidates.any(candidate => candidate.has_pages_to_turn()),
-      effort_per_run: 1 + limits,
-    })
+    board.add_case(Slots(brief.rules, brief.span, gaps_in(case.pins, brief.span)), candidates)
   }
 
   board
+}
+
+// Returns a board with one case, which lists only this book.
+fn Board.with_only(self, book: Candidate, slots: Slots) -> Board {
+  var board = Board {
+    timetable: @timetable,
+    whole: @whole,
+    budgets: book.pages.map(page => @budgets[page.budget]),
+    is_taken: [@is_taken[book.object]],
+  }
+
+  pages = List.filled_by(book.pages.size, at => Page { ..book.pages[at], object: 0, budget: at })
+  board.add_case(slots, [Candidate { ..book, object: 0, pages }])
+  board
+}
+
+// The board has to have the candidates' budgets already.
+fn Board.add_case(edit self, take slots: Slots, take candidates: List<Candidate>) {
+  lists_a_book = candidates.any(candidate => candidate.has_pages_to_turn())
+  limits = candidates.sum(candidate => candidate.pages.sum(page => @budgets[page.budget].size()))
+  @cases.push(CasePlan { slots, candidates, lists_a_book, effort_per_run: 1 + limits })
 }
 
 fn days_booked(ledger: Ledger, span: Span) -> List<Bool> {

@@ -8,15 +8,16 @@ fn Board.match_objects(edit self, take stays: List<Stay>) {
   var by_case = @cases.map(case => case.placements)
   @replace_placements(@cases.map(_ => List<Placement>()))
   while @choose_stays(stays) is some(chosen) {
-    if chosen.first_where(at => not stays[at].is_found()) is some(unsearched) {
+    if chosen.first_where(at => stays[at].outlook is :needs_own_search) is some(unsearched) {
       edit stay = stays[unsearched]
-      stay.placements = @plan_alone(stay.case, stay.candidate)
-      if not stay.is_found() { _ = stays.remove(unsearched) }
+      stay.outlook = @search_alone(stay.case, stay.candidate)
+      if stay.outlook is :falls_short { _ = stays.remove(unsearched) }
       continue
     }
 
     for at in chosen {
-      by_case[stays[at].case] = stays[at].placements else panic("all are found")
+      :lasts(placements) = stays[at].outlook else panic("each chosen stay has been searched")
+      by_case[stays[at].case] = placements
     }
 
     break
@@ -42,7 +43,7 @@ fn Board.choose_stays(self, stays: [Stay]) -> List<Size>? {
   for object in first_object..source { edges.push((object, sink)) }
 
   var costs = stays.map(stay => {
-    offset = if stay.is_found() { 0 } else { @cases[stay.case].candidates.size }
+    offset = if stay.lasts() { 0 } else { @cases[stay.case].candidates.size }
     u32(offset + stay.candidate)
   })
 

@@ -1,11 +1,15 @@
 // Whether one object can fill a case by itself, and which searches a book gets to find that out.
 part of planner
 
-// One object's placements, which fill all of a case's days that aren't pinned. A book has none
-// while it still needs a search of its own.
-type Stay { case: Size, candidate: Size, placements: List<Placement>? }
+// One object, in one case, on all of the days that aren't pinned.
+type Stay { case: Size, candidate: Size, outlook: Outlook }
 
-fn Stay.is_found(self) -> Bool { @placements is not none }
+type Outlook =
+  | lasts(List<Placement>)
+  | needs_own_search  // It's a book that `search_alone` might make last.
+  | falls_short
+
+fn Stay.lasts(self) -> Bool { @outlook is :lasts(_) }
 
 // Returns a stay for each object that may be able to fill a case by itself.
 fn Board.stays(edit self) -> List<Stay> {
@@ -15,10 +19,8 @@ fn Board.stays(edit self) -> List<Stay> {
   var stays = List<Stay>()
   for case in 0..@cases.size {
     for candidate in 0..@cases[case].candidates.size {
-      placements = @stay(case, candidate)
-      if placements is not none or @is_worth_searching(case, candidate) {
-        stays.push(Stay { case, candidate, placements })
-      }
+      outlook = @outlook(case, candidate)
+      if outlook is not :falls_short { stays.push(Stay { case, candidate, outlook }) }
     }
   }
 
@@ -26,8 +28,24 @@ fn Board.stays(edit self) -> List<Stay> {
   stays
 }
 
+// Decides which searches an object gets, from the quickest to the slowest.
+fn Board.outlook(edit self, case: Size, candidate: Size) -> Outlook {
+  if @stay_greedily(case, candidate) is some(placements) { return :lasts(placements) }
+
+  // Only a book can be shown in any other way.
+  if not @candidate(case, candidate).has_pages_to_turn() { return :falls_short }
+
+  // Rules and pins often call for earlier page turns, or another order.
+  if @cases[case].slots.is_restricted and @has_backtracking_effort_left() {
+    if @backtrack(case, [candidate]) is some(placements) { return :lasts(placements) }
+  }
+
+  // The last search is put off until `match_objects` chooses the book.
+  if @might_last(case, candidate) { :needs_own_search } else { :falls_short }
+}
+
 // A book may need several runs, since an opening can come back once it has rested.
-fn Board.stay(edit self, case: Size, candidate: Size) -> List<Placement>? {
+fn Board.stay_greedily(edit self, case: Size, candidate: Size) -> List<Placement>? {
   var placements = List<Placement>(), day = 0
   while @cases[case].slots.rest_from(day) is some(rest) {
     run = @run(case, candidate, rest)
@@ -37,53 +55,27 @@ fn Board.stay(edit self, case: Size, candidate: Size) -> List<Placement>? {
   }
 
   for placement in placements { @unreserve(case, placement) }
-  if @cases[case].slots.rest_from(day) is none { return placements }
-
-  // Rules often call for earlier page turns, or another order. Other books wait for `plan_alone`.
-  is_worth_backtracking = @cases[case].slots.is_restricted
-    and @candidate(case, candidate).has_pages_to_turn()
-    and @may_search_harder(case)
-  if is_worth_backtracking { @backtrack(case, [candidate]) } else { none }
+  if @cases[case].slots.rest_from(day) is none { placements } else { none }
 }
 
-// Whether it's a book that's free on all of the case's days, and may have enough light for them.
-fn Board.is_worth_searching(self, case: Size, candidate: Size) -> Bool {
+// Whether it's free on all of the case's days, and may have enough light for them.
+fn Board.might_last(self, case: Size, candidate: Size) -> Bool {
   book = @candidate(case, candidate)
-  book.has_pages_to_turn()
-    and @cases[case].slots.stretches.all(stretch => @is_free(book.object, stretch))
+  @cases[case].slots.stretches.all(stretch => @is_free(book.object, stretch))
     and book.pages.sum(page => @most_minutes(page)) >= @minutes_to_fill(case)
 }
 
 // Plans the case on a board of its own, with just this book, so that no other case or object can
 // get in its way or use up its effort.
-fn Board.plan_alone(self, case: Size, candidate: Size) -> List<Placement>? {
-  Candidate { name, object, pages, lamps } = @candidate(case, candidate)
-  budgets = pages.map(page => @budgets[page.budget])
-  book = Candidate {
-    name,
-    object: 0,
-    pages: List.filled_by(pages.size, budget => Page { ..pages[budget], object: 0, budget }),
-    lamps,
-  }
-
-  effort_per_run = 1 + budgets.sum(budget => budget.size())
-
-  // If stints may be very short, a search can spend all of its effort on the last few days.
+fn Board.search_alone(self, case: Size, candidate: Size) -> Outlook {
   for slots in @cases[case].slots.with_stricter() {
-    var alone = Board {
-      timetable: @timetable,
-      whole: @whole,
-      cases: [CasePlan { slots, candidates: [book], lists_a_book: true, effort_per_run }],
-      budgets,
-      is_taken: [@is_taken[object]],
-    }
-
+    var alone = @with_only(@candidate(case, candidate), slots)
     alone.fill_greedily()
     alone.refill(0)
     if alone.is_filled() {
-      return alone.cases[0].placements.map(placement => Placement { ..placement, candidate })
+      return :lasts(alone.cases[0].placements.map(found => Placement { ..found, candidate }))
     }
   }
 
-  none
+  :falls_short
 }
