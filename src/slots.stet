@@ -4,8 +4,8 @@ import ./budget { Stretch }
 import ./changeovers { Changeovers, Shortest }
 import ./days { Span }
 
-// `with_stricter` raises the shortest stint to this many days. Each step costs another search, and
-// these two find the page turns for most of the books that were seen to need stricter rules.
+// `with_stricter` raises the shortest stint a day at a time, up to this. Each step costs another
+// search, and stints of two or three days suit most of the books that need stricter rules.
 const strictest_shortest = 3
 
 pub type Slots {
